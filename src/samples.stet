@@ -1,0 +1,20 @@
+// How samples are laid out in a raw file.
+import json { Json }
+
+// These are all little-endian, and in each of them silence is a run of zero bytes.
+pub table Encoding | bytes: Int | is_float: Bool {
+  s16le            | 2          | false
+  s24le            | 3          | false
+  s32le            | 4          | false
+  f32le            | 4          | true
+}
+
+pub type SampleRate = Int where 8_000 <= it <= 768_000
+pub type Channels = Int where 1 <= it <= 2
+
+pub data Format is Json { sample_rate: SampleRate, encoding: Encoding, channels: Channels = 1 }
+
+// The bytes in one sample. A stereo sample has both channels, left and then right.
+pub fn Format.sample_size(self) -> Int { @encoding.bytes * @channels }
+
+expect Format { sample_rate: 48_000, encoding: :s24le, channels: 2 }.sample_size() == 6
