@@ -1,7 +1,8 @@
 // The routes for riddims.
 import json { Json }
-import server/http { Created, Reply, Request, Response, SignedIn }
+import server/http { Created, Reply, Request, Response }
 import server/verbs { Verbs }
+import ./access { Engineer }
 import ./samples { Format }
 import ./state { database, Name, Riddim }
 
@@ -14,8 +15,8 @@ fn RiddimView.new(id: Str, riddim: Riddim) -> RiddimView {
   RiddimView { id, name: riddim.name, format: riddim.format }
 }
 
-fn create(caller: SignedIn<Text>, request: Request, new: NewRiddim) -> Response {
-  database.write(request, caller, (state, tx) => {
+fn create(engineer: Engineer, request: Request, new: NewRiddim) -> Response {
+  database.write(request, engineer.caller, (state, tx) => {
     id = tx.new_id()
     riddim = Riddim { name: new.name, format: new.format }
     state.riddims.insert(id, riddim)

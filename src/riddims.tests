@@ -1,22 +1,21 @@
-import server/scenarios { anonymous }
-import ./main { sign_up, with_server }
+import server/scenarios
+import ./main { hire, with_server }
 
 with scenarios
 
-const sleng_teng = `{"name":"Sleng Teng","format":{"sample_rate":48000,"encoding":"s24le"}}`
+pub const sleng_teng = `{"name":"Sleng Teng","format":{"sample_rate":48000,"encoding":"s24le"}}`
 
 test "a riddim is mono unless it says otherwise" {
   with_server(() => {
-    riddim = sign_up("tubby").post("/riddims", sleng_teng)
+    riddim = hire("tubby", :engineer).post("/riddims", sleng_teng)
     expect riddim.status() == 201
     expect riddim.json_at("format") == `{"sample_rate":48000,"encoding":"s24le","channels":1}`
-    expect anonymous().post("/riddims", sleng_teng).status() == 401
   })
 }
 
 test "a riddim needs a name and a known format" {
   with_server(() => {
-    tubby = sign_up("tubby")
+    tubby = hire("tubby", :engineer)
     for (good, bad) in [("Sleng Teng", " "), ("48000", "0"), ("s24le", "mp3")] {
       expect tubby.post("/riddims", sleng_teng.replace(good, bad)).status() == 400
     }

@@ -1,0 +1,43 @@
+import tasks
+import server/scenarios { anonymous, as_user }
+import ./main { give_role, hire, sign_up, logged_in, with_server }
+import ./riddims { sleng_teng }
+
+with scenarios
+
+test "someone who joins can only work while the manager lets them" {
+  with_server(() => {
+    (boss, joined) = (logged_in("boss"), sign_up("tubby"))
+    (tubby, id) = (as_user("tubby").with_login(joined), joined.text_at("id"))
+    expect anonymous().post("/riddims", sleng_teng).status() == 401
+    expect tubby.post("/riddims", sleng_teng).status() == 403
+    expect boss.get("/members").text_at("items.1.role") == "guest"
+
+    for (role, status) in [(Role.producer, 403), (Role.engineer, 201), (Role.guest, 403)] {
+      expect give_role(boss, id, role).status() == 204
+      expect tubby.post("/riddims", sleng_teng).status() == status
+    }
+  })
+}
+
+test "only a manager gives out roles, and never their own" {
+  with_server(() => {
+    (boss, tubby) = (logged_in("boss"), hire("tubby", :engineer))
+    expect tubby.get("/members").status() == 403
+    expect give_role(tubby, sign_up("friend").text_at("id"), :producer).status() == 403
+    expect give_role(boss, boss.get("/members").text_at("items.0.id"), :guest).status() == 403
+    expect give_role(boss, "nobody", :producer).status() == 404
+  })
+}
+
+test "when two managers demote each other at once, one is left" {
+  with_server(() => {
+    managers = [logged_in("boss"), hire("coxsone", :manager)]
+    listed = managers[0].get("/members")
+    _ = simulate(only: [], () => {
+      tasks.map_index(2, i => give_role(managers[i], listed.text_at("items.{1 - i}.id"), :guest))
+    })
+
+    expect managers.count(manager => manager.get("/members").status() == 200) == 1
+  })
+}
