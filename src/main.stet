@@ -11,12 +11,14 @@ import server/members
 import server/saved_state
 import ./access { Role }
 import ./accounts
+import ./recordings
 import ./riddims
-import ./state { database }
+import ./state { database, store_options }
 
 fn add_routes(edit router: http.Router<Text>) {
   accounts.add_routes(edit router)
   riddims.add_routes(edit router)
+  recordings.add_routes(edit router)
   router.health("/healthz", () => true)
 }
 
@@ -32,7 +34,7 @@ fn main() {
 
   // Check the settings first, since opening the data may upgrade it, and that can't be undone.
   http_config.validate(host)
-  with saved_state.Store = database.open() {
+  with saved_state.Store = database.open(store_options) {
     members.add_admin_from_env("MANAGER_NAME", "MANAGER_PASSWORD", database, Role.manager.level)
     cores.each(config.core_count(port), _ => {
       http.serve(

@@ -1,9 +1,14 @@
-import server/scenarios
+import server/scenarios { TestClient }
 import ./main { hire, with_server }
 
 with scenarios
 
 pub const sleng_teng = `{"name":"Sleng Teng","format":{"sample_rate":48000,"encoding":"s24le"}}`
+
+// Creates a riddim whose samples have two bytes each, and returns its id.
+pub fn new_riddim(engineer: TestClient) -> Text {
+  engineer.post("/riddims", sleng_teng.replace("s24le", "s16le")).text_at("id")
+}
 
 test "a riddim is mono unless it says otherwise" {
   with_server(() => {

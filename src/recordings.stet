@@ -1,0 +1,99 @@
+// The routes for raw recordings. None of them changes one once it's uploaded.
+import error
+import json { Json }
+import server/attachments
+import server/http { Created, Reply, Request, Response }
+import server/verbs { Verbs }
+import ./access { Engineer, Producer }
+import ./paging { Page, Paging }
+import ./samples { Format }
+import ./state { database, Name, Recording }
+import ./timeline { Position, Span }
+
+// That's two hours of 24-bit stereo at 96 kHz.
+const max_recording_bytes = 4 << 30
+
+pub fn add_routes(edit router: http.Router<Text>) {
+  uploads = http.Options { max_body: max_recording_bytes, stream_body: true, time_limit: 8h }
+  router.with(uploads, group => group.write_stream("POST /riddims/:id/recordings", upload))
+  router.read("GET /riddims/:id/recordings", list)
+  router.read("GET /recordings/:id", show)
+  router.stream("GET /recordings/:id/raw", download)
+  router.write("DELETE /recordings/:id", delete)
+}
+
+data RecordingView is Json {
+  id: Text,
+  riddim: Text,
+  name: Text,
+  from: Int,
+  to: Int,
+  sha256: Text,
+  uploaded_at: Moment,
+}
+
+fn RecordingView.new(id: Str, recording: Recording) -> RecordingView {
+  Recording { riddim, name, span, file, uploaded_at } = recording
+  RecordingView { id, riddim, name, from: span.from, to: span.to, sha256: file.sha256, uploaded_at }
+}
+
+data Upload is http.Query { name: Name, from: Position }
+
+fn upload(engineer: Engineer, edit out: http.Stream, request: Request, id: Str, given: Upload) {
+  attachments.receive(
+    request,
+    engineer.caller,
+    database.upload_folder(),
+    max_recording_bytes,
+    edit out,
+    database,
+    (state, _) => {
+      _ = error.found(state.riddims.get(id))
+      id  // The file counts toward this riddim's quota.
+    },
+    (state, tx, file) => {
+      span = span_of(file.blob.size, error.found(state.riddims.get(id)).format, given.from)
+      recording = Recording { riddim: id, name: given.name, span, file, uploaded_at: tx.now }
+      recording_id = tx.new_id()
+      state.recordings.insert(recording_id, recording)
+      Created(RecordingView(recording_id, recording)).respond()
+    },
+  )
+}
+
+// The part of the timeline that a file of `size` bytes fills, if it starts at `from`.
+fn span_of(size: Size, format: Format, from: Position) -> Span {
+  if size == 0 or size % format.sample_size() != 0 {
+    fail error.bad_request("The file must be one or more whole samples.", code: "not_whole_samples")
+  }
+
+  to = Position.of(from + size / format.sample_size())
+    else fail error.bad_request("It would run past the end of the timeline.", code: "past_the_end")
+  Span { from, to }
+}
+
+fn list(_: Producer, request: Request, id: Str, paging: Paging) -> Page<RecordingView> {
+  database.read(request, state => {
+    _ = error.found(state.riddims.get(id))
+    rows = state.recordings.all_with_key(it => it.riddim, id)
+    Page(rows.page(paging.cursor, paging.limit, (key, recording) => RecordingView(key, recording)))
+  })
+}
+
+fn show(_: Producer, id: Str) -> RecordingView {
+  RecordingView(id, error.found(database.state().recordings.get(id)))
+}
+
+fn download(_: Producer, edit out: http.Stream, request: Request, id: Str) {
+  Recording { name, file, .. } = error.found(database.state().recordings.get(id))
+  folder = database.upload_folder()
+  attachments.send(request, folder, file, "application/octet-stream", "{name}.raw", edit out)
+}
+
+fn delete(engineer: Engineer, request: Request, id: Str) -> Response {
+  database.write(request, engineer.caller, (state, _) => {
+    _ = error.found(state.recordings.get(id))
+    state.recordings.remove(id)
+    http.empty(204)
+  })
+}

@@ -1,0 +1,60 @@
+import server/scenarios { kill, start, TestClient }
+import ./main { hire, with_server }
+import ./riddims { new_riddim }
+
+with scenarios
+
+// Uploads 16-bit samples, two characters to each, and returns the recording's id.
+pub fn record(engineer: TestClient, riddim: Str, from: Int, samples: [u8]) -> Text {
+  reply = send(engineer, riddim, from, samples)
+  expect reply.status() == 201
+  reply.text_at("id")
+}
+
+fn send(engineer: TestClient, riddim: Str, from: Int, samples: [u8]) -> scenarios.Reply {
+  engineer.call_with_bytes("POST", "/riddims/{riddim}/recordings?name=raw&from={from}", samples)
+}
+
+test "a recording comes back byte for byte, even after a crash" {
+  with_server(() => {
+    tubby = hire("tubby", :engineer)
+    riddim = new_riddim(tubby)
+    every_byte = List.filled_by(256, i => u8(i))
+    id = record(tubby, riddim, 10, every_byte)
+    kill()
+    start([])
+
+    producer = hire("bunny", :producer)
+    shown = producer.get("/recordings/{id}")
+    expect (shown.int_at("from"), shown.int_at("to")) == (10, 138)
+    expect shown.text_at("sha256")
+      == "40aff2e9d2d8922e47afd4648e6967497158785fbd1da870e7110266bf944880"
+    expect producer.get("/recordings/{id}/raw").bytes() == every_byte
+    expect producer.get("/riddims/{riddim}/recordings").json_at("items.0") == shown.body
+  })
+}
+
+test "an upload has to be whole samples that fit on a riddim's timeline" {
+  with_server(() => {
+    tubby = hire("tubby", :engineer)
+    riddim = new_riddim(tubby)
+    last = timeline.timeline_end - 1
+    expect send(tubby, riddim, 0, "").text_at("error") == "not_whole_samples"
+    expect send(tubby, riddim, 0, "abc").text_at("error") == "not_whole_samples"
+    expect send(tubby, riddim, last, "aabb").text_at("error") == "past_the_end"
+    expect send(tubby, riddim, -1, "aa").status() == 400
+    expect send(tubby, "nothing", 0, "aa").status() == 404
+    expect tubby.get("/riddims/{riddim}/recordings").int_at("items.size") == 0
+    expect send(tubby, riddim, last, "aa").status() == 201
+  })
+}
+
+test "a deleted recording is gone" {
+  with_server(() => {
+    tubby = hire("tubby", :engineer)
+    id = record(tubby, new_riddim(tubby), 0, "aa")
+    expect tubby.delete("/recordings/{id}").status() == 204
+    expect tubby.get("/recordings/{id}/raw").status() == 404
+    expect tubby.delete("/recordings/{id}").status() == 404
+  })
+}

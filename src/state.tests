@@ -1,0 +1,51 @@
+// These tests break each rule in `State.rules` on purpose. The routes never do, so nothing else
+// would notice if a rule were weakened or removed.
+
+const mono = Format { sample_rate: 48_000, encoding: :s16le }
+
+// Four samples, from 2 to 6.
+fn recording_in(riddim: Str, samples: Str = "aabbccdd") -> Recording {
+  Recording {
+    riddim,
+    name: "raw",
+    span: Span { from: 2, to: 6 },
+    file: attachments.fake_file(samples),
+    uploaded_at: Moment.epoch(),
+  }
+}
+
+fn studio() -> State {
+  var state = State {}
+  state.riddims.insert("stalag", Riddim { name: "Stalag", format: mono })
+  state.recordings.insert("spare", recording_in("stalag"))
+  state
+}
+
+// The name of the rule that this edit of `studio` breaks, if any.
+fn broken_by(make_edit: fn(edit State)) -> Text? {
+  before = studio()
+  var after = copy before, tx = saved_state.fake_tx("tubby", Moment.epoch())
+  make_edit(edit after)
+  saved_state.run_rules(before, after, edit tx)
+  tx.broken_rule.map(failure => "{failure.text()}")
+}
+
+test "a riddim's format never changes" {
+  faster = Riddim { name: "Stalag", format: Format { ..mono, sample_rate: 96_000 } }
+  expect broken_by(state => state.riddims.put("stalag", faster))
+    == "a riddim's format never changes"
+}
+
+test "a recording never changes" {
+  replaced = recording_in("stalag", "wwxxyyzz")
+  moved = Recording { ..recording_in("stalag"), span: Span { from: 3, to: 7 } }
+  changed = each(replaced, moved)
+  expect broken_by(state => state.recordings.put("spare", changed)) == "a recording never changes"
+}
+
+test "a recording's file has each sample of its span" {
+  expect broken_by(state => state.recordings.insert("new", recording_in("stalag"))) is none
+  bad = each(recording_in("stalag", "aabbcc"), recording_in("nowhere"))
+  expect broken_by(state => state.recordings.insert("new", bad))
+    == "a recording's file has each sample of its span"
+}
