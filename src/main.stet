@@ -13,12 +13,14 @@ import ./access { Role }
 import ./accounts
 import ./recordings
 import ./riddims
+import ./songs
 import ./state { database, store_options }
 
 fn add_routes(edit router: http.Router<Text>) {
   accounts.add_routes(edit router)
   riddims.add_routes(edit router)
   recordings.add_routes(edit router)
+  songs.add_routes(edit router)
   router.health("/healthz", () => true)
 }
 

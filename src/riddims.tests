@@ -26,3 +26,15 @@ test "a riddim needs a name and a known format" {
     }
   })
 }
+
+test "riddims are listed in pages, oldest first" {
+  with_server(() => {
+    tubby = hire("tubby", :engineer)
+    ids = List.filled_by(3, _ => new_riddim(tubby))
+    first = tubby.get("/riddims?limit=2")
+    last = tubby.get("/riddims?limit=2&cursor={first.text_at("next")}")
+    expect [first.text_at("items.0.id"), first.text_at("items.1.id"), last.text_at("items.0.id")]
+      == ids
+    expect last.json_at("next") == "null"
+  })
+}

@@ -27,9 +27,17 @@ pub RecordingIndexes is store.Indexes<Text, Recording> {
   fn add_keys(edit self, _id: Text, recording: Recording) { @riddim.add(recording.riddim) }
 }
 
+pub data Song { riddim: Text, name: Name }
+pub data SongIndexes { riddim: store.Index<Text> }
+
+pub SongIndexes is store.Indexes<Text, Song> {
+  fn add_keys(edit self, _id: Text, song: Song) { @riddim.add(song.riddim) }
+}
+
 pub type State {
   pub riddims: Table<Text, Riddim> = Table(),
   pub recordings: Table<Text, Recording, InMemory, RecordingIndexes> = Table(),
+  pub songs: Table<Text, Song, InMemory, SongIndexes> = Table(),
 }
 
 pub State is store.Tables
@@ -46,7 +54,8 @@ pub State is saved_state.Stored {
   keeps_files = true
 
   fn rules(before: State, after: State, edit tx: Tx) {
-    State { riddims, recordings } = after  // A new table won't compile until it's listed here.
+    // A new table won't compile until it's listed here.
+    State { riddims, recordings, songs } = after
 
     format_is_fixed = riddims.all_changes(before.riddims, (_, was, now) => {
       was is none or now is none or was?.format == now?.format
@@ -70,5 +79,22 @@ pub State is saved_state.Stored {
 
     kept_span = tx.keeps_rule("a recording's file has each sample of its span", fills_its_span)
     proved require kept_span
+
+    has_riddim = songs.all_changes(before.songs, (_, was, now) => {
+      song = now else return true
+      riddims.has(song.riddim) and (was is none or was?.riddim == song.riddim)
+    })
+
+    kept_has_riddim = tx.keeps_rule("a song stays on its riddim", has_riddim)
+    proved require kept_has_riddim
+
+    riddim_is_empty = riddims.all_changes(before.riddims, (id, _, now) => {
+      now is not none
+        or (songs.count_by(it => it.riddim, id) == 0
+          and recordings.count_by(it => it.riddim, id) == 0)
+    })
+
+    kept_riddim = tx.keeps_rule("only an empty riddim is deleted", riddim_is_empty)
+    proved require kept_riddim
   }
 }

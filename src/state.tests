@@ -18,6 +18,8 @@ fn studio() -> State {
   var state = State {}
   state.riddims.insert("stalag", Riddim { name: "Stalag", format: mono })
   state.recordings.insert("spare", recording_in("stalag"))
+  state.riddims.insert("answer", Riddim { name: "Answer", format: mono })
+  state.songs.insert("alarm", Song { riddim: "stalag", name: "Ring the Alarm" })
   state
 }
 
@@ -48,4 +50,15 @@ test "a recording's file has each sample of its span" {
   bad = each(recording_in("stalag", "aabbcc"), recording_in("nowhere"))
   expect broken_by(state => state.recordings.insert("new", bad))
     == "a recording's file has each sample of its span"
+}
+
+test "a song stays on its riddim" {
+  (id, riddim) = each(("alarm", "answer"), ("new", "nowhere"))
+  expect broken_by(state => state.songs.put(id, Song { riddim, name: "Bam Bam" }))
+    == "a song stays on its riddim"
+}
+
+test "only an empty riddim is deleted" {
+  expect broken_by(state => state.riddims.remove("answer")) is none
+  expect broken_by(state => state.riddims.remove("stalag")) == "only an empty riddim is deleted"
 }
