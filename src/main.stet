@@ -15,12 +15,14 @@ import ./recordings
 import ./riddims
 import ./songs
 import ./state { database, store_options }
+import ./takes
 
 fn add_routes(edit router: http.Router<Text>) {
   accounts.add_routes(edit router)
   riddims.add_routes(edit router)
   recordings.add_routes(edit router)
   songs.add_routes(edit router)
+  takes.add_routes(edit router)
   router.health("/healthz", () => true)
 }
 

@@ -93,6 +93,10 @@ fn download(_: Producer, edit out: http.Stream, request: Request, id: Str) {
 fn delete(engineer: Engineer, request: Request, id: Str) -> Response {
   database.write(request, engineer.caller, (state, _) => {
     _ = error.found(state.recordings.get(id))
+    if state.takes.count_by(it => it.recording, id) > 0 {
+      fail error.conflict("A song or a backing still draws on this recording.", code: "in_use")
+    }
+
     state.recordings.remove(id)
     http.empty(204)
   })

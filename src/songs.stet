@@ -45,6 +45,7 @@ fn show(_: Producer, id: Str) -> SongView {
 fn delete(engineer: Engineer, request: Request, id: Str) -> Response {
   database.write(request, engineer.caller, (state, _) => {
     _ = error.found(state.songs.get(id))
+    _ = state.takes.remove_range_by(it => it.song, :exactly(id))
     state.songs.remove(id)
     http.empty(204)
   })

@@ -4,7 +4,7 @@ import server/attachments
 import server/saved_state { Tx }
 import server/store { InMemory, Table }
 import ./samples { Format }
-import ./timeline { Span }
+import ./timeline { Clip, Rank, Span, Take }
 
 pub type Name = Text where not it.is_blank() and it.char_count() <= 200
 
@@ -34,13 +34,58 @@ pub SongIndexes is store.Indexes<Text, Song> {
   fn add_keys(edit self, _id: Text, song: Song) { @riddim.add(song.riddim) }
 }
 
+// Where takes are chosen: a riddim's backing, or one song. Each case holds an id.
+pub type Layer = backing(Text) | song(Text)
+
+pub data TakeIndexes {
+  backing: store.Index<Text>,
+  song: store.Index<Text>,
+  recording: store.Index<Text>,
+  rank: store.Index<(Text, Text, Int)>,
+}
+
+pub TakeIndexes is store.Indexes<Text, Take> {
+  fn add_keys(edit self, _id: Text, chosen: Take) {
+    if chosen.song is some(song) { @song.add(song) } else { @backing.add(chosen.riddim) }
+    @rank.add_unique((chosen.song else chosen.riddim, chosen.track, chosen.rank))
+    @recording.add(chosen.clip.recording)
+  }
+}
+
 pub type State {
   pub riddims: Table<Text, Riddim> = Table(),
   pub recordings: Table<Text, Recording, InMemory, RecordingIndexes> = Table(),
   pub songs: Table<Text, Song, InMemory, SongIndexes> = Table(),
+  pub takes: Table<Text, Take, InMemory, TakeIndexes> = Table(),
 }
 
 pub State is store.Tables
+
+// The id of a layer's riddim, or none if there's no such layer.
+pub fn State.riddim_of(self, layer: Layer) -> Text? {
+  match layer {
+    :backing(id) => if @riddims.has(id) { id } else { none }
+    :song(id) => @songs.get(id)?.riddim
+  }
+}
+
+// The takes that were chosen in this layer itself. A song's don't include its backing's.
+pub fn State.takes_in(self, layer: Layer) -> store.Iter<Text, Take, InMemory, store.ByIndex<Text>> {
+  from self
+  claim not result.has_started
+
+  match layer {
+    :backing(id) => @takes.all_with_key(it => it.backing, id)
+    :song(id) => @takes.all_with_key(it => it.song, id)
+  }
+}
+
+// Whether a recording of this riddim has every sample of the clip.
+fn State.supplies(self, riddim: Str, clip: Clip) -> Bool {
+  @recordings.get(clip.recording) is some(recording)
+    and recording.riddim == riddim
+    and recording.span.contains(clip.span)
+}
 
 pub const database = saved_state.Database<State>.new()
 
@@ -55,7 +100,7 @@ pub State is saved_state.Stored {
 
   fn rules(before: State, after: State, edit tx: Tx) {
     // A new table won't compile until it's listed here.
-    State { riddims, recordings, songs } = after
+    State { riddims, recordings, songs, takes } = after
 
     format_is_fixed = riddims.all_changes(before.riddims, (_, was, now) => {
       was is none or now is none or was?.format == now?.format
@@ -96,5 +141,61 @@ pub State is saved_state.Stored {
 
     kept_riddim = tx.keeps_rule("only an empty riddim is deleted", riddim_is_empty)
     proved require kept_riddim
+
+    is_supplied = takes.all_changes(before.takes, (_, _, now) => {
+      chosen = now else return true
+      after.supplies(chosen.riddim, chosen.clip)
+    })
+
+    tx.guard_rule("a take lies within recordings of its riddim", is_supplied)
+
+    is_unused = recordings.all_changes(before.recordings, (id, _, now) => {
+      now is not none or takes.count_by(it => it.recording, id) == 0
+    })
+
+    kept_unused = tx.keeps_rule("only an unused recording is deleted", is_unused)
+    proved require kept_unused
+
+    has_layer = takes.all_changes(before.takes, (_, was, now) => {
+      chosen = now else return true
+      if was is some(earlier) {
+        return (earlier.riddim, earlier.song) == (chosen.riddim, chosen.song)
+      }
+
+      song = chosen.song else return true
+      songs.get(song)?.riddim == chosen.riddim
+    })
+
+    kept_layer = tx.keeps_rule("a take stays in its song or its backing", has_layer)
+    proved require kept_layer
+
+    song_is_empty = songs.all_changes(before.songs, (id, _, now) => {
+      now is not none or takes.count_by(it => it.song, id) == 0
+    })
+
+    // This one is only checked as each change is made.
+    tx.guard_rule("a song's takes are deleted with it", song_is_empty)
+
+    if not tx.skips_proof {
+      proved require if before.has_every_sample() { after.has_every_sample() }
+      proved require if before.has_every_sample() { is_supplied }
+    }
   }
 }
+
+// The harm that the rules are there to prevent is a take whose samples have gone. This says that
+// there's none, without relying on an index. A new store has it, and every change keeps it.
+spec fn State.has_every_sample(self) -> Bool {
+  every id: Text {
+    if @takes.row(id) is some(chosen) { @stores(chosen.riddim, chosen.clip) }
+  }
+}
+
+spec fn State.stores(self, riddim: Str, clip: Clip) -> Bool {
+  @recordings.row(clip.recording) is some(recording)
+    and recording.riddim == riddim
+    and recording.span.from <= clip.span.from
+    and clip.span.to <= recording.span.to
+}
+
+pub proof fn new_state_has_every_sample() { claim State {}.has_every_sample() }

@@ -14,12 +14,24 @@ fn recording_in(riddim: Str, samples: Str = "aabbccdd") -> Recording {
   }
 }
 
+fn vocal(recording: Str, from: timeline.Position = 2) -> Take {
+  Take {
+    riddim: "stalag",
+    song: "alarm",
+    track: "vocal",
+    rank: 1,
+    clip: Clip { recording, span: Span { from, to: 6 } },
+  }
+}
+
 fn studio() -> State {
   var state = State {}
   state.riddims.insert("stalag", Riddim { name: "Stalag", format: mono })
   state.recordings.insert("spare", recording_in("stalag"))
   state.riddims.insert("answer", Riddim { name: "Answer", format: mono })
   state.songs.insert("alarm", Song { riddim: "stalag", name: "Ring the Alarm" })
+  state.recordings.insert("used", recording_in("stalag"))
+  state.takes.insert("lead", vocal("used"))
   state
 }
 
@@ -61,4 +73,34 @@ test "a song stays on its riddim" {
 test "only an empty riddim is deleted" {
   expect broken_by(state => state.riddims.remove("answer")) is none
   expect broken_by(state => state.riddims.remove("stalag")) == "only an empty riddim is deleted"
+}
+
+test "a take lies within recordings of its riddim" {
+  expect broken_by(state => state.takes.put("lead", vocal("spare", from: 3))) is none
+  bad = each(vocal("nothing"), vocal("used", from: 1), Take {
+    ..vocal("used"),
+    riddim: "answer",
+    song: none,
+  })
+
+  expect broken_by(state => state.takes.put("lead", bad))
+    == "a take lies within recordings of its riddim"
+}
+
+test "only an unused recording is deleted" {
+  expect broken_by(state => state.recordings.remove("spare")) is none
+  expect broken_by(state => state.recordings.remove("used"))
+    == "only an unused recording is deleted"
+}
+
+test "a take stays in its song or its backing" {
+  (id, bad) = each(
+    ("lead", Take { ..vocal("used"), song: none }),
+    ("new", Take { ..vocal("used"), song: "nothing" }),
+  )
+  expect broken_by(state => state.takes.put(id, bad)) == "a take stays in its song or its backing"
+}
+
+test "a song's takes are deleted with it" {
+  expect broken_by(state => state.songs.remove("alarm")) == "a song's takes are deleted with it"
 }

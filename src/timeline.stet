@@ -9,11 +9,25 @@ pub const max_punch_ins = 100
 pub type Position = Int where 0 <= it <= timeline_end
 pub type Rank = Int where 1 <= it <= max_rank
 
+const track_letters = ascii_set("abcdefghijklmnopqrstuvwxyz0123456789-_")
+
+// A track is known by its name alone, so there's only one way to spell each.
+pub type TrackName = Text
+  where 1 <= it.size <= 64 and it.skip(0, track_letters) == it.size,
+    "must be 1 to 64 of a-z, 0-9, - and _"
+
 // The samples from `from` up to but not including `to`.
 pub data Span { from: Position, to: Position } where from < to
 
 pub fn Span.size(self) -> Size { @to - @from }
 pub fn Span.contains(self, inner: Span) -> Bool { @from <= inner.from and inner.to <= @to }
+
+// The part between two ends, which default to the span's own. It's none if it would be empty, or
+// would reach outside.
+pub fn Span.part(self, from: Position?, to: Position?) -> Span? {
+  (first, upto) = (from else @from, to else @to)
+  if @from <= first < upto <= @to { Span { from: first, to: upto } } else { none }
+}
 
 // A part of a recording, in the place where it was recorded.
 pub data Clip { recording: Text, span: Span }
@@ -25,7 +39,7 @@ pub data PunchIn { id: Text, clip: Clip }
 pub data Take {
   riddim: Text,
   song: Text?,
-  track: Text,
+  track: TrackName,
   rank: Rank,
   clip: Clip,
   punch_ins: List<PunchIn> = [],

@@ -1,0 +1,161 @@
+// The routes that choose takes, for a song or for a riddim's backing.
+import error
+import json { Json }
+import server/http { Created, Reply, Request, Response }
+import server/verbs { Verbs }
+import ./access { Engineer, Producer }
+import ./paging { Page, Paging }
+import ./state { database, Layer, State }
+import ./timeline { Clip, Position, Rank, Span, Take, TrackName }
+
+// The most takes and punch-ins that one song or one backing may have. It bounds the work of
+// assembling a track.
+pub const max_clips = 5_000
+
+pub fn add_routes(edit router: http.Router<Text>) {
+  router.write("POST /riddims/:id/takes", add_to_backing)
+  router.write("POST /songs/:id/takes", add_to_song)
+  router.read("GET /riddims/:id/takes", list_backing)
+  router.read("GET /songs/:id/takes", list_song)
+  router.read("GET /takes/:id", show)
+  router.write("PUT /takes/:id/rank", set_rank)
+  router.write("DELETE /takes/:id", delete)
+}
+
+data TakeView {
+  id: Text,
+  riddim: Text,
+  song: Text?,
+  track: Text,
+  rank: Int,
+  recording: Text,
+  from: Int,
+  to: Int,
+}
+
+TakeView is Json { writes_null = true }
+
+fn TakeView.new(id: Str, chosen: Take) -> TakeView {
+  Take { riddim, song, track, rank, clip, .. } = chosen
+  TakeView {
+    id,
+    riddim,
+    song,
+    track,
+    rank,
+    recording: clip.recording,
+    from: clip.span.from,
+    to: clip.span.to,
+  }
+}
+
+data NewTake is Json {
+  track: TrackName,
+  recording: Text,
+  rank: Rank?,
+  from: Position?,
+  to: Position?,
+}
+
+fn add_to_backing(engineer: Engineer, request: Request, id: Str, new: NewTake) -> Response {
+  add(engineer, request, :backing(id), new)
+}
+
+fn add_to_song(engineer: Engineer, request: Request, id: Str, new: NewTake) -> Response {
+  add(engineer, request, :song(id), new)
+}
+
+fn add(engineer: Engineer, request: Request, layer: Layer, new: NewTake) -> Response {
+  database.write(request, engineer.caller, (state, tx) => {
+    riddim = error.found(state.riddim_of(layer))
+    chosen = Take {
+      riddim,
+      song: if layer is :song(song) { song } else { none },
+      track: new.track,
+      rank: new.rank else rank_on_top(state, layer, new.track),
+      clip: clip_of(state, riddim, new.recording, new.from, new.to),
+    }
+
+    id = tx.new_id()
+    check_room(state, layer, max_clips)
+    check_rank_is_free(state, id, chosen)
+    state.takes.insert(id, chosen)
+    Created(TakeView(id, chosen)).respond()
+  })
+}
+
+// A part of one of the riddim's recordings. An end that isn't given is the recording's own.
+fn clip_of(state: State, riddim: Str, recording: Str, from: Position?, to: Position?) -> Clip {
+  source = state.recordings.get(recording)
+  if source is not some(found) or found.riddim != riddim {
+    fail error.bad_request("This riddim has no such recording.", code: "unknown_recording")
+  }
+
+  span = found.span.part(from, to) else fail error.bad_request(
+    "from and to must be a range within the recording.",
+    code: "outside_recording",
+  )
+  Clip { recording, span }
+}
+
+fn rank_on_top(state: State, layer: Layer, track: Str) -> Rank {
+  ranks =
+    state.takes_in(layer).values().filter(other => other.track == track).map(other => other.rank)
+  highest = ranks.max() else return 1
+  Rank.of(highest + 1) else fail error.conflict("The top rank is in use.", code: "rank_taken")
+}
+
+// A tie would leave it unclear which take is heard.
+fn check_rank_is_free(state: State, id: Str, chosen: Take) {
+  if state.takes.has_conflict(id, chosen) {
+    fail error.conflict("Another take on this track has that rank.", code: "rank_taken")
+  }
+}
+
+fn check_room(state: State, layer: Layer, limit: Int) {
+  var clips = 0
+  for row in state.takes_in(layer) { clips += 1 + row.value().punch_ins.size }
+  if clips >= limit {
+    fail error.conflict("There are too many takes and punch-ins here.", code: "too_many")
+  }
+}
+
+fn list_backing(_: Producer, request: Request, id: Str, paging: Paging) -> Page<TakeView> {
+  list(request, :backing(id), paging)
+}
+
+fn list_song(_: Producer, request: Request, id: Str, paging: Paging) -> Page<TakeView> {
+  list(request, :song(id), paging)
+}
+
+fn list(request: Request, layer: Layer, paging: Paging) -> Page<TakeView> {
+  database.read(request, state => {
+    _ = error.found(state.riddim_of(layer))
+    Page(
+      state.takes_in(layer).page(paging.cursor, paging.limit, (id, chosen) => TakeView(id, chosen))
+    )
+  })
+}
+
+fn show(_: Producer, id: Str) -> TakeView {
+  TakeView(id, error.found(database.state().takes.get(id)))
+}
+
+data NewRank is Json { rank: Rank }
+
+fn set_rank(engineer: Engineer, request: Request, id: Str, new: NewRank) -> Response {
+  database.write(request, engineer.caller, (state, _) => {
+    chosen = Take { ..error.found(state.takes.get(id)), rank: new.rank }
+    check_rank_is_free(state, id, chosen)
+    state.takes.put(id, chosen)
+    http.json_of(200, TakeView(id, chosen))
+  })
+}
+
+fn delete(engineer: Engineer, request: Request, id: Str) -> Response {
+  database.write(request, engineer.caller, (state, _) => {
+    _ = error.found(state.takes.get(id))
+    state.takes.remove(id)
+    http.empty(204)
+  })
+}

@@ -1,0 +1,106 @@
+import server/scenarios { TestClient }
+import ./main { hire, with_server }
+import ./recordings { record }
+import ./riddims { new_riddim }
+import ./songs { new_song }
+
+with scenarios
+
+// An engineer, and a riddim with one song. `backing` and `song` are paths.
+pub data Session { engineer: TestClient, riddim: Text, backing: Text, song: Text }
+
+pub fn Session.new() -> Session {
+  engineer = hire("tubby", :engineer)
+  riddim = new_riddim(engineer)
+  Session {
+    engineer,
+    riddim,
+    backing: "/riddims/{riddim}",
+    song: "/songs/{new_song(engineer, riddim)}",
+  }
+}
+
+pub fn Session.record(self, from: Int, samples: [u8]) -> Text {
+  record(@engineer, @riddim, from, samples)
+}
+
+// `numbers` are the optional fields: rank, from and to.
+pub fn Session.choose(
+  self,
+  layer: Str,
+  track: Str,
+  recording: Str,
+  numbers: [(Str, Int)] = [],
+) -> scenarios.Reply {
+  var body = json.object().put("track", track).put("recording", recording)
+  for (name, number) in numbers { body = body.put(name, number) }
+  @engineer.post("{layer}/takes", body.finish())
+}
+
+test "a take is all of its recording, or a part of it" {
+  with_server(() => {
+    session = Session()
+    recording = session.record(2, "aabbccdd")
+    whole = session.choose(session.backing, "bass", recording)
+    expect (whole.int_at("from"), whole.int_at("to"), whole.json_at("song")) == (2, 6, "null")
+    part = session.choose(session.song, "bass", recording, [("from", 3)])
+    expect (part.int_at("from"), part.int_at("to")) == (3, 6)
+    expect session.engineer.get("{session.backing}/takes").json_at("items") == "[{whole.body}]"
+    expect session.engineer.get("{session.song}/takes").json_at("items") == "[{part.body}]"
+
+    for (from, to) in [(1, 4), (3, 7), (4, 4), (5, 3)] {
+      refused = session.choose(session.song, "bass", recording, [("from", from), ("to", to)])
+      expect refused.text_at("error") == "outside_recording"
+    }
+  })
+}
+
+test "a take needs a plain track name, and a recording from its own riddim" {
+  with_server(() => {
+    session = Session()
+    own = session.record(0, "aa")
+    foreign = record(session.engineer, new_riddim(session.engineer), 0, "aa")
+    expect session.choose(session.song, "bass", foreign).text_at("error") == "unknown_recording"
+    expect session.choose("/songs/nothing", "bass", own).status() == 404
+    for track in ["", "Bass", "a/b"] {
+      expect session.choose(session.song, track, own).status() == 400
+    }
+  })
+}
+
+test "a new take goes on top, and no two on a track share a rank" {
+  with_server(() => {
+    session = Session()
+    (song, recording) = (session.song, session.record(0, "aa"))
+    expect session.choose(song, "vocal", recording, [("rank", 7)]).int_at("rank") == 7
+    second = session.choose(song, "vocal", recording)
+    expect second.int_at("rank") == 8
+    expect session.choose(song, "vocal", recording, [("rank", 7)]).text_at("error") == "rank_taken"
+    expect session.choose(song, "horns", recording).int_at("rank") == 1
+    expect session.choose(session.backing, "vocal", recording, [("rank", 7)]).status() == 201
+
+    path = "/takes/{second.text_at("id")}"
+    expect session.engineer.put("{path}/rank", `{"rank":7}`).text_at("error") == "rank_taken"
+    expect session.engineer.put("{path}/rank", `{"rank":1000000000}`).status() == 200
+    expect session.engineer.get(path).int_at("rank") == timeline.max_rank
+    expect session.choose(song, "vocal", recording).text_at("error") == "rank_taken"
+  })
+}
+
+test "a recording can't be deleted until its last take has gone" {
+  with_server(() => {
+    session = Session()
+    (tubby, recording) = (session.engineer, session.record(0, "aa"))
+    shared = session.choose(session.backing, "bass", recording).text_at("id")
+    own = session.choose(session.song, "bass", recording).text_at("id")
+    expect tubby.delete("/recordings/{recording}").text_at("error") == "in_use"
+
+    // A song takes its own takes with it, and leaves the backing.
+    expect tubby.delete(session.song).status() == 204
+    expect tubby.get("/takes/{own}").status() == 404
+    expect tubby.delete("/recordings/{recording}").text_at("error") == "in_use"
+
+    expect tubby.delete("/takes/{shared}").status() == 204
+    expect tubby.delete("/recordings/{recording}").status() == 204
+  })
+}
