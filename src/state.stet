@@ -46,9 +46,17 @@ pub data TakeIndexes {
 
 pub TakeIndexes is store.Indexes<Text, Take> {
   fn add_keys(edit self, _id: Text, chosen: Take) {
+    claim every key: Text {
+      @recording.has(key)
+        == ((old @recording).has(key)
+          or key == chosen.clip.recording
+          or chosen.punch_ins.any(punch_in => punch_in.clip.recording == key))
+    }
+
     if chosen.song is some(song) { @song.add(song) } else { @backing.add(chosen.riddim) }
     @rank.add_unique((chosen.song else chosen.riddim, chosen.track, chosen.rank))
     @recording.add(chosen.clip.recording)
+    for punch_in in chosen.punch_ins { @recording.add(punch_in.clip.recording) }
   }
 }
 
@@ -145,6 +153,7 @@ pub State is saved_state.Stored {
     is_supplied = takes.all_changes(before.takes, (_, _, now) => {
       chosen = now else return true
       after.supplies(chosen.riddim, chosen.clip)
+        and chosen.punch_ins.all(punch_in => after.supplies(chosen.riddim, punch_in.clip))
     })
 
     tx.guard_rule("a take lies within recordings of its riddim", is_supplied)
@@ -187,7 +196,10 @@ pub State is saved_state.Stored {
 // there's none, without relying on an index. A new store has it, and every change keeps it.
 spec fn State.has_every_sample(self) -> Bool {
   every id: Text {
-    if @takes.row(id) is some(chosen) { @stores(chosen.riddim, chosen.clip) }
+    if @takes.row(id) is some(chosen) {
+      @stores(chosen.riddim, chosen.clip)
+        and every punch_in in chosen.punch_ins { @stores(chosen.riddim, punch_in.clip) }
+    }
   }
 }
 

@@ -24,6 +24,10 @@ fn vocal(recording: Str, from: timeline.Position = 2) -> Take {
   }
 }
 
+fn punched(recording: Str) -> Take {
+  Take { ..vocal("used"), punch_ins: [timeline.PunchIn { id: "fix", clip: vocal(recording).clip }] }
+}
+
 fn studio() -> State {
   var state = State {}
   state.riddims.insert("stalag", Riddim { name: "Stalag", format: mono })
@@ -31,7 +35,8 @@ fn studio() -> State {
   state.riddims.insert("answer", Riddim { name: "Answer", format: mono })
   state.songs.insert("alarm", Song { riddim: "stalag", name: "Ring the Alarm" })
   state.recordings.insert("used", recording_in("stalag"))
-  state.takes.insert("lead", vocal("used"))
+  state.recordings.insert("punched", recording_in("stalag"))
+  state.takes.insert("lead", punched("punched"))
   state
 }
 
@@ -77,7 +82,7 @@ test "only an empty riddim is deleted" {
 
 test "a take lies within recordings of its riddim" {
   expect broken_by(state => state.takes.put("lead", vocal("spare", from: 3))) is none
-  bad = each(vocal("nothing"), vocal("used", from: 1), Take {
+  bad = each(vocal("nothing"), punched("nothing"), vocal("used", from: 1), Take {
     ..vocal("used"),
     riddim: "answer",
     song: none,
@@ -89,8 +94,8 @@ test "a take lies within recordings of its riddim" {
 
 test "only an unused recording is deleted" {
   expect broken_by(state => state.recordings.remove("spare")) is none
-  expect broken_by(state => state.recordings.remove("used"))
-    == "only an unused recording is deleted"
+  id = each("used", "punched")
+  expect broken_by(state => state.recordings.remove(id)) == "only an unused recording is deleted"
 }
 
 test "a take stays in its song or its backing" {

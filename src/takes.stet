@@ -1,4 +1,4 @@
-// The routes that choose takes, for a song or for a riddim's backing.
+// The routes that choose takes and mark punch-ins, for a song or for a riddim's backing.
 import error
 import json { Json }
 import server/http { Created, Reply, Request, Response }
@@ -6,7 +6,7 @@ import server/verbs { Verbs }
 import ./access { Engineer, Producer }
 import ./paging { Page, Paging }
 import ./state { database, Layer, State }
-import ./timeline { Clip, Position, Rank, Span, Take, TrackName }
+import ./timeline { Clip, Position, PunchIn, Rank, Span, Take, TrackName }
 
 // The most takes and punch-ins that one song or one backing may have. It bounds the work of
 // assembling a track.
@@ -17,9 +17,19 @@ pub fn add_routes(edit router: http.Router<Text>) {
   router.write("POST /songs/:id/takes", add_to_song)
   router.read("GET /riddims/:id/takes", list_backing)
   router.read("GET /songs/:id/takes", list_song)
+  router.read("GET /recordings/:id/takes", list_uses)
   router.read("GET /takes/:id", show)
   router.write("PUT /takes/:id/rank", set_rank)
   router.write("DELETE /takes/:id", delete)
+  router.write("POST /takes/:id/punch-ins", add_punch_in)
+  router.write("DELETE /takes/:id/punch-ins/:punch_in", delete_punch_in)
+}
+
+data PunchInView is Json { id: Text, recording: Text, from: Int, to: Int }
+
+fn PunchInView.new(punch_in: PunchIn) -> PunchInView {
+  Clip { recording, span } = punch_in.clip
+  PunchInView { id: punch_in.id, recording, from: span.from, to: span.to }
 }
 
 data TakeView {
@@ -31,12 +41,13 @@ data TakeView {
   recording: Text,
   from: Int,
   to: Int,
+  punch_ins: List<PunchInView>,
 }
 
 TakeView is Json { writes_null = true }
 
 fn TakeView.new(id: Str, chosen: Take) -> TakeView {
-  Take { riddim, song, track, rank, clip, .. } = chosen
+  Take { riddim, song, track, rank, clip, punch_ins } = chosen
   TakeView {
     id,
     riddim,
@@ -46,6 +57,7 @@ fn TakeView.new(id: Str, chosen: Take) -> TakeView {
     recording: clip.recording,
     from: clip.span.from,
     to: clip.span.to,
+    punch_ins: punch_ins.map(punch_in => PunchInView(punch_in)),
   }
 }
 
@@ -137,6 +149,15 @@ fn list(request: Request, layer: Layer, paging: Paging) -> Page<TakeView> {
   })
 }
 
+// The takes that keep a recording from being deleted.
+fn list_uses(_: Producer, request: Request, id: Str, paging: Paging) -> Page<TakeView> {
+  database.read(request, state => {
+    _ = error.found(state.recordings.get(id))
+    rows = state.takes.all_with_key(it => it.recording, id)
+    Page(rows.page(paging.cursor, paging.limit, (key, chosen) => TakeView(key, chosen)))
+  })
+}
+
 fn show(_: Producer, id: Str) -> TakeView {
   TakeView(id, error.found(database.state().takes.get(id)))
 }
@@ -156,6 +177,40 @@ fn delete(engineer: Engineer, request: Request, id: Str) -> Response {
   database.write(request, engineer.caller, (state, _) => {
     _ = error.found(state.takes.get(id))
     state.takes.remove(id)
+    http.empty(204)
+  })
+}
+
+data NewPunchIn is Json { recording: Text, from: Position?, to: Position? }
+
+fn add_punch_in(engineer: Engineer, request: Request, id: Str, new: NewPunchIn) -> Response {
+  database.write(request, engineer.caller, (state, tx) => {
+    chosen = error.found(state.takes.get(id))
+    clip = clip_of(state, chosen.riddim, new.recording, new.from, new.to)
+    if not chosen.clip.span.contains(clip.span) {
+      fail error.bad_request("A punch-in must lie within its take.", code: "outside_take")
+    }
+
+    check_room(
+      state,
+      if chosen.song is some(song) { :song(song) } else { :backing(chosen.riddim) },
+      max_clips,
+    )
+    if chosen.punch_ins.size >= timeline.max_punch_ins {
+      fail error.conflict("This take has too many punch-ins.", code: "too_many")
+    }
+
+    punch_in = PunchIn { id: tx.new_id(), clip }
+    state.takes.put(id, Take { ..chosen, punch_ins: chosen.punch_ins + [punch_in] })
+    Created(PunchInView(punch_in)).respond()
+  })
+}
+
+fn delete_punch_in(engineer: Engineer, request: Request, id: Str, punch_in: Str) -> Response {
+  database.write(request, engineer.caller, (state, _) => {
+    var chosen = error.found(state.takes.get(id))
+    _ = chosen.punch_ins.remove(error.found(chosen.punch_ins.find_where(it => it.id == punch_in)))
+    state.takes.put(id, chosen)
     http.empty(204)
   })
 }

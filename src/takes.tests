@@ -1,3 +1,4 @@
+import tasks
 import server/scenarios { TestClient }
 import ./main { hire, with_server }
 import ./recordings { record }
@@ -35,6 +36,17 @@ pub fn Session.choose(
   var body = json.object().put("track", track).put("recording", recording)
   for (name, number) in numbers { body = body.put(name, number) }
   @engineer.post("{layer}/takes", body.finish())
+}
+
+pub fn Session.punch_in(
+  self,
+  take_id: Str,
+  recording: Str,
+  numbers: [(Str, Int)] = [],
+) -> scenarios.Reply {
+  var body = json.object().put("recording", recording)
+  for (name, number) in numbers { body = body.put(name, number) }
+  @engineer.post("/takes/{take_id}/punch-ins", body.finish())
 }
 
 test "a take is all of its recording, or a part of it" {
@@ -102,5 +114,77 @@ test "a recording can't be deleted until its last take has gone" {
 
     expect tubby.delete("/takes/{shared}").status() == 204
     expect tubby.delete("/recordings/{recording}").status() == 204
+  })
+}
+
+test "a punch-in lies within both its take and its own recording" {
+  with_server(() => {
+    session = Session()
+    id = session.choose(session.song, "vocal", session.record(2, "aabbccdd")).text_at("id")
+    retake = session.record(4, "xxyyzz")
+    expect session.punch_in(id, retake).text_at("error") == "outside_take"
+    expect session.punch_in(id, retake, [("from", 3), ("to", 5)]).text_at("error")
+      == "outside_recording"
+
+    marked = session.punch_in(id, retake, [("to", 6)])
+    expect (marked.int_at("from"), marked.int_at("to")) == (4, 6)
+    expect session.engineer.get("/takes/{id}").json_at("punch_ins") == "[{marked.body}]"
+  })
+}
+
+test "a recording can't be deleted until its last punch-in has gone" {
+  with_server(() => {
+    session = Session()
+    (tubby, retake) = (session.engineer, session.record(0, "xx"))
+    id = session.choose(session.song, "vocal", session.record(0, "aabb")).text_at("id")
+    punch_ins = List.filled_by(2, _ => session.punch_in(id, retake).text_at("id"))
+    uses = tubby.get("/recordings/{retake}/takes")
+    expect uses.int_at("items.size") == 1 and uses.text_at("items.0.id") == id
+
+    for punch_in in punch_ins {
+      expect tubby.delete("/recordings/{retake}").text_at("error") == "in_use"
+      expect tubby.delete("/takes/{id}/punch-ins/{punch_in}").status() == 204
+      expect tubby.delete("/takes/{id}/punch-ins/{punch_in}").status() == 404
+    }
+
+    expect tubby.delete("/recordings/{retake}").status() == 204
+  })
+}
+
+test "a take has at most 100 punch-ins" {
+  with_server(() => {
+    session = Session()
+    recording = session.record(0, "aa")
+    id = session.choose(session.song, "vocal", recording).text_at("id")
+    for _ in 0..100 { expect session.punch_in(id, recording).status() == 201 }
+    expect session.punch_in(id, recording).text_at("error") == "too_many"
+  })
+}
+
+test "when a recording is chosen and deleted at once, only one of those succeeds" {
+  with_server(() => {
+    session = Session()
+    recording = session.record(0, "aa")
+    statuses = simulate(only: [], () => tasks.map_index(2, i => {
+      if i == 0 {
+        return session.choose(session.song, "vocal", recording).status()
+      }
+
+      session.engineer.delete("/recordings/{recording}").status()
+    }))
+
+    expect statuses == [201, 409] or statuses == [400, 204]
+  })
+}
+
+test "takes that are chosen at once each get a rank of their own" {
+  with_server(() => {
+    session = Session()
+    recording = session.record(0, "aa")
+    ranks = simulate(only: [], () => {
+      tasks.map_index(3, _ => session.choose(session.song, "vocal", recording).int_at("rank"))
+    })
+
+    expect ranks.sorted() == [1, 2, 3]
   })
 }
