@@ -16,6 +16,7 @@ import ./riddims
 import ./songs
 import ./state { database, store_options }
 import ./takes
+import ./tracks
 
 fn add_routes(edit router: http.Router<Text>) {
   accounts.add_routes(edit router)
@@ -23,6 +24,7 @@ fn add_routes(edit router: http.Router<Text>) {
   recordings.add_routes(edit router)
   songs.add_routes(edit router)
   takes.add_routes(edit router)
+  tracks.add_routes(edit router)
   router.health("/healthz", () => true)
 }
 

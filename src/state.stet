@@ -47,6 +47,15 @@ pub data TakeIndexes {
 pub TakeIndexes is store.Indexes<Text, Take> {
   fn add_keys(edit self, _id: Text, chosen: Take) {
     claim every key: Text {
+      @backing.has(key)
+        == ((old @backing).has(key) or (chosen.song is none and key == chosen.riddim))
+    }
+
+    claim every key: Text {
+      @song.has(key) == ((old @song).has(key) or chosen.song == key)
+    }
+
+    claim every key: Text {
       @recording.has(key)
         == ((old @recording).has(key)
           or key == chosen.clip.recording

@@ -1,0 +1,133 @@
+// A song as it's heard, which is its own takes over its riddim's backing. A backing alone is an
+// arrangement too.
+import codec
+import error
+import sha256 { Sha256 }
+import server/attachments
+import ./samples { Format }
+import ./state { Layer, State }
+import ./timeline { Position, Segment, Span, Take }
+
+// `take_ids` go with `takes`. `length` is the number of samples in every one of the tracks.
+pub type Arrangement {
+  pub readonly format: Format,
+  pub readonly take_ids: List<Text>,
+  pub readonly takes: List<Take>,
+  pub readonly length: Position,
+}
+  claim @take_ids.size == @takes.size
+
+  // No take is cut off, and the tracks end where the last take does.
+  claim every chosen in @takes { chosen.clip.span.to <= @length }
+  claim @length == 0 or any chosen in @takes { chosen.clip.span.to == @length }
+
+pub fn Arrangement.new(state: State, layer: Layer) -> Arrangement {
+  // It has every take of the song and of its backing, and none of another song's.
+  claim if succeeds {
+    every i in 0..result.takes.size {
+      state.takes.row(result.take_ids[i]) == result.takes[i]
+        and belongs(state, layer, result.takes[i])
+    }
+  }
+
+  claim if succeeds {
+    every id: Text {
+      if state.takes.row(id) is some(chosen) and belongs(state, layer, chosen) {
+        result.take_ids.has(id)
+      }
+    }
+  }
+
+  riddim = error.found(state.riddim_of(layer))
+  format = state.riddims.get(riddim)?.format else panic("a riddim outlasts its songs")
+  var take_ids = state.takes_in(:backing(riddim)).keys()
+  if layer is :song(_) { take_ids.append(state.takes_in(layer).keys()) }
+  takes = take_ids.map(id => state.takes.get(id) else panic("the index has just listed it"))
+  Arrangement {
+    format,
+    take_ids,
+    takes,
+    length: takes.map(chosen => chosen.clip.span.to).max() else 0,
+  }
+}
+
+spec fn belongs(state: State, layer: Layer, chosen: Take) -> Bool {
+  match layer {
+    :backing(id) => chosen.song is none and chosen.riddim == id
+    :song(id) =>
+      chosen.song == id or (chosen.song is none and state.songs.row(id)?.riddim == chosen.riddim)
+  }
+}
+
+pub fn Arrangement.track_names(self) -> List<Text> {
+  Set.of(@takes.map(chosen => chosen.track)).keys().sorted()
+}
+
+// This changes whenever a take or a punch-in does, in the song or in its backing. Recordings never
+// change, so downloads that have the same version always fit together.
+pub fn Arrangement.version(self) -> Text {
+  var hash = Sha256.new()
+  for i, chosen in @takes { hash.add("{(@take_ids[i], chosen)}\n") }
+  codec.hex(hash.digest()[..16])
+}
+
+// A track, or the part of it between `from` and `to`.
+pub fn Arrangement.segments(self, track: Str, from: Position?, to: Position?) -> List<Segment> {
+  claim succeeds
+    == (@takes.any(chosen => chosen.track == track)
+      and (from else 0) < (to else @length) <= @length)
+
+  // So all whole tracks have the same number of samples.
+  claim if succeeds { timeline.fills(result, from else 0, to else @length) }
+  claim if succeeds {
+    every segment in result {
+      every at in segment.span.from..segment.span.to {
+        timeline.is_heard(segment.source, @takes, track, at)
+      }
+    }
+  }
+
+  if not @takes.any(chosen => chosen.track == track) { fail error.not_found() }
+  window = Span { from: 0, to: @length }.part(from, to) else fail error.bad_request(
+    "from and to must be a range within the track.",
+    code: "outside_track",
+  )
+  timeline.assemble(@takes, track, window)
+}
+
+// Where a segment's samples are kept. `offset` is how many of the file's samples come before them.
+pub data Origin {
+  take_id: Text,
+  punch_in_id: Text?,
+  recording_id: Text,
+  file: attachments.File,
+  offset: Size,
+}
+
+// Returns none for silence. Pass the State that the arrangement was made from.
+pub fn Arrangement.origin(self, state: State, segment: Segment) -> Origin? {
+  claim (result is none) == (segment.source is none)
+
+  // The samples are read from the file of the take or its punch-in, and keep their place in time.
+  claim if segment.source is some(heard) and result is some(origin) {
+    base = @takes[heard.take_index]
+    clip = if heard.punch_in_index is some(index) { base.punch_ins[index].clip } else { base.clip }
+    state.recordings.row(clip.recording) is some(stored)
+      and origin.recording_id == clip.recording
+      and origin.file == stored.file
+      and stored.span.from + origin.offset == segment.span.from
+  }
+
+  source = try segment.source
+  chosen = @takes[source.take_index]
+  punch_in = source.punch_in_index.map(index => chosen.punch_ins[index])
+  recording_id = punch_in?.clip.recording else chosen.clip.recording
+  recording = state.recordings.get(recording_id) else panic("a recording outlasts its takes")
+  Origin {
+    take_id: @take_ids[source.take_index],
+    punch_in_id: punch_in?.id,
+    recording_id,
+    file: recording.file,
+    offset: segment.span.from - recording.span.from,
+  }
+}

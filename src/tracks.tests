@@ -1,0 +1,84 @@
+import server/scenarios
+import ./main { with_server }
+import ./songs { new_song }
+import ./takes { Session }
+
+with scenarios
+
+// Records a take and puts it on top of a track. Returns the take's id.
+fn Session.lay(self, layer: Str, track: Str, from: Int, samples: [u8]) -> Text {
+  @choose(layer, track, @record(from, samples)).text_at("id")
+}
+
+fn Session.tracks(self, layer: Str) -> scenarios.Reply { @engineer.get("{layer}/tracks") }
+
+test "a song has its backing's tracks and its own, and ends with the last take of either" {
+  with_server(() => {
+    session = Session()
+    other_song = "/songs/{new_song(session.engineer, session.riddim)}"
+    expect session.tracks(session.song).int_at("samples") == 0
+    _ = session.lay(session.backing, "drums", 0, "aabbcc")
+    _ = session.lay(session.song, "bass", 4, "xx")
+
+    expect session.tracks(session.song).json_at("tracks") == `["bass","drums"]`
+    expect session.tracks(session.song).int_at("samples") == 5
+    for layer in [other_song, session.backing] {
+      expect session.tracks(layer).json_at("tracks") == `["drums"]`
+      expect session.tracks(layer).int_at("samples") == 3
+      expect session.engineer.get("{layer}/tracks/bass/sources").status() == 404
+    }
+  })
+}
+
+test "the sources say where each sample is from" {
+  with_server(() => {
+    session = Session()
+    (first, retake) = (session.record(1, "aabbccdd"), session.record(0, "wwxxyyzz"))
+    chosen = session.choose(session.backing, "bass", first).text_at("id")
+    punch_in = session.punch_in(chosen, retake, [("from", 2), ("to", 3)]).text_at("id")
+
+    listed = session.engineer.get("{session.song}/tracks/bass/sources?to=4")
+    expect listed.int_at("segments.size") == 4
+    expect listed.json_at("segments.0") == `{"from":0,"to":1,"source":null}`
+    for (at, recording, marked, offset) in [
+      (1, first, "null", 0),
+      (2, retake, json.quote(punch_in), 2),
+      (3, first, "null", 2),
+    ] {
+      expect (listed.int_at("segments.{at}.from"), listed.int_at("segments.{at}.to"))
+        == (at, at + 1)
+      source = "segments.{at}.source"
+      expect listed.text_at("{source}.take") == chosen
+      expect listed.json_at("{source}.punch_in") == marked
+      expect listed.text_at("{source}.recording") == recording
+      expect listed.int_at("{source}.offset") == offset
+      expect listed.text_at("{source}.sha256")
+        == session.engineer.get("/recordings/{recording}").text_at("sha256")
+    }
+
+    for range in ["to=6", "from=5", "from=2&to=2", "from=3&to=1"] {
+      expect session.engineer.get("{session.song}/tracks/bass/sources?{range}").text_at("error")
+        == "outside_track"
+    }
+  })
+}
+
+test "a song's version follows its own takes and its backing's, and no other song's" {
+  with_server(() => {
+    session = Session()
+    var seen = Set.of([session.tracks(session.song).text_at("version")])
+    for layer in [session.song, session.backing] {
+      id = session.lay(layer, "bass", 0, "aa")
+      seen.add(session.tracks(session.song).text_at("version"))
+      expect session.engineer.put("/takes/{id}/rank", `{"rank":5}`).status() == 200
+      seen.add(session.tracks(session.song).text_at("version"))
+      expect session.punch_in(id, session.record(0, "xx")).status() == 201
+      seen.add(session.tracks(session.song).text_at("version"))
+    }
+
+    expect seen.size == 7
+    before = session.tracks(session.song).body
+    _ = session.lay("/songs/{new_song(session.engineer, session.riddim)}", "bass", 9, "zz")
+    expect session.tracks(session.song).body == before
+  })
+}
