@@ -1,4 +1,5 @@
 // The routes that serve the tracks of a song, or of a riddim's backing alone.
+import error
 import json { Json }
 import server/http { Request }
 import server/verbs { Verbs }
@@ -7,6 +8,7 @@ import ./arrangement { Arrangement }
 import ./samples { Format }
 import ./state { database, Layer }
 import ./timeline { Position }
+import ./track_file { TrackFile }
 
 pub fn add_routes(edit router: http.Router<Text>) {
   router.read(
@@ -19,6 +21,8 @@ pub fn add_routes(edit router: http.Router<Text>) {
   )
   router.read("GET /songs/:id/tracks/:track/sources", song_sources)
   router.read("GET /riddims/:id/tracks/:track/sources", backing_sources)
+  router.stream("GET /songs/:id/tracks/:track/audio", song_audio)
+  router.stream("GET /riddims/:id/tracks/:track/audio", backing_audio)
 }
 
 data TrackList is Json { version: Text, format: Format, samples: Int, tracks: List<Text> }
@@ -81,4 +85,63 @@ fn sources(request: Request, layer: Layer, track: Str, window: Window) -> Source
 
     SourceList { version: arrangement.version(), segments }
   })
+}
+
+fn song_audio(
+  _: Producer,
+  edit out: http.Stream,
+  request: Request,
+  id: Str,
+  track: Str,
+  window: Window,
+) {
+  audio(edit out, request, :song(id), track, window)
+}
+
+fn backing_audio(
+  _: Producer,
+  edit out: http.Stream,
+  request: Request,
+  id: Str,
+  track: Str,
+  window: Window,
+) {
+  audio(edit out, request, :backing(id), track, window)
+}
+
+// The file is laid out in one read, so an edit that's made during the download isn't part of it.
+fn audio(edit out: http.Stream, request: Request, layer: Layer, track: Str, window: Window) {
+  (file, version) = database.read(request, state => {
+    arrangement = Arrangement(state, layer)
+    segments = arrangement.segments(track, window.from, window.to)
+    (TrackFile.raw(state, arrangement, segments), arrangement.version())
+  })
+
+  send(edit out, request, http.download("{track}.raw", []), file, version)
+}
+
+// Every track's ETag is the arrangement's version. So If-Match gets a producer a set of tracks that
+// belong together, and If-Range keeps a resumed download from joining two versions.
+fn send(
+  edit out: http.Stream,
+  request: Request,
+  take head: http.Response,
+  file: TrackFile,
+  version: Str,
+) {
+  current = http.Version { tag: version, size: file.size }
+  response = head.header("etag", current.etag()).header("accept-ranges", "bytes")
+  match request.check_preconditions(current) {
+    :full => out.send_with(response, to => {
+      to.set_length(file.size)
+      file.write(0, file.size, chunk => to.add(chunk))
+    })
+    :partial(first, upto) => out.send_with(response, to => {
+      to.set_range(first, upto, file.size)
+      file.write(first, upto, chunk => to.add(chunk))
+    })
+    :not_modified => out.send(http.ConditionalResult.not_modified.empty_response(current))
+    :precondition_failed => fail error.new(412, "Its takes have changed.", code: "changed")
+    :unsatisfiable => fail http.range_error(file.size)
+  }
 }

@@ -1,3 +1,4 @@
+import tasks
 import server/scenarios
 import ./main { with_server }
 import ./songs { new_song }
@@ -80,5 +81,84 @@ test "a song's version follows its own takes and its backing's, and no other son
     before = session.tracks(session.song).body
     _ = session.lay("/songs/{new_song(session.engineer, session.riddim)}", "bass", 9, "zz")
     expect session.tracks(session.song).body == before
+  })
+}
+
+// The audio as text, with a dot for each zero byte.
+fn drawn(reply: scenarios.Reply) -> Text { reply.bytes().replace([0], ".").utf8_lossy() }
+
+// A bass track of "..aaxxcc..dd....", which the drums make two samples longer than its takes.
+fn Session.lay_bass(self) -> Text {
+  _ = @lay(@backing, "drums", 7, "zz")
+  chosen = @lay(@backing, "bass", 1, "aabbcc")
+  expect @punch_in(chosen, @record(1, "wwxxyy"), [("from", 2), ("to", 3)]).status() == 201
+  _ = @lay(@song, "bass", 5, "dd")
+  "{@song}/tracks/bass/audio"
+}
+
+test "every track is as long as the song, with silence in its gaps" {
+  with_server(() => {
+    session = Session()
+    (tubby, bass) = (session.engineer, session.lay_bass())
+    expect drawn(tubby.get(bass)) == "..aaxxcc..dd...."
+    expect drawn(tubby.get("{session.song}/tracks/drums/audio")) == "..............zz"
+    expect drawn(tubby.get("{session.backing}/tracks/bass/audio")) == "..aaxxcc........"
+    expect drawn(tubby.get("{bass}?from=3&to=6")) == "cc..dd"
+    expect tubby.get("{bass}?to=9").text_at("error") == "outside_track"
+    expect tubby.get("{session.song}/tracks/horns/audio").status() == 404
+  })
+}
+
+test "any range of bytes can be fetched, even one that splits a sample" {
+  with_server(() => {
+    session = Session()
+    (tubby, bass) = (session.engineer, session.lay_bass())
+    for first in 0..16 {
+      for last in first..16 {
+        reply = tubby.with_header("range", "bytes={first}-{last}").get(bass)
+        expect reply.status() == 206 and reply.header("content-range") == "bytes {first}-{last}/16"
+        expect drawn(reply) == "..aaxxcc..dd...."[first..last + 1]
+      }
+    }
+
+    expect tubby.with_header("range", "bytes=16-").get(bass).status() == 416
+    expect tubby.call("HEAD", bass, "").header("content-length") == "16"
+  })
+}
+
+test "downloads that name a version never mix it with another" {
+  with_server(() => {
+    session = Session()
+    (tubby, bass) = (session.engineer, session.lay_bass())
+    tag = json.quote(session.tracks(session.song).text_at("version"))
+    resuming = tubby.with_header("if-range", tag).with_header("range", "bytes=10-")
+    expect tubby.with_header("if-match", tag).get(bass).header("etag") == tag
+    expect tubby.with_header("if-none-match", tag).get(bass).status() == 304
+    expect drawn(resuming.get(bass)) == "dd...."
+
+    // This makes the bass longer, though it's on another track.
+    _ = session.lay(session.song, "vocal", 8, "vv")
+    expect tubby.with_header("if-match", tag).get(bass).status() == 412
+    expect drawn(resuming.get(bass)) == "..aaxxcc..dd......"
+  })
+}
+
+test "a download that races an edit is the old track or the new" {
+  with_server(() => {
+    session = Session()
+    _ = session.lay(session.song, "bass", 0, "aabbcc")
+    recording = session.record(1, "xx")
+    upper = session.choose(session.song, "bass", recording).text_at("id")
+    replies = simulate(only: [], () => tasks.map_index(2, i => {
+      if i == 0 {
+        return session.engineer.get("{session.song}/tracks/bass/audio")
+      }
+
+      expect session.engineer.delete("/takes/{upper}").status() == 204
+      session.engineer.delete("/recordings/{recording}")
+    }))
+
+    expect replies[1].status() == 204
+    expect drawn(replies[0]) is "aaxxcc" | "aabbcc"
   })
 }
