@@ -5,9 +5,10 @@ with scenarios
 
 pub const sleng_teng = `{"name":"Sleng Teng","format":{"sample_rate":48000,"encoding":"s24le"}}`
 
-// Creates a riddim whose samples have two bytes each, and returns its id.
-pub fn new_riddim(engineer: TestClient) -> Text {
-  engineer.post("/riddims", sleng_teng.replace("s24le", "s16le")).text_at("id")
+pub const two_byte_samples = `{"sample_rate":48000,"encoding":"s16le"}`
+
+pub fn new_riddim(engineer: TestClient, format: Str = two_byte_samples) -> Text {
+  engineer.post("/riddims", `{"name":"Stalag","format":` + format + "}").text_at("id")
 }
 
 test "a riddim is mono unless it says otherwise" {

@@ -2,7 +2,7 @@ import tasks
 import server/scenarios { TestClient }
 import ./main { hire, with_server }
 import ./recordings { record }
-import ./riddims { new_riddim }
+import ./riddims { new_riddim, two_byte_samples }
 import ./songs { new_song }
 
 with scenarios
@@ -10,9 +10,9 @@ with scenarios
 // An engineer, and a riddim with one song. `backing` and `song` are paths.
 pub data Session { engineer: TestClient, riddim: Text, backing: Text, song: Text }
 
-pub fn Session.new() -> Session {
+pub fn Session.new(format: Str = two_byte_samples) -> Session {
   engineer = hire("tubby", :engineer)
-  riddim = new_riddim(engineer)
+  riddim = new_riddim(engineer, format)
   Session {
     engineer,
     riddim,

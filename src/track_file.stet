@@ -4,11 +4,13 @@ import error
 import server/attachments
 import server/blobs
 import ./arrangement { Arrangement }
+import ./samples { Format }
 import ./state { database, State }
 import ./timeline { Segment }
+import ./wav
 
 // `recorded` is a recording's file, from its byte `at` on.
-type Content = zeros | recorded(file: attachments.File, at: Size)
+type Content = zeros | given(List<u8>) | recorded(file: attachments.File, at: Size)
 data Piece { size: Size, content: Content }
 
 pub type TrackFile { pieces: List<Piece>, pub readonly size: Size }
@@ -42,6 +44,16 @@ pub fn TrackFile.raw(state: State, arrangement: Arrangement, segments: [Segment]
   file
 }
 
+// The same samples as a WAV file, or none if there are too many for one.
+pub fn TrackFile.as_wav(take self, format: Format) -> TrackFile? {
+  header = try wav.header(format, @size)
+  var file = TrackFile { pieces: [], size: 0 }
+  file.append(Piece { size: header.size, content: :given(header) })
+  for piece in @pieces { file.append(piece) }
+  if @size % 2 == 1 { file.append(Piece { size: 1, content: :zeros }) }
+  file
+}
+
 fn TrackFile.append(edit self, take piece: Piece) {
   @size += piece.size
   @pieces.push(piece)
@@ -65,6 +77,7 @@ pub fn TrackFile.write(self, first: Size, upto: Size, add: fn([u8]) fails error.
 fn Piece.write(self, from: Int, to: Int, add: fn([u8]) fails error.Error) {
   match @content {
     :zeros => for at in from..to by zeros.size { add(zeros[..min(to - at, zeros.size)]) }
+    :given(bytes) => add(bytes[from..to])
     :recorded(file, at) =>
       blobs.read(database.upload_folder(), file.blob, at + from, at + to, chunk => add(chunk))
   }

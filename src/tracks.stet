@@ -87,15 +87,22 @@ fn sources(request: Request, layer: Layer, track: Str, window: Window) -> Source
   })
 }
 
+table Container | media_type: Str {
+  raw           | "application/octet-stream"
+  wav           | "audio/wav"
+}
+
+data Download is http.Query { from: Position?, to: Position?, container: Container = :raw }
+
 fn song_audio(
   _: Producer,
   edit out: http.Stream,
   request: Request,
   id: Str,
   track: Str,
-  window: Window,
+  wanted: Download,
 ) {
-  audio(edit out, request, :song(id), track, window)
+  audio(edit out, request, :song(id), track, wanted)
 }
 
 fn backing_audio(
@@ -104,20 +111,30 @@ fn backing_audio(
   request: Request,
   id: Str,
   track: Str,
-  window: Window,
+  wanted: Download,
 ) {
-  audio(edit out, request, :backing(id), track, window)
+  audio(edit out, request, :backing(id), track, wanted)
 }
 
 // The file is laid out in one read, so an edit that's made during the download isn't part of it.
-fn audio(edit out: http.Stream, request: Request, layer: Layer, track: Str, window: Window) {
+fn audio(edit out: http.Stream, request: Request, layer: Layer, track: Str, wanted: Download) {
+  Download { from, to, container } = wanted
   (file, version) = database.read(request, state => {
     arrangement = Arrangement(state, layer)
-    segments = arrangement.segments(track, window.from, window.to)
-    (TrackFile.raw(state, arrangement, segments), arrangement.version())
+    raw = TrackFile.raw(state, arrangement, arrangement.segments(track, from, to))
+    packed = match container {
+      :raw => raw
+      :wav => raw.as_wav(arrangement.format) else fail error.bad_request(
+        "A WAV file holds 4 GiB. Ask for a range, or for raw.",
+        code: "too_long_for_wav",
+      )
+    }
+
+    (packed, arrangement.version())
   })
 
-  send(edit out, request, http.download("{track}.raw", []), file, version)
+  head = http.user_file_download(container.media_type, "{track}.{container.name}", [])
+  send(edit out, request, head, file, version)
 }
 
 // Every track's ETag is the arrangement's version. So If-Match gets a producer a set of tracks that

@@ -162,3 +162,28 @@ test "a download that races an edit is the old track or the new" {
     expect drawn(replies[0]) is "aaxxcc" | "aabbcc"
   })
 }
+
+test "a WAV file has the same samples, and a byte of padding if their size is odd" {
+  with_server(() => {
+    session = Session(format: `{"sample_rate":48000,"encoding":"s24le"}`)
+    _ = session.lay(session.song, "bass", 1, "aaabbb")
+    path = "{session.song}/tracks/bass/audio?container=wav"
+    reply = session.engineer.get(path)
+    bytes = reply.bytes()
+    expect reply.header("content-type") == "audio/wav"
+    expect bytes.le32(4) == 46 and bytes.le32(40) == 9
+    expect bytes[44..].replace([0], ".") == "...aaabbb.".bytes
+    expect session.engineer.with_header("range", "bytes=38-48").get(path).bytes() == bytes[38..49]
+  })
+}
+
+test "a track that's too long for a WAV file can still be fetched in parts" {
+  with_server(() => {
+    session = Session()
+    last = timeline.timeline_end - 1
+    _ = session.lay(session.song, "bass", last, "zz")
+    path = "{session.song}/tracks/bass/audio?container=wav"
+    expect session.engineer.get(path).text_at("error") == "too_long_for_wav"
+    expect session.engineer.get("{path}&from={last}").bytes()[44..] == "zz".bytes
+  })
+}
