@@ -1,6 +1,11 @@
 // Tests of the whole server, on a simulated network, disk and clock. Each module of routes has its
 // own tests too, which use the helpers here.
+import server/access_test { Customer }
+import server/request_search
 import server/scenarios { Reply, TestClient, anonymous, as_user }
+import ./riddims { new_riddim }
+import ./songs { new_song }
+import ./takes { Session }
 
 pub fn with_server(scenario: fn()) {
   scenarios.run(main, settings: ["MANAGER_NAME=boss", "MANAGER_PASSWORD=boss password"], scenario)
@@ -24,4 +29,91 @@ pub fn hire(name: Str, role: Role) -> TestClient {
   joined = sign_up(name)
   expect give_role(logged_in("boss"), joined.text_at("id"), role).status() == 204
   as_user(name).with_login(joined)
+}
+
+// This finds the routes by itself, so it covers any that are added. The ids name nothing, since a
+// caller has to be turned away before they're looked up.
+test "a route lets in just the roles that it's meant for" with scenarios {
+  with_server(() => {
+    clients = Role.all.map(role => (role, hire(role.name, role)))
+    for (method, pattern) in scenarios.served_routes() {
+      if pattern is "/join" | "/login" | "/logout" | "/healthz" { continue }
+      least: Role = if pattern.starts_with("/members") {
+        :manager
+      } else if method == "GET" {
+        :producer
+      } else {
+        :engineer
+      }
+
+      path = pattern.replace(":", "")
+      expect anonymous().call(method, path, "").status() == 401
+      for (role, client) in clients {
+        expect (client.call(method, path, "").status() == 403) == (Int(role) < Int(least))
+      }
+    }
+  })
+}
+
+// Has a little of everything, so that each route has something to work on.
+fn set_up_customer(name: Str) -> Customer {
+  engineer = hire(name, :engineer)
+  riddim = new_riddim(engineer)
+  session = Session {
+    engineer,
+    riddim,
+    backing: "/riddims/{riddim}",
+    song: "/songs/{new_song(engineer, riddim)}",
+  }
+
+  for layer in [session.backing, session.song] {
+    chosen = session.choose(layer, "bass", session.record(0, "aabbcc")).text_at("id")
+    expect session.punch_in(chosen, session.record(1, "xx")).status() == 201
+    for view in ["sources", "audio"] {
+      expect engineer.get("{layer}/tracks/bass/{view}").status() == 200
+    }
+  }
+
+  Customer { people: [logged_in("boss"), engineer, hire("{name}-producer", :producer)] }
+}
+
+test "no sequence of requests breaks a rule" (seed: request_search.Seed) with scenarios {
+  request_search.run(with_server, seed, set_up_customer)
+}
+
+fn upload_once(session: Session) -> Reply {
+  session.engineer.with_header("idempotency-key", "upload")
+    .call_with_bytes("POST", "{session.backing}/recordings?name=bass&from=1", "aabb")
+}
+
+// This runs many times, with a crash, a power loss or a failing disk at each write in turn.
+test "whatever fails, an acknowledged upload is kept and a retry doesn't save it twice"
+    with scenarios {
+  with_server(() => {
+    session = Session()
+    first = simulate(() => upload_once(session))
+    if first.end is :status(201) {
+      expect session.engineer.get("/recordings/{first.text_at("id")}/raw").bytes() == "aabb".bytes
+    }
+
+    id = upload_once(session).text_at("id")
+    expect session.engineer.get("/recordings/{id}/raw").bytes() == "aabb".bytes
+    expect session.engineer.get("{session.backing}/recordings").int_at("items.size") == 1
+  })
+}
+
+test "whatever fails during a clear-out, a take that's left still has its samples" with scenarios {
+  with_server(() => {
+    session = Session()
+    (tubby, recording) = (session.engineer, session.record(0, "aabb"))
+    expect session.choose(session.song, "vocal", recording).status() == 201
+    simulate(() => {
+      _ = tubby.delete(session.song)
+      _ = tubby.delete("/recordings/{recording}")
+    })
+
+    if tubby.get(session.song).status() != 404 {
+      expect tubby.get("{session.song}/tracks/vocal/audio").bytes() == "aabb".bytes
+    }
+  })
 }

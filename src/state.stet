@@ -3,6 +3,7 @@ import system
 import server/attachments
 import server/saved_state { Tx }
 import server/store { InMemory, Table }
+import ./access { Role }
 import ./samples { Format }
 import ./timeline { Clip, Rank, Span, Take }
 
@@ -118,6 +119,15 @@ pub State is saved_state.Stored {
   fn rules(before: State, after: State, edit tx: Tx) {
     // A new table won't compile until it's listed here.
     State { riddims, recordings, songs, takes } = after
+
+    is_unchanged = riddims.all_changes(before.riddims, (_, _, _) => false)
+      and recordings.all_changes(before.recordings, (_, _, _) => false)
+      and songs.all_changes(before.songs, (_, _, _) => false)
+      and takes.all_changes(before.takes, (_, _, _) => false)
+    tx.guard_rule(
+      "only an engineer changes anything",
+      is_unchanged or tx.role >= Role.engineer.level,
+    )
 
     format_is_fixed = riddims.all_changes(before.riddims, (_, was, now) => {
       was is none or now is none or was?.format == now?.format

@@ -41,9 +41,9 @@ fn studio() -> State {
 }
 
 // The name of the rule that this edit of `studio` breaks, if any.
-fn broken_by(make_edit: fn(edit State)) -> Text? {
+fn broken_by(make_edit: fn(edit State), role: Role = :engineer) -> Text? {
   before = studio()
-  var after = copy before, tx = saved_state.fake_tx("tubby", Moment.epoch())
+  var after = copy before, tx = saved_state.fake_tx("tubby", Moment.epoch(), role.level)
   make_edit(edit after)
   saved_state.run_rules(before, after, edit tx)
   tx.broken_rule.map(failure => "{failure.text()}")
@@ -108,4 +108,19 @@ test "a take stays in its song or its backing" {
 
 test "a song's takes are deleted with it" {
   expect broken_by(state => state.songs.remove("alarm")) == "a song's takes are deleted with it"
+}
+
+test "only an engineer changes anything" {
+  changed = each(0..4)
+  broken = broken_by(
+    state => match changed {
+      0 => state.riddims.remove("answer")
+      1 => state.recordings.remove("spare")
+      2 => state.songs.insert("new", Song { riddim: "stalag", name: "Bam Bam" })
+      else => state.takes.remove("lead")
+    },
+    role: each(Role.guest, Role.producer),
+  )
+
+  expect broken == "only an engineer changes anything"
 }
