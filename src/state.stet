@@ -42,7 +42,8 @@ pub data TakeIndexes {
   backing: store.Index<Text>,
   song: store.Index<Text>,
   recording: store.Index<Text>,
-  rank: store.Index<(Text, Text, Int)>,
+  rank: store.Index<(Text, Text, Int)>,  // by layer, track and rank
+  clips: store.Index<Text>,              // counts each layer's takes and punch-ins
 }
 
 pub TakeIndexes is store.Indexes<Text, Take> {
@@ -64,7 +65,8 @@ pub TakeIndexes is store.Indexes<Text, Take> {
     }
 
     if chosen.song is some(song) { @song.add(song) } else { @backing.add(chosen.riddim) }
-    @rank.add_unique((chosen.song else chosen.riddim, chosen.track, chosen.rank))
+    @rank.add_unique((chosen.layer_id(), chosen.track, chosen.rank))
+    @clips.add_amount(chosen.layer_id(), 1 + chosen.punch_ins.size)
     @recording.add(chosen.clip.recording)
     for punch_in in chosen.punch_ins { @recording.add(punch_in.clip.recording) }
   }

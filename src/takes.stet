@@ -10,7 +10,7 @@ import ./timeline { Clip, Position, PunchIn, Rank, Span, Take, TrackName }
 
 // The most takes and punch-ins that one song or one backing may have. It bounds the work of
 // assembling a track.
-pub const max_clips = 5_000
+const max_clips = 5_000
 
 pub fn add_routes(edit router: http.Router<Text>) {
   router.write("POST /riddims/:id/takes", add_to_backing)
@@ -80,16 +80,17 @@ fn add_to_song(engineer: Engineer, request: Request, id: Str, new: NewTake) -> R
 fn add(engineer: Engineer, request: Request, layer: Layer, new: NewTake) -> Response {
   database.write(request, engineer.caller, (state, tx) => {
     riddim = error.found(state.riddim_of(layer))
+    song: Text? = if layer is :song(song_id) { song_id } else { none }
     chosen = Take {
       riddim,
-      song: if layer is :song(song) { song } else { none },
+      song,
       track: new.track,
-      rank: new.rank else rank_on_top(state, layer, new.track),
+      rank: new.rank else rank_on_top(state, song else riddim, new.track),
       clip: clip_of(state, riddim, new.recording, new.from, new.to),
     }
 
     id = tx.new_id()
-    check_room(state, layer, max_clips)
+    check_room(state, chosen.layer_id())
     check_rank_is_free(state, id, chosen)
     state.takes.insert(id, chosen)
     Created(TakeView(id, chosen)).respond()
@@ -110,10 +111,9 @@ fn clip_of(state: State, riddim: Str, recording: Str, from: Position?, to: Posit
   Clip { recording, span }
 }
 
-fn rank_on_top(state: State, layer: Layer, track: Str) -> Rank {
-  ranks =
-    state.takes_in(layer).values().filter(other => other.track == track).map(other => other.rank)
-  highest = ranks.max() else return 1
+fn rank_on_top(state: State, layer_id: Str, track: Str) -> Rank {
+  from_top = state.takes.all_by(it => it.rank).under((layer_id, track)).reversed()
+  highest = from_top.limit(1).values().first()?.rank else return 1
   Rank.of(highest + 1) else fail error.conflict("The top rank is in use.", code: "rank_taken")
 }
 
@@ -124,10 +124,8 @@ fn check_rank_is_free(state: State, id: Str, chosen: Take) {
   }
 }
 
-fn check_room(state: State, layer: Layer, limit: Int) {
-  var clips = 0
-  for row in state.takes_in(layer) { clips += 1 + row.value().punch_ins.size }
-  if clips >= limit {
+fn check_room(state: State, layer_id: Str) {
+  if state.takes.sum_by(it => it.clips, layer_id) >= max_clips {
     fail error.conflict("There are too many takes and punch-ins here.", code: "too_many")
   }
 }
@@ -191,11 +189,7 @@ fn add_punch_in(engineer: Engineer, request: Request, id: Str, new: NewPunchIn) 
       fail error.bad_request("A punch-in must lie within its take.", code: "outside_take")
     }
 
-    check_room(
-      state,
-      if chosen.song is some(song) { :song(song) } else { :backing(chosen.riddim) },
-      max_clips,
-    )
+    check_room(state, chosen.layer_id())
     if chosen.punch_ins.size >= timeline.max_punch_ins {
       fail error.conflict("This take has too many punch-ins.", code: "too_many")
     }

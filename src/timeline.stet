@@ -47,6 +47,9 @@ pub data Take {
   where punch_ins.size <= max_punch_ins,
     every punch_in in punch_ins { clip.span.contains(punch_in.clip.span) }
 
+// The id of the song that it was chosen for, or else of the riddim.
+pub fn Take.layer_id(self) -> Str { @song else @riddim }
+
 // An index into a list of takes, and into that take's punch-ins if one of those is heard.
 pub data Source { take_index: Size, punch_in_index: Size? }
 

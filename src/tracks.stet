@@ -19,10 +19,14 @@ pub fn add_routes(edit router: http.Router<Text>) {
     "GET /riddims/:id/tracks",
     (_: Producer, request: Request, id: Str) => list(request, :backing(id)),
   )
-  router.read("GET /songs/:id/tracks/:track/sources", song_sources)
-  router.read("GET /riddims/:id/tracks/:track/sources", backing_sources)
-  router.stream("GET /songs/:id/tracks/:track/audio", song_audio)
-  router.stream("GET /riddims/:id/tracks/:track/audio", backing_audio)
+
+  // A track with thousands of takes needs more than the usual 250 ms to assemble.
+  router.with(http.Options { cpu: 5s }, group => {
+    group.read("GET /songs/:id/tracks/:track/sources", song_sources)
+    group.read("GET /riddims/:id/tracks/:track/sources", backing_sources)
+    group.stream("GET /songs/:id/tracks/:track/audio", song_audio)
+    group.stream("GET /riddims/:id/tracks/:track/audio", backing_audio)
+  })
 }
 
 data TrackList is Json { version: Text, format: Format, samples: Int, tracks: List<Text> }

@@ -1,0 +1,39 @@
+#!/usr/bin/env python3
+"""The largest recording, at the far end of the longest track. It needs 4 GiB of disk.
+
+Run it in an empty folder, with the built server in PROGRAM and a free port in PORT.
+"""
+import os
+import random
+import sys
+import time
+
+sys.path.insert(0, os.path.join(os.path.dirname(__file__), "..", "test", "support"))
+from studio import Studio
+
+MIB, RECORDING_MIBS, TIMELINE_END, SAMPLE = 1 << 20, 4096, 1 << 32, 8
+SILENT_MIBS = TIMELINE_END * SAMPLE // MIB - RECORDING_MIBS
+noise = random.Random(1).randbytes(MIB - 4)
+
+
+def chunks():
+    return (number.to_bytes(4, "little") + noise for number in range(RECORDING_MIBS))
+
+
+def check_download(path, silent_mibs):
+    began = time.monotonic()
+    response, silence = studio.open("GET", path), bytes(MIB)
+    assert all(response.read(MIB) == silence for _ in range(silent_mibs))
+    assert all(response.read(MIB) == chunk for chunk in chunks())
+    assert response.read() == b""
+    print(f"{silent_mibs + RECORDING_MIBS} MiB came down in {time.monotonic() - began:.0f} s")
+
+
+with Studio() as studio:
+    backing, song = studio.new_song(sample_rate=192_000, encoding="f32le", channels=2)
+    recording = studio.record(backing, SILENT_MIBS * MIB // SAMPLE, chunks())
+    studio.choose(song, "bass", recording)
+    check_download(f"/recordings/{recording}/raw", 0)
+    check_download(f"{song}/tracks/bass/audio", SILENT_MIBS)
+    with open(f"/proc/{studio.server.pid}/status") as status:
+        print("peak memory:", next(line.split(":")[1].strip() for line in status if "VmHWM" in line))

@@ -1,0 +1,62 @@
+#!/usr/bin/env python3
+"""A five-minute song through the built server, with real sockets and files."""
+import http.client
+import io
+import os
+import random
+import sys
+import time
+import wave
+
+sys.path.insert(0, os.path.join(os.path.dirname(__file__), "support"))
+from studio import Studio
+
+RATE, SAMPLE = 48_000, 6  # 24-bit stereo
+SECOND = RATE * SAMPLE
+noise = random.Random(1).randbytes
+
+with Studio() as studio:
+    backing, song = studio.new_song(sample_rate=RATE, encoding="s24le", channels=2)
+    bass, vocal, retake = noise(300 * SECOND), noise(60 * SECOND), noise(4 * SECOND)
+    studio.choose(backing, "bass", studio.record(backing, 0, bass))
+    vocal_id = studio.record(backing, 200 * RATE, vocal)
+    take = studio.choose(song, "vocal", vocal_id)
+    punch_in = {"recording": studio.record(backing, 209 * RATE, retake), "from": 210 * RATE}
+    studio.call("POST", f"/takes/{take}/punch-ins", punch_in)
+    studio.crash_and_restart()
+
+    # Python's own WAV reader finds the same length in each track, and the samples as they were sent.
+    sung = vocal[: 10 * SECOND] + retake[SECOND:] + vocal[13 * SECOND :]
+    expected = {"bass": bass, "vocal": bytes(200 * SECOND) + sung + bytes(40 * SECOND)}
+    for track, samples in expected.items():
+        file = wave.open(io.BytesIO(studio.call("GET", f"{song}/tracks/{track}/audio?container=wav")))
+        assert file.getparams()[:4] == (2, 3, RATE, 300 * RATE)
+        assert file.readframes(300 * RATE) == samples
+
+    # A download keeps to the takes that it began with. The server can't have got past the opening
+    # silence, since nothing has been read yet.
+    download = studio.open("GET", f"{song}/tracks/vocal/audio", connection=studio.connect())
+    studio.call("DELETE", f"/takes/{take}")
+    assert download.read() == expected["vocal"]
+
+    # If one of their recordings is deleted, it breaks off, and isn't filled in with silence.
+    take = studio.choose(song, "vocal", vocal_id)
+    download = studio.open("GET", f"{song}/tracks/vocal/audio", connection=studio.connect())
+    studio.call("DELETE", f"/takes/{take}")
+    studio.call("DELETE", f"/recordings/{vocal_id}")
+
+    # The file leaves the disk a little after its row has gone.
+    deadline = time.monotonic() + 30
+    while any(
+        os.path.getsize(os.path.join(folder, name)) == len(vocal)
+        for folder, _, names in os.walk("data/blobs")
+        for name in names
+    ):
+        assert time.monotonic() < deadline, "the deleted recording is still on the disk"
+        time.sleep(0.1)
+
+    try:
+        download.read()
+        sys.exit("the download went on without its recording")
+    except http.client.IncompleteRead as cut:
+        assert cut.partial == bytes(len(cut.partial)) and len(cut.partial) <= 200 * SECOND
