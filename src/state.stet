@@ -5,7 +5,7 @@ import server/saved_state { Tx }
 import server/store { InMemory, Table }
 import ./access { Role }
 import ./samples { Format }
-import ./timeline { Clip, Rank, Span, Take }
+import ./timeline { Clip, Span, Take }
 
 pub type Name = Text where not it.is_blank() and it.char_count() <= 200
 

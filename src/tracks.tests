@@ -187,3 +187,20 @@ test "a track that's too long for a WAV file can still be fetched in parts" {
     expect session.engineer.get("{path}&from={last}").bytes()[44..] == "zz".bytes
   })
 }
+
+test "even the last punch-in that a take can have changes the version" {
+  with_server(() => {
+    session = Session()
+    (chosen, retake) = (session.lay(session.song, "bass", 0, "aa"), session.record(0, "xx"))
+    for _ in 1..timeline.max_punch_ins { expect session.punch_in(chosen, retake).status() == 201 }
+
+    var seen = Set.of([session.tracks(session.song).text_at("version")])
+    for _ in 0..2 {
+      last = session.punch_in(chosen, retake).text_at("id")
+      seen.add(session.tracks(session.song).text_at("version"))
+      expect session.engineer.delete("/takes/{chosen}/punch-ins/{last}").status() == 204
+    }
+
+    expect seen.size == 3
+  })
+}
