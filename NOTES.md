@@ -20,3 +20,25 @@
 4. A recording can't be deleted while any song still draws on it.
 5. What I choose for my song never changes another song, or the backing.
 6. Only people whom the studio has let in can hear anything, and only engineers can change anything.
+
+## Other rules that a user would notice
+- One server is one studio. Everyone who's been let in shares all of its riddims.
+- A manager can change anyone's role but their own. Accounts aren't deleted: make one a guest.
+- A riddim's format never changes, and covers all of its tracks. Nothing is converted or mixed.
+- An upload has to be one or more whole samples. It isn't looked into, so a WAV header would be taken
+  for samples.
+- A recording can only be used on its own riddim, and at the position where it was uploaded.
+- A track exists while it has a take. Its name is 1 to 64 of a-z, 0-9, - and _.
+- Two takes on one track of a song or a backing can't share a rank (409). Ranks run from 1 to
+  1,000,000,000, and higher wins.
+- A punch-in has to lie within its take. Where two overlap, the later one is heard. To replace part of
+  a backing take in just one song, give that song a short take on the same track.
+- A range that's empty or runs past the song's end is refused (400), and isn't trimmed or padded.
+- A download uses the takes as they were when it began. If one of their recordings is freed and
+  deleted before it's reached, the download fails or breaks off.
+- Deleting a song deletes its takes, and no recordings. A riddim can only be deleted once it has no
+  songs and no recordings.
+- Limits: a timeline has 2^32 samples, at 8 to 768 kHz; a recording has 4 GiB, and 8 hours to arrive;
+  a riddim has 100,000 recordings; a song or a backing has 5,000 takes and punch-ins; a take has 100
+  punch-ins; a name has 200 characters. WAV can't hold more than 4 GiB, so a longer track comes raw
+  or in ranges.

@@ -2,3 +2,100 @@
 
 An HTTP service that keeps a studio's raw recordings untouched, and serves any track as one
 continuous file assembled from its chosen takes.
+
+- A **riddim** has a timeline and a sample format. Its **songs** share its **backing**.
+- A **recording** is a raw sample file, uploaded with its position on a riddim's timeline.
+- A **take** puts a recording, or a part of one, on a **track** of the backing or of one song. Where
+  takes overlap, the highest **rank** is heard. A song's takes lie over all of the backing's.
+- A **punch-in** replaces part of one take with part of another recording.
+
+Positions count samples from 0, and a range runs from `from` up to but not including `to`. A stereo
+sample has both channels.
+
+## Running it
+
+    stet build
+    MANAGER_NAME=boss MANAGER_PASSWORD='a long password' tmp/main
+
+It listens on `HOST` and `PORT` (127.0.0.1:8080), and keeps everything in the folder `DATA` (data).
+The two `MANAGER_` settings make the first account. Behind a proxy, set `HOSTS` to its public names.
+
+This session uses text for samples, two letters to each, so that you can read the result:
+
+```sh
+url=http://127.0.0.1:${PORT:-8080}
+field() { python3 -c "import json, sys; print(json.load(sys.stdin)['$1'])"; }
+token=$(curl -s $url/login --json '{"name":"boss","password":"a long password"}' | field token)
+api() { route=$1; shift; curl -s -H "Authorization: Bearer $token" "$url$route" "$@"; }
+
+riddim=$(api /riddims --json '{"name":"Stalag","format":{"sample_rate":48000,"encoding":"s16le"}}' | field id)
+song=$(api /riddims/$riddim/songs --json '{"name":"Bam Bam"}' | field id)
+record() { api "/riddims/$riddim/recordings?name=$1&from=$2" --data-binary "$3" | field id; }
+bass=$(record bass 0 b1b2b3b4b5b6); vocal=$(record vocal 1 v1v2v3v4); fix=$(record fix 2 XX)
+
+api /riddims/$riddim/takes --json '{"track":"bass","recording":"'$bass'"}' >/dev/null
+take=$(api /songs/$song/takes --json '{"track":"vocal","recording":"'$vocal'"}' | field id)
+api /takes/$take/punch-ins --json '{"recording":"'$fix'"}' >/dev/null
+
+api /songs/$song/tracks/bass/audio; echo                 # b1b2b3b4b5b6
+api /songs/$song/tracks/vocal/audio | tr '\0' .; echo    # ..v1XXv3v4..
+api /songs/$song/tracks/vocal/sources; echo              # five segments, two of them silent
+api /recordings/$fix -X DELETE | field error             # in_use
+```
+
+## Routes
+
+Anyone can `POST /join` or `POST /login` with `{name, password}`, and gets a bearer token, which
+`POST /logout` ends. A new account is a `guest`, and can do nothing until a manager gives it a role.
+A `producer` may use the GET routes, an `engineer` the others too, and only a `manager` /members.
+
+Below, LAYER is `/songs/:id`, or `/riddims/:id` for the backing alone. `?` marks an optional field.
+
+| Route | Takes, or returns |
+|-|-|
+| `GET /members`, `PUT /members/:id/role` | `{role}` |
+| `POST /riddims` | `{name, format: {sample_rate, encoding, channels?}}`. The encoding is `s16le`, `s24le`, `s32le` or `f32le`, and there are 1 or 2 channels |
+| `GET /riddims`, `GET` or `DELETE /riddims/:id` | |
+| `POST /riddims/:id/songs` | `{name}` |
+| `GET /riddims/:id/songs`, `GET` or `DELETE /songs/:id` | |
+| `POST /riddims/:id/recordings?name=…&from=…` | The body is samples in the riddim's format, with no header |
+| `GET /riddims/:id/recordings`, `GET` or `DELETE /recordings/:id` | Deleting one that's in use gets 409 |
+| `GET /recordings/:id/raw` | The file as it was uploaded |
+| `GET /recordings/:id/takes` | The takes that draw on it |
+| `POST LAYER/takes` | `{track, recording, rank?, from?, to?}`. By default it's the whole recording, on top |
+| `GET LAYER/takes`, `GET` or `DELETE /takes/:id` | |
+| `PUT /takes/:id/rank` | `{rank}` |
+| `POST /takes/:id/punch-ins` | `{recording, from?, to?}` |
+| `DELETE /takes/:id/punch-ins/:punch_in` | |
+| `GET LAYER/tracks` | `{version, format, samples, tracks}` |
+| `GET LAYER/tracks/:track/audio` | The track. Add `from` or `to` for a range, and `container=wav` for a WAV file. A `Range` header works too |
+| `GET LAYER/tracks/:track/sources` | `{version, segments: [{from, to, source}]}`, for the same `from` and `to`. A source is null for silence, or `{take, punch_in, recording, sha256, offset}`, where `offset` counts samples into the recording |
+
+Lists of members, riddims, songs, recordings and takes come as `{items, next}`, and take `limit` and
+`cursor`. Errors are `{error, message}`. To retry a write safely, send an `Idempotency-Key`.
+
+A song can be edited between two downloads. To be sure that a set of tracks belongs together, send
+its `version` with each as `If-Match: "VERSION"`, and you'll get 412 if it has changed. The version
+is also each download's ETag, so send it as `If-Range` when you resume one.
+
+## How sure we are
+
+**Proved,** for calls that return, and taking the store's word for its rows and indexes:
+- Every whole track of a song is laid out with the same number of samples, which ends where the last
+  take does. A range is laid out with exactly the samples that were asked for.
+- Each sample is assigned to the highest-ranked take that covers it, or to that take's latest
+  punch-in there, at the right place in that recording's file. It's silent only if no take covers it.
+- A song is assembled from all of its own takes and its backing's, and from no other song's. No
+  route moves a take to another song or to the backing.
+- No route alters a recording's entry, which names its file, or leaves a take or a punch-in without
+  a recording that has all of its samples.
+
+**Checked as it runs:** only an engineer's or a manager's change is saved, no two takes on a track of
+one song or backing share a rank, a song's takes go with it, and a download that isn't the length
+that it declared is broken off.
+
+**Only tested:** turning that layout into bytes, byte ranges, WAV and the JSON list of sources; that
+files stay intact on disk through crashes and power cuts; versions; who may read; and the limits.
+The tests compare the whole server with a model that paints each sample, and race its routes. The
+scripts in test/ run the built server on a five-minute song and on the most takes allowed, and
+slow/largest.py on a 4 GiB recording in a 32 GiB track.
