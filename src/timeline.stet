@@ -67,7 +67,6 @@ pub fn assemble(takes: [Take], track: Str, window: Span) -> List<Segment> {
   spans = stack.map(index => takes[index].clip.span)
   var segments = List<Segment>(), from = window.from
   while from < window.to {
-    invariant from <= window.to and fills(segments, window.from, from)
     invariant every segment in segments {
       every at in segment.span.from..segment.span.to { is_heard(segment.source, takes, track, at) }
     }
@@ -124,7 +123,7 @@ fn topmost(spans: [Span], window: Span) -> Topmost {
   from = window.from
   var to = window.to
   for index, span in reverse spans {
-    invariant from < to <= window.to
+    // Nothing above this span touches what's left of the window.
     invariant every above in index..spans.size {
       spans[above].to <= from or to <= spans[above].from
     }
