@@ -38,7 +38,7 @@
   deleted before it's reached, the download fails or breaks off.
 - Deleting a song deletes its takes, and no recordings. A riddim can only be deleted once it has no
   songs and no recordings.
-- Limits: a timeline has 2^32 samples, at 8 to 768 kHz; a recording has 4 GiB, and 8 hours to arrive;
+- Limits: a sample rate is 8 to 768 kHz; a recording has 4 GiB, and 8 hours to arrive;
   a riddim has 100,000 recordings; a song or a backing has 5,000 takes and punch-ins; a take has 100
   punch-ins; a name has 200 characters. WAV can't hold more than 4 GiB, so a longer track comes raw
   or in ranges.

@@ -19,6 +19,7 @@ sample has both channels.
 
 It listens on `HOST` and `PORT` (127.0.0.1:8080), and keeps everything in the folder `DATA` (data).
 The two `MANAGER_` settings make the first account. Behind a proxy, set `HOSTS` to its public names.
+`TIMELINE_SAMPLES` lowers the limit on where a recording may end, which is sample 2^32.
 
 This session uses text for samples, two letters to each, so that you can read the result:
 

@@ -7,8 +7,15 @@ import ./riddims { new_riddim }
 import ./songs { new_song }
 import ./takes { Session }
 
+const boss_name = "MANAGER_NAME=boss"
+const boss_password = "MANAGER_PASSWORD=boss password"
+
 pub fn with_server(scenario: fn()) {
-  scenarios.run(main, settings: ["MANAGER_NAME=boss", "MANAGER_PASSWORD=boss password"], scenario)
+  scenarios.run(main, settings: [boss_name, boss_password], scenario)
+}
+
+pub fn with_short_timeline(scenario: fn()) {
+  scenarios.run(main, settings: [boss_name, boss_password, "TIMELINE_SAMPLES=100000"], scenario)
 }
 
 pub fn sign_up(name: Str) -> Reply {
@@ -77,8 +84,9 @@ fn set_up_customer(name: Str) -> Customer {
   Customer { people: [logged_in("boss"), engineer, hire("{name}-producer", :producer)] }
 }
 
+// A simulated client keeps a whole reply in memory, so it mustn't be sent a track of gigabytes.
 test "no sequence of requests breaks a rule" (seed: request_search.Seed) with scenarios {
-  request_search.run(with_server, seed, set_up_customer)
+  request_search.run(with_short_timeline, seed, set_up_customer)
 }
 
 fn upload_once(session: Session) -> Reply {

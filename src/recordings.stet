@@ -1,6 +1,7 @@
 // The routes for raw recordings. None of them changes one once it's uploaded.
 import error
 import json { Json }
+import settings
 import server/attachments
 import server/http { Created, Reply, Request, Response }
 import server/verbs { Verbs }
@@ -12,6 +13,15 @@ import ./timeline { Position, Span }
 
 // That's two hours of 24-bit stereo at 96 kHz.
 const max_recording_bytes = 4 << 30
+
+// The operator's limit on where a recording may end. Every track is as long as its song, so one
+// mistyped position can make them all huge.
+pub data TimelineLimit { samples: Position }
+
+pub fn TimelineLimit.from_env() -> TimelineLimit {
+  longest = timeline.timeline_end
+  TimelineLimit { samples: settings.int("TIMELINE_SAMPLES", 1, longest) else longest }
+}
 
 pub fn add_routes(edit router: http.Router<Text>) {
   uploads = http.Options { max_body: max_recording_bytes, stream_body: true, time_limit: 8h }
@@ -40,6 +50,7 @@ fn RecordingView.new(id: Str, recording: Recording) -> RecordingView {
 data Upload is http.Query { name: Name, from: Position }
 
 fn upload(engineer: Engineer, edit out: http.Stream, request: Request, id: Str, given: Upload) {
+  limit = settings.Given<TimelineLimit>.get()
   attachments.receive(
     request,
     engineer.caller,
@@ -52,7 +63,7 @@ fn upload(engineer: Engineer, edit out: http.Stream, request: Request, id: Str, 
       id  // The file counts toward this riddim's quota.
     },
     (state, tx, file) => {
-      span = span_of(file.blob.size, error.found(state.riddims.get(id)).format, given.from)
+      span = span_of(file.blob.size, error.found(state.riddims.get(id)).format, given.from, limit)
       recording = Recording { riddim: id, name: given.name, span, file, uploaded_at: tx.now }
       recording_id = tx.new_id()
       state.recordings.insert(recording_id, recording)
@@ -62,13 +73,16 @@ fn upload(engineer: Engineer, edit out: http.Stream, request: Request, id: Str, 
 }
 
 // The part of the timeline that a file of `size` bytes fills, if it starts at `from`.
-fn span_of(size: Size, format: Format, from: Position) -> Span {
+fn span_of(size: Size, format: Format, from: Position, limit: TimelineLimit) -> Span {
   if size == 0 or size % format.sample_size() != 0 {
     fail error.bad_request("The file must be one or more whole samples.", code: "not_whole_samples")
   }
 
-  to = Position.of(from + size / format.sample_size())
-    else fail error.bad_request("It would run past the end of the timeline.", code: "past_the_end")
+  to = from + size / format.sample_size()
+  if to > limit.samples {
+    fail error.bad_request("It would run past the end of the timeline.", code: "past_the_end")
+  }
+
   Span { from, to }
 }
 

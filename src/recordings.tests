@@ -1,5 +1,5 @@
 import server/scenarios { kill, start, TestClient }
-import ./main { hire, with_server }
+import ./main { hire, with_server, with_short_timeline }
 import ./riddims { new_riddim }
 
 with scenarios
@@ -46,6 +46,15 @@ test "an upload has to be whole samples that fit on a riddim's timeline" {
     expect send(tubby, "nothing", 0, "aa").status() == 404
     expect tubby.get("/riddims/{riddim}/recordings").int_at("items.size") == 0
     expect send(tubby, riddim, last, "aa").status() == 201
+  })
+}
+
+test "an operator can shorten the timeline" {
+  with_short_timeline(() => {
+    tubby = hire("tubby", :engineer)
+    riddim = new_riddim(tubby)
+    expect send(tubby, riddim, 99_999, "aa").status() == 201
+    expect send(tubby, riddim, 99_999, "aabb").text_at("error") == "past_the_end"
   })
 }
 

@@ -204,3 +204,13 @@ test "even the last punch-in that a take can have changes the version" {
     expect seen.size == 3
   })
 }
+
+test "one sample that's far along the timeline makes a track of over 4 GiB" {
+  with_server(() => {
+    session = Session()
+    _ = session.lay(session.song, "bass", 2_147_483_648, "zz")
+    bass = "{session.song}/tracks/bass/audio"
+    expect session.engineer.call("HEAD", bass, "").header("content-length") == "4294967298"
+    expect drawn(session.engineer.with_header("range", "bytes=-6").get(bass)) == "....zz"
+  })
+}
