@@ -39,6 +39,6 @@
 - Deleting a song deletes its takes, and no recordings. A riddim can only be deleted once it has no
   songs and no recordings.
 - Limits: a sample rate is 8 to 768 kHz; a recording has 4 GiB, and 8 hours to arrive;
-  a riddim has 100,000 recordings; a song or a backing has 5,000 takes and punch-ins; a take has 100
+  a song or a backing has 5,000 takes and punch-ins; a take has 100
   punch-ins; a name has 200 characters. WAV can't hold more than 4 GiB, so a longer track comes raw
   or in ranges.

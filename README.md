@@ -20,6 +20,7 @@ sample has both channels.
 It listens on `HOST` and `PORT` (127.0.0.1:8080), and keeps everything in the folder `DATA` (data).
 The two `MANAGER_` settings make the first account. Behind a proxy, set `HOSTS` to its public names.
 `TIMELINE_SAMPLES` lowers the limit on where a recording may end, which is sample 2^32.
+The raw files are in DATA/recordings, outside the store, so a backup has to copy that folder too.
 
 This session uses text for samples, two letters to each, so that you can read the result:
 
@@ -73,7 +74,8 @@ Below, LAYER is `/songs/:id`, or `/riddims/:id` for the backing alone. `?` marks
 | `GET LAYER/tracks/:track/sources` | `{version, segments: [{from, to, source}]}`, for the same `from` and `to`. A source is null for silence, or `{take, punch_in, recording, sha256, offset}`, where `offset` counts samples into the recording |
 
 Lists of members, riddims, songs, recordings and takes come as `{items, next}`, and take `limit` and
-`cursor`. Errors are `{error, message}`. To retry a write safely, send an `Idempotency-Key`.
+`cursor`. Errors are `{error, message}`. To retry a write safely, send an `Idempotency-Key`. An upload
+needs none: the same file, name and position give the same recording.
 
 A song can be edited between two downloads. To be sure that a set of tracks belongs together, send
 its `version` with each as `If-Match: "VERSION"`, and you'll get 412 if it has changed. The version
@@ -88,15 +90,15 @@ is also each download's ETag, so send it as `If-Range` when you resume one.
   punch-in there, at the right place in that recording's file. It's silent only if no take covers it.
 - A song is assembled from all of its own takes and its backing's, and from no other song's. No
   route moves a take to another song or to the backing.
-- No route alters a recording's entry, which names its file, or leaves a take or a punch-in without
-  a recording that has all of its samples.
+- No route alters a recording's entry, marks its file for removal while the entry is there, or leaves
+  a take or a punch-in without a recording that has all of its samples.
 
 **Checked as it runs:** only an engineer's or a manager's change is saved, no two takes on a track of
 one song or backing share a rank, a song's takes go with it, and a download that isn't the length
 that it declared is broken off.
 
 **Only tested:** turning that layout into bytes, byte ranges, WAV and the JSON list of sources; that
-files stay intact on disk through crashes and power cuts; versions; who may read; and the limits.
+files are written, kept and removed rightly, through crashes and power cuts; versions; who may read; and the limits.
 The tests compare the whole server with a model that paints each sample, and race its routes. The
 scripts in test/ run the built server on a five-minute song and on the most takes allowed, and
 slow/largest.py on a 4 GiB recording in a 32 GiB track.

@@ -3,7 +3,6 @@
 import codec
 import error
 import sha256 { Sha256 }
-import server/attachments
 import ./samples { Format }
 import ./state { Layer, State }
 import ./timeline { Position, Segment, Span, Take }
@@ -100,7 +99,7 @@ pub data Origin {
   take_id: Text,
   punch_in_id: Text?,
   recording_id: Text,
-  file: attachments.File,
+  sha256: Text,
   offset: Size,
 }
 
@@ -114,7 +113,7 @@ pub fn Arrangement.origin(self, state: State, segment: Segment) -> Origin? {
     clip = if heard.punch_in_index is some(index) { base.punch_ins[index].clip } else { base.clip }
     state.recordings.row(clip.recording) is some(stored)
       and origin.recording_id == clip.recording
-      and origin.file == stored.file
+      and origin.sha256 == stored.sha256
       and stored.span.from + origin.offset == segment.span.from
   }
 
@@ -127,7 +126,7 @@ pub fn Arrangement.origin(self, state: State, segment: Segment) -> Origin? {
     take_id: @take_ids[source.take_index],
     punch_in_id: punch_in?.id,
     recording_id,
-    file: recording.file,
+    sha256: recording.sha256,
     offset: segment.span.from - recording.span.from,
   }
 }

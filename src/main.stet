@@ -13,8 +13,9 @@ import ./access { Role }
 import ./accounts
 import ./recordings
 import ./riddims
+import ./sample_files
 import ./songs
-import ./state { database, store_options }
+import ./state { database }
 import ./takes
 import ./tracks
 
@@ -41,9 +42,9 @@ fn main() {
 
   // Check the settings first, since opening the data may upgrade it, and that can't be undone.
   http_config.validate(host)
-  with saved_state.Store = database.open(store_options),
-      settings.Given = settings.give(timeline_limit) {
+  with saved_state.Store = database.open(), settings.Given = settings.give(timeline_limit) {
     members.add_admin_from_env("MANAGER_NAME", "MANAGER_PASSWORD", database, Role.manager.level)
+    sample_files.prepare()
     cores.each(config.core_count(port), _ => {
       http.serve(
         host,

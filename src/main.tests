@@ -107,6 +107,11 @@ test "whatever fails, an acknowledged upload is kept and a retry doesn't save it
     id = upload_once(session).text_at("id")
     expect session.engineer.get("/recordings/{id}/raw").bytes() == "aabb".bytes
     expect session.engineer.get("{session.backing}/recordings").int_at("items.size") == 1
+
+    // Any file that a failed try left behind is gone after a restart.
+    scenarios.power_loss()
+    scenarios.start([])
+    expect scenarios.count_files_containing("aabb") == 1
   })
 }
 

@@ -2,11 +2,11 @@
 import error
 import json { Json }
 import settings
-import server/attachments
 import server/http { Created, Reply, Request, Response }
 import server/verbs { Verbs }
 import ./access { Engineer, Producer }
 import ./paging { Page, Paging }
+import ./sample_files
 import ./samples { Format }
 import ./state { database, Name, Recording }
 import ./timeline { Position, Span }
@@ -43,33 +43,59 @@ data RecordingView is Json {
 }
 
 fn RecordingView.new(id: Str, recording: Recording) -> RecordingView {
-  Recording { riddim, name, span, file, uploaded_at } = recording
-  RecordingView { id, riddim, name, from: span.from, to: span.to, sha256: file.sha256, uploaded_at }
+  Recording { riddim, name, span, sha256, uploaded_at, .. } = recording
+  RecordingView { id, riddim, name, from: span.from, to: span.to, sha256, uploaded_at }
 }
 
 data Upload is http.Query { name: Name, from: Position }
 
 fn upload(engineer: Engineer, edit out: http.Stream, request: Request, id: Str, given: Upload) {
+  _ = error.found(database.state().riddims.get(id))  // Refuse this before reading gigabytes.
+  recording_id = sample_files.reserve(engineer.caller)
+  file = sample_files.receive(recording_id, request, edit out) catch e {
+    sample_files.discard(recording_id)
+    fail e
+  }
+
+  saved = save(engineer, id, given, recording_id, file) catch e {
+    // If it may have been saved, only the next start can tell.
+    if e.had_no_effect() { sample_files.discard(recording_id) }
+    fail e
+  }
+
+  if saved.id != recording_id { sample_files.discard(recording_id) }
+  out.send(Created(saved).respond())
+}
+
+// A streamed body can't have an idempotency key. So to make a retry safe, this returns the earlier
+// recording if the same file has been uploaded with the same name and position.
+fn save(
+  engineer: Engineer,
+  riddim: Str,
+  given: Upload,
+  id: Str,
+  file: sample_files.Received,
+) -> RecordingView {
   limit = settings.Given<TimelineLimit>.get()
-  attachments.receive(
-    request,
-    engineer.caller,
-    database.upload_folder(),
-    max_recording_bytes,
-    edit out,
-    database,
-    (state, _) => {
-      _ = error.found(state.riddims.get(id))
-      id  // The file counts toward this riddim's quota.
-    },
-    (state, tx, file) => {
-      span = span_of(file.blob.size, error.found(state.riddims.get(id)).format, given.from, limit)
-      recording = Recording { riddim: id, name: given.name, span, file, uploaded_at: tx.now }
-      recording_id = tx.new_id()
-      state.recordings.insert(recording_id, recording)
-      Created(RecordingView(recording_id, recording)).respond()
-    },
-  )
+  database.change(engineer.caller, (state, tx) => {
+    span = span_of(file.size, error.found(state.riddims.get(riddim)).format, given.from, limit)
+    recording = Recording {
+      riddim,
+      name: given.name,
+      span,
+      size: file.size,
+      sha256: file.sha256,
+      uploaded_at: tx.now,
+    }
+
+    if state.recordings.find(it => it.upload, recording.upload_key()) is some((first_id, first)) {
+      return RecordingView(first_id, first)
+    }
+
+    state.recordings.insert(id, recording)
+    state.loose_files.remove(id)
+    RecordingView(id, recording)
+  })
 }
 
 // The part of the timeline that a file of `size` bytes fills, if it starts at `from`.
@@ -99,19 +125,24 @@ fn show(_: Producer, id: Str) -> RecordingView {
 }
 
 fn download(_: Producer, edit out: http.Stream, request: Request, id: Str) {
-  Recording { name, file, .. } = error.found(database.state().recordings.get(id))
-  folder = database.upload_folder()
-  attachments.send(request, folder, file, "application/octet-stream", "{name}.raw", edit out)
+  Recording { name, sha256, .. } = error.found(database.state().recordings.get(id))
+  head = http.download("{name}.raw", []).header("etag", "\"{sha256}\"")
+  out.send_file(request, sample_files.open(id), head)
 }
 
 fn delete(engineer: Engineer, request: Request, id: Str) -> Response {
-  database.write(request, engineer.caller, (state, _) => {
+  response = database.write(request, engineer.caller, (state, tx) => {
     _ = error.found(state.recordings.get(id))
     if state.takes.count_by(it => it.recording, id) > 0 {
       fail error.conflict("A song or a backing still draws on this recording.", code: "in_use")
     }
 
     state.recordings.remove(id)
+    state.loose_files.put(id, tx.now)
+    tx.allow_when_full()
     http.empty(204)
   })
+
+  sample_files.discard(id)
+  response
 }

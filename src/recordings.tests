@@ -1,3 +1,4 @@
+import tasks
 import server/scenarios { kill, start, TestClient }
 import ./main { hire, with_server, with_short_timeline }
 import ./riddims { new_riddim }
@@ -65,5 +66,56 @@ test "a deleted recording is gone" {
     expect tubby.delete("/recordings/{id}").status() == 204
     expect tubby.get("/recordings/{id}/raw").status() == 404
     expect tubby.delete("/recordings/{id}").status() == 404
+  })
+}
+
+test "only the files of saved recordings stay on the disk" {
+  with_server(() => {
+    tubby = hire("tubby", :engineer)
+    riddim = new_riddim(tubby)
+    expect send(tubby, riddim, 0, "refused").status() == 400
+    expect tubby.delete("/recordings/{record(tubby, riddim, 0, "outtakes")}").status() == 204
+    expect record(tubby, riddim, 0, "keeper") == record(tubby, riddim, 0, "keeper")
+
+    expect scenarios.count_files_containing("keeper") == 1
+    for gone in ["refused", "outtakes"] { expect scenarios.count_files_containing(gone) == 0 }
+  })
+}
+
+test "an upload is a new recording unless it repeats one exactly" {
+  with_server(() => {
+    tubby = hire("tubby", :engineer)
+    riddim = new_riddim(tubby)
+    renamed = tubby.call_with_bytes("POST", "/riddims/{riddim}/recordings?name=other&from=0", "aa")
+    ids = [
+      renamed.text_at("id"),
+      record(tubby, riddim, 0, "aa"),
+      record(tubby, riddim, 1, "aa"),
+      record(tubby, riddim, 0, "bb"),
+      record(tubby, new_riddim(tubby), 0, "aa"),
+    ]
+
+    expect Set.of(ids).size == 5
+  })
+}
+
+test "when a file is uploaded twice at once, it's kept once" {
+  with_server(() => {
+    tubby = hire("tubby", :engineer)
+    riddim = new_riddim(tubby)
+    ids = simulate(only: [], () => tasks.map_index(2, _ => record(tubby, riddim, 0, "keeper")))
+    expect ids[0] == ids[1] and tubby.get("/recordings/{ids[0]}/raw").body == "keeper"
+    expect scenarios.count_files_containing("keeper") == 1
+  })
+}
+
+test "an upload to a full disk is refused" {
+  with_server(() => {
+    tubby = hire("tubby", :engineer)
+    riddim = new_riddim(tubby)
+    scenarios.set_disk_fault(:full)
+    expect send(tubby, riddim, 0, "aa").status() == 507
+    scenarios.set_disk_fault(:ok)
+    expect send(tubby, riddim, 0, "aa").status() == 201
   })
 }

@@ -1,6 +1,4 @@
 // The stored data, and the rules that every change to it has to follow.
-import system
-import server/attachments
 import server/saved_state { Tx }
 import server/store { InMemory, Table }
 import ./access { Role }
@@ -13,19 +11,31 @@ pub type Name = Text where not it.is_blank() and it.char_count() <= 200
 // sample ever has to be converted.
 pub data Riddim { name: Name, format: Format }
 
-// A raw file, and the part of its riddim's timeline that it fills.
+// A raw file of `size` bytes, and the part of its riddim's timeline that it fills.
 pub data Recording {
   riddim: Text,
   name: Name,
   span: Span,
-  file: attachments.File,
+  size: Size,
+  sha256: Text,
   uploaded_at: Moment,
 }
 
-pub data RecordingIndexes { riddim: store.Index<Text> }
+// What a repeat of its upload would have in common with it.
+pub fn Recording.upload_key(self) -> (Text, Text, Text, Int) {
+  (@riddim, @sha256, @name, @span.from)
+}
+
+pub data RecordingIndexes {
+  riddim: store.Index<Text>,
+  upload: store.Index<(Text, Text, Text, Int)>,
+}
 
 pub RecordingIndexes is store.Indexes<Text, Recording> {
-  fn add_keys(edit self, _id: Text, recording: Recording) { @riddim.add(recording.riddim) }
+  fn add_keys(edit self, _id: Text, recording: Recording) {
+    @riddim.add(recording.riddim)
+    @upload.add_unique(recording.upload_key())
+  }
 }
 
 pub data Song { riddim: Text, name: Name }
@@ -77,6 +87,7 @@ pub type State {
   pub recordings: Table<Text, Recording, InMemory, RecordingIndexes> = Table(),
   pub songs: Table<Text, Song, InMemory, SongIndexes> = Table(),
   pub takes: Table<Text, Take, InMemory, TakeIndexes> = Table(),
+  pub loose_files: Table<Text, Moment> = Table(),  // See sample_files.stet.
 }
 
 pub State is store.Tables
@@ -109,19 +120,14 @@ fn State.supplies(self, riddim: Str, clip: Clip) -> Bool {
 
 pub const database = saved_state.Database<State>.new()
 
-// Only the studio's engineers can upload, so the disk is the only limit on a riddim's bytes.
-pub const store_options: saved_state.Options = saved_state.Options {
-  files: attachments.Options { max_bytes_per_owner: system.no_limit },
-}
-
 pub State is saved_state.Stored {
   keeps_members = true
-  keeps_files = true
 
   fn rules(before: State, after: State, edit tx: Tx) {
     // A new table won't compile until it's listed here.
-    State { riddims, recordings, songs, takes } = after
+    State { riddims, recordings, songs, takes, loose_files } = after
 
+    // `loose_files` is left out, since the server tidies that by itself.
     is_unchanged = riddims.all_changes(before.riddims, (_, _, _) => false)
       and recordings.all_changes(before.recordings, (_, _, _) => false)
       and songs.all_changes(before.songs, (_, _, _) => false)
@@ -145,10 +151,22 @@ pub State is saved_state.Stored {
     kept_untouched = tx.keeps_rule("a recording never changes", is_untouched)
     proved require kept_untouched
 
+    is_held = recordings.all_changes(
+      before.recordings,
+      (id, _, now) => loose_files.has(id) == (now is none),
+    )
+      and loose_files.all_changes(
+        before.loose_files,
+        (id, _, now) => now is none or not recordings.has(id),
+      )
+
+    kept_held = tx.keeps_rule("a file is loose only while no recording holds it", is_held)
+    proved require kept_held
+
     fills_its_span = recordings.all_changes(before.recordings, (_, _, now) => {
       recording = now else return true
       riddims.get(recording.riddim) is some(riddim)
-        and recording.file.blob.size == recording.span.size() * riddim.format.sample_size()
+        and recording.size == recording.span.size() * riddim.format.sample_size()
     })
 
     kept_span = tx.keeps_rule("a recording's file has each sample of its span", fills_its_span)

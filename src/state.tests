@@ -9,7 +9,8 @@ fn recording_in(riddim: Str, samples: Str = "aabbccdd") -> Recording {
     riddim,
     name: "raw",
     span: Span { from: 2, to: 6 },
-    file: attachments.fake_file(samples),
+    size: samples.size,
+    sha256: "hash of {samples}",
     uploaded_at: Moment.epoch(),
   }
 }
@@ -40,6 +41,11 @@ fn studio() -> State {
   state
 }
 
+fn State.delete_recording(edit self, id: Str) {
+  @recordings.remove(id)
+  @loose_files.put(id, Moment.epoch())
+}
+
 // The name of the rule that this edit of `studio` breaks, if any.
 fn broken_by(make_edit: fn(edit State), role: Role = :engineer) -> Text? {
   before = studio()
@@ -60,6 +66,12 @@ test "a recording never changes" {
   moved = Recording { ..recording_in("stalag"), span: Span { from: 3, to: 7 } }
   changed = each(replaced, moved)
   expect broken_by(state => state.recordings.put("spare", changed)) == "a recording never changes"
+}
+
+test "a file is loose only while no recording holds it" {
+  rule = "a file is loose only while no recording holds it"
+  expect broken_by(state => state.loose_files.put("spare", Moment.epoch())) == rule
+  expect broken_by(state => state.recordings.remove("spare")) == rule
 }
 
 test "a recording's file has each sample of its span" {
@@ -93,9 +105,9 @@ test "a take lies within recordings of its riddim" {
 }
 
 test "only an unused recording is deleted" {
-  expect broken_by(state => state.recordings.remove("spare")) is none
+  expect broken_by(state => state.delete_recording("spare")) is none
   id = each("used", "punched")
-  expect broken_by(state => state.recordings.remove(id)) == "only an unused recording is deleted"
+  expect broken_by(state => state.delete_recording(id)) == "only an unused recording is deleted"
 }
 
 test "a take stays in its song or its backing" {
@@ -115,7 +127,7 @@ test "only an engineer changes anything" {
   broken = broken_by(
     state => match changed {
       0 => state.riddims.remove("answer")
-      1 => state.recordings.remove("spare")
+      1 => state.delete_recording("spare")
       2 => state.songs.insert("new", Song { riddim: "stalag", name: "Bam Bam" })
       else => state.takes.remove("lead")
     },

@@ -1,16 +1,15 @@
 // A track as one file. It's only a list of pieces until it's sent, so it's never on the disk or in
 // memory as a whole.
 import error
-import server/attachments
-import server/blobs
 import ./arrangement { Arrangement }
+import ./sample_files
 import ./samples { Format }
-import ./state { database, State }
+import ./state { State }
 import ./timeline { Segment }
 import ./wav
 
 // `recorded` is a recording's file, from its byte `at` on.
-type Content = zeros | given(List<u8>) | recorded(file: attachments.File, at: Size)
+type Content = zeros | given(List<u8>) | recorded(id: Text, at: Size)
 data Piece { size: Size, content: Content }
 
 pub type TrackFile { pieces: List<Piece>, pub readonly size: Size }
@@ -34,7 +33,7 @@ pub fn TrackFile.raw(state: State, arrangement: Arrangement, segments: [Segment]
     }
 
     content: Content = match arrangement.origin(state, segment) {
-      some(origin) => :recorded(origin.file, origin.offset * sample_size)
+      some(origin) => :recorded(origin.recording_id, origin.offset * sample_size)
       none => :zeros
     }
 
@@ -78,7 +77,6 @@ fn Piece.write(self, from: Int, to: Int, add: fn([u8]) fails error.Error) {
   match @content {
     :zeros => for at in from..to by zeros.size { add(zeros[..min(to - at, zeros.size)]) }
     :given(bytes) => add(bytes[from..to])
-    :recorded(file, at) =>
-      blobs.read(database.upload_folder(), file.blob, at + from, at + to, chunk => add(chunk))
+    :recorded(id, at) => sample_files.read(id, at + from, to - from, add)
   }
 }

@@ -80,7 +80,7 @@ fn sources(request: Request, layer: Layer, track: Str, window: Window) -> Source
         take_id: origin.take_id,
         punch_in: origin.punch_in_id,
         recording: origin.recording_id,
-        sha256: origin.file.sha256,
+        sha256: origin.sha256,
         offset: origin.offset,
       })
 

@@ -15,6 +15,14 @@ RATE, SAMPLE = 48_000, 6  # 24-bit stereo
 SECOND = RATE * SAMPLE
 noise = random.Random(1).randbytes
 
+
+def wait_for_files(count):
+    deadline = time.monotonic() + 30
+    while len(os.listdir("data/recordings")) != count:
+        assert time.monotonic() < deadline, f"there should be {count} files"
+        time.sleep(0.05)
+
+
 with Studio() as studio:
     backing, song = studio.new_song(sample_rate=RATE, encoding="s24le", channels=2)
     bass, vocal, retake = noise(300 * SECOND), noise(60 * SECOND), noise(4 * SECOND)
@@ -44,19 +52,18 @@ with Studio() as studio:
     download = studio.open("GET", f"{song}/tracks/vocal/audio", connection=studio.connect())
     studio.call("DELETE", f"/takes/{take}")
     studio.call("DELETE", f"/recordings/{vocal_id}")
-
-    # The file leaves the disk a little after its row has gone.
-    deadline = time.monotonic() + 30
-    while any(
-        os.path.getsize(os.path.join(folder, name)) == len(vocal)
-        for folder, _, names in os.walk("data/blobs")
-        for name in names
-    ):
-        assert time.monotonic() < deadline, "the deleted recording is still on the disk"
-        time.sleep(0.1)
-
+    assert vocal_id not in os.listdir("data/recordings")
     try:
         download.read()
         sys.exit("the download went on without its recording")
     except http.client.IncompleteRead as cut:
         assert cut.partial == bytes(len(cut.partial)) and len(cut.partial) <= 200 * SECOND
+
+    # An upload that breaks off leaves no file behind.
+    kept = len(os.listdir("data/recordings"))
+    upload = studio.connect()
+    headers = {"authorization": f"Bearer {studio.token}", "content-length": str(2 * SECOND)}
+    upload.request("POST", f"{backing}/recordings?name=cut&from=0", noise(SECOND), headers)
+    wait_for_files(kept + 1)
+    upload.close()
+    wait_for_files(kept)
