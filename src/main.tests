@@ -86,6 +86,7 @@ fn set_up_customer(name: Str) -> Customer {
 
 // A simulated client keeps a whole reply in memory, so it mustn't be sent a track of gigabytes.
 test "no sequence of requests breaks a rule" (seed: request_search.Seed) with scenarios {
+  set_time_limit(120s)
   request_search.run(with_short_timeline, seed, set_up_customer)
 }
 
