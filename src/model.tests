@@ -1,7 +1,10 @@
 // Compares the whole server with a model that paints each track one sample at a time. The model is
 // written from the spec, and calls nothing of the server's.
+import codec
+import json
+import sha256
 import sim
-import server/scenarios
+import server/scenarios { Reply }
 import ./main { with_server }
 import ./songs { new_song }
 import ./takes { Session }
@@ -10,6 +13,33 @@ type Small = Int where 0 <= it <= 5
 type Where = backing | first_song | second_song
 type Instrument = bass | vocal
 
+table Coding | bits: Int | wav_tag: Int {
+  s16le      | 16        | 1
+  s24le      | 24        | 1
+  s32le      | 32        | 1
+  f32le      | 32        | 3
+}
+
+data Sound { coding: Coding, is_stereo: Bool, is_fast: Bool }
+
+fn Sound.channels(self) -> Int {
+  if @is_stereo { 2 } else { 1 }
+}
+
+fn Sound.rate(self) -> Int {
+  if @is_fast { 96_000 } else { 44_100 }
+}
+
+fn Sound.width(self) -> Int { @coding.bits / 8 * @channels() }
+
+fn Sound.json(self) -> Text {
+  json.object()
+    .put("sample_rate", @rate())
+    .put("encoding", @coding.name)
+    .put("channels", @channels())
+    .finish()
+}
+
 // A step that names a take picks it from those that are left.
 type Step =
   | lay(place: Where, track: Instrument, rank: Small, from: Small, extra: Small)
@@ -17,27 +47,34 @@ type Step =
   | rerank(pick: Small, rank: Small)
   | remove(pick: Small)
 
-// A sample is three bytes: its recording's number, its index in that recording, and 255.
-data Laid {
-  id: Text,
-  place: Where,
-  track: Instrument,
-  rank: Int,
-  from: Int,
-  samples: List<[u8; 3]>,
+data Tape { id: Text, from: Int, bytes: List<u8> }
+
+// A take or a punch-in, which plays its tape from `from` to `to` on the timeline.
+data Part { id: Text, tape: Tape, from: Int, to: Int }
+data Laid { place: Where, track: Instrument, rank: Int, base: Part, punch_ins: List<Part> = [] }
+
+// `source` is as the list of sources should give it.
+data Sample { bytes: List<u8>, source: Text }
+
+data Model {
+  session: Session,
+  sound: Sound,
+  paths: List<Text>,
+  takes: List<Laid> = [],
+  recorded: Int = 0,
 }
 
-data Model { session: Session, paths: List<Text>, takes: List<Laid> = [], recorded: Int = 0 }
-
-fn Model.record(edit self, from: Int, size: Int) -> (Text, List<[u8; 3]>) {
+// A tape's bytes alternate between its number and a count. So no two samples are alike, and none is
+// silent.
+fn Model.record(edit self, from: Int, samples: Int) -> Tape {
   @recorded += 1
-  samples = List.filled_by(size, i => [u8(@recorded), u8(i), u8(255)])
-  (@session.record(from, samples.flat_map(sample => copy sample[..])), samples)
+  bytes = List.filled_by(samples * @sound.width(), i => u8(if i % 2 == 0 { @recorded } else { i }))
+  Tape { id: @session.record(from, bytes), from, bytes }
 }
 
 fn Model.is_tied(self, laid: Laid) -> Bool {
   @takes.any(
-    other => other.id != laid.id
+    other => other.base.id != laid.base.id
       and (other.place, other.track, other.rank) == (laid.place, laid.track, laid.rank)
   )
 }
@@ -45,98 +82,171 @@ fn Model.is_tied(self, laid: Laid) -> Bool {
 fn Model.apply(edit self, step: Step) {
   match step {
     :lay(place, track, rank, from, extra) => {
-      // The recording has a spare sample at its end, which the take leaves out.
-      (recording, samples) = @record(from, extra + 2)
-      laid = Laid { id: "", place, track, rank: rank + 1, from, samples: samples[..extra + 1] }
-      reply = @session.choose(@paths[Int(place)], track.name, recording, [
-        ("rank", laid.rank),
-        ("to", from + extra + 1),
-      ])
+      // The tape has spare samples at its ends, which the take leaves out.
+      start = from / 2
+      to = from + extra + 1
+      base = Part { id: "", tape: @record(start, to + 1 - start), from, to }
+      var laid = Laid { place, track, rank: rank + 1, base }
+      numbers = [("rank", laid.rank), ("from", from), ("to", to)]
+      reply = @session.choose(@paths[Int(place)], track.name, base.tape.id, numbers)
       expect reply.status() == if @is_tied(laid) { 409 } else { 201 }
-      if not @is_tied(laid) { @takes.push(Laid { ..laid, id: reply.text_at("id") }) }
+      if @is_tied(laid) { return }
+      laid.base.id = reply.text_at("id")
+      @takes.push(laid)
     }
     :punch(pick, skip, extra) => if not @takes.is_empty() {
       // The singer starts with the take, and is only punched in after `skip` samples.
       at = pick % @takes.size
-      from = @takes[at].from
-      (recording, samples) = @record(from, skip + extra + 1)
-      fits = samples.size <= @takes[at].samples.size
-      reply = @session.punch_in(@takes[at].id, recording, [("from", from + skip)])
-      expect reply.status() == if fits { 201 } else { 400 }
-      if fits {
-        for i in skip..samples.size { @takes[at].samples[i] = samples[i] }
+      base = @takes[at].base
+      tape = @record(base.from, skip + extra + 1)
+      (from, to) = (base.from + skip, base.from + skip + extra + 1)
+      reply = @session.punch_in(base.id, tape.id, [("from", from)])
+      expect reply.status() == if to <= base.to { 201 } else { 400 }
+      if to <= base.to {
+        @takes[at].punch_ins.push(Part { id: reply.text_at("id"), tape, from, to })
       }
     }
     :rerank(pick, rank) => if not @takes.is_empty() {
       at = pick % @takes.size
       moved = Laid { ..@takes[at], rank: rank + 1 }
-      reply = @session.engineer.put("/takes/{moved.id}/rank", "\{\"rank\":{moved.rank}}")
+      reply = @session.engineer.put("/takes/{moved.base.id}/rank", "\{\"rank\":{moved.rank}}")
       expect reply.status() == if @is_tied(moved) { 409 } else { 200 }
       if not @is_tied(moved) { @takes[at] = moved }
     }
     :remove(pick) => if not @takes.is_empty() {
       removed = @takes.remove(pick % @takes.size)
-      expect @session.engineer.delete("/takes/{removed.id}").status() == 204
+      expect @session.engineer.delete("/takes/{removed.base.id}").status() == 204
+    }
+  }
+}
+
+fn source(take_id: Str, punch_in: Str, recording: Str, hash: Str, offset: Int) -> Text {
+  "take {take_id}, punch-in {punch_in}, recording {recording}, sha256 {hash}, offset {offset}"
+}
+
+fn Model.paint_part(self, edit samples: [Sample], laid: Laid, part: Part) {
+  punch_in = if part.id == laid.base.id { "null" } else { json.quote(part.id) }
+  hash = codec.hex(sha256.sha256(part.tape.bytes))
+  for at in part.from..part.to {
+    offset = at - part.tape.from
+    samples[at] = Sample {
+      bytes: part.tape.bytes[offset * @sound.width()..][..@sound.width()],
+      source: source(laid.base.id, punch_in, part.tape.id, hash, offset),
     }
   }
 }
 
 // Returns none if there's no such track.
-fn Model.paint(self, place: Where, track: Instrument) -> List<u8>? {
+fn Model.paint(self, place: Where, track: Instrument) -> List<Sample>? {
   heard = @takes.filter(laid => laid.place == place or laid.place == :backing)
   if not heard.any(laid => laid.track == track) { return none }
-  var samples = List.filled(try heard.map(laid => laid.from + laid.samples.size).max(), [u8(0); 3])
+  silence = Sample { bytes: List.filled(@sound.width(), u8(0)), source: "silence" }
+  var samples = List.filled(try heard.map(laid => laid.base.to).max(), silence)
   for layer in [Where.backing, place] {
     for rank in 1..=6 {
       for laid in heard.filter(it => (it.place, it.track, it.rank) == (layer, track, rank)) {
-        for i, sample in laid.samples { samples[laid.from + i] = sample }
+        @paint_part(edit samples, laid, laid.base)
+        for punch_in in laid.punch_ins { @paint_part(edit samples, laid, punch_in) }
       }
     }
   }
 
-  samples.flat_map(sample => copy sample[..])
+  samples
 }
 
-// Rebuilds a track from its list of sources and the original recordings.
-fn Model.follow_sources(self, path: Str) -> List<u8> {
-  listed = @session.engineer.get("{path}/sources")
-  var bytes = List<u8>()
+// What a list of sources says of each sample, from sample `from` on.
+fn sources_in(listed: Reply, from: Int) -> List<Text> {
+  var sources = List<Text>()
   for i in 0..listed.int_at("segments.size") {
-    size = 3 * (listed.int_at("segments.{i}.to") - listed.int_at("segments.{i}.from"))
-    source = "segments.{i}.source"
-    if listed.json_at(source) == "null" {
-      bytes.grow_by(size, 0)
-    } else {
-      original = @session.engineer.get("/recordings/{listed.text_at("{source}.recording")}/raw")
-      bytes.extend(original.bytes()[3 * listed.int_at("{source}.offset")..][..size])
+    expect listed.int_at("segments.{i}.from") == from + sources.size
+    path = "segments.{i}.source"
+    for step in 0..listed.int_at("segments.{i}.to") - listed.int_at("segments.{i}.from") {
+      sources.push(
+        if listed.json_at(path) == "null" {
+          "silence"
+        } else {
+          source(
+            listed.text_at("{path}.take"),
+            listed.json_at("{path}.punch_in"),
+            listed.text_at("{path}.recording"),
+            listed.text_at("{path}.sha256"),
+            listed.int_at("{path}.offset") + step,
+          )
+        }
+      )
     }
   }
 
-  bytes
+  sources
 }
 
-fn Model.compare(self, place: Where, track: Instrument) {
+fn riff_chunk(name: Str, body: [u8]) -> List<u8> {
+  concat([name, u32(body.size).le_bytes(), body, List.filled(body.size % 2, u8(0))])
+}
+
+fn Sound.wav(self, bytes: [u8]) -> List<u8> {
+  format = concat([
+    u16(@coding.wav_tag).le_bytes(),
+    u16(@channels()).le_bytes(),
+    u32(@rate()).le_bytes(),
+    u32(@rate() * @width()).le_bytes(),
+    u16(@width()).le_bytes(),
+    u16(@coding.bits).le_bytes(),
+  ])
+
+  described = if @coding is :f32le {
+    riff_chunk("fmt ", concat([format, u16(0).le_bytes()]))
+      + riff_chunk("fact", u32(bytes.size / @width()).le_bytes())
+  } else {
+    riff_chunk("fmt ", format)
+  }
+
+  riff_chunk("RIFF", concat(["WAVE", described, riff_chunk("data", bytes)]))
+}
+
+// Any range within `0..size` that isn't empty.
+fn any_range(size: Int) -> (Int, Int) {
+  from = Sim.below(size)
+  (from, from + 1 + Sim.below(size - from))
+}
+
+// Fetches a file whole, and then a range of its bytes.
+fn Model.compare_file(self, path: Str, expected: [u8]) {
+  whole = @session.engineer.get(path)
+  expect whole.status() == 200 and whole.bytes() == expected
+  (first, upto) = any_range(expected.size)
+  part = @session.engineer.with_header("range", "bytes={first}-{upto - 1}").get(path)
+  expect part.status() == 206 and part.bytes() == expected[first..upto]
+}
+
+fn Model.compare_window(self, path: Str, query: Str, from: Int, samples: [Sample]) {
+  bytes = samples.flat_map(sample => copy sample.bytes)
+  @compare_file("{path}/audio?{query}", bytes)
+  @compare_file("{path}/audio?container=wav&{query}", @sound.wav(bytes))
+  expect sources_in(@session.engineer.get("{path}/sources?{query}"), from)
+    == samples.map(sample => copy sample.source)
+}
+
+fn Model.compare_track(self, place: Where, track: Instrument) {
   path = "{@paths[Int(place)]}/tracks/{track.name}"
-  whole = @session.engineer.get("{path}/audio")
-  expected = @paint(place, track) else {
-    expect whole.status() == 404
+  samples = @paint(place, track) else {
+    expect @session.engineer.get("{path}/audio").status() == 404
     return
   }
 
-  expect whole.bytes() == expected
-  expect @follow_sources(path) == expected
-  from = Sim.below(expected.size / 3)
-  to = from + 1 + Sim.below(expected.size / 3 - from)
-  expect @session.engineer.get("{path}/audio?from={from}&to={to}").bytes()
-    == expected[3 * from..3 * to]
+  listed = @session.engineer.get("{@paths[Int(place)]}/tracks")
+  expect listed.int_at("samples") == samples.size and listed.json_at("format") == @sound.json()
+  @compare_window(path, "", 0, samples)
+  (from, to) = any_range(samples.size)
+  @compare_window(path, "from={from}&to={to}", from, samples[from..to])
 }
 
-test "every track is what the model paints" (steps: [Step; 16]) with scenarios {
+test "every track is what the model paints" (sound: Sound, steps: [Step; 16]) with scenarios {
   set_time_limit(5m)
   with_server(() => {
-    session = Session(format: `{"sample_rate":48000,"encoding":"s24le"}`)
+    session = Session(format: sound.json())
     second_song = "/songs/{new_song(session.engineer, session.riddim)}"
-    var model = Model { session, paths: [session.backing, session.song, second_song] }
+    var model = Model { session, sound, paths: [session.backing, session.song, second_song] }
     for step in steps { model.apply(step) }
 
     // Whatever the server lets go of, no track may miss it.
@@ -147,7 +257,7 @@ test "every track is what the model paints" (steps: [Step; 16]) with scenarios {
     }
 
     for place in Where.all {
-      for track in Instrument.all { model.compare(place, track) }
+      for track in Instrument.all { model.compare_track(place, track) }
     }
   })
 }
