@@ -40,12 +40,17 @@ fn Sound.json(self) -> Text {
     .finish()
 }
 
-// A step that names a take picks it from those that are left.
+// A step that names a take, a punch-in or a tape picks it from those that are left.
 type Step =
   | lay(place: Where, track: Instrument, rank: Small, from: Small, extra: Small)
+  | reuse(place: Where, track: Instrument, rank: Small, pick: Small)
   | punch(pick: Small, skip: Small, extra: Small)
+  | unpunch(pick: Small, which: Small)
   | rerank(pick: Small, rank: Small)
   | remove(pick: Small)
+  | start_song_again(is_first: Bool)
+  | erase(pick: Small)
+  | power_cut
 
 data Tape { id: Text, from: Int, bytes: List<u8> }
 
@@ -61,6 +66,7 @@ data Model {
   sound: Sound,
   paths: List<Text>,
   takes: List<Laid> = [],
+  tapes: List<Tape> = [],
   recorded: Int = 0,
 }
 
@@ -69,7 +75,9 @@ data Model {
 fn Model.record(edit self, from: Int, samples: Int) -> Tape {
   @recorded += 1
   bytes = List.filled_by(samples * @sound.width(), i => u8(if i % 2 == 0 { @recorded } else { i }))
-  Tape { id: @session.record(from, bytes), from, bytes }
+  tape = Tape { id: @session.record(from, bytes), from, bytes }
+  @tapes.push(tape)
+  tape
 }
 
 fn Model.is_tied(self, laid: Laid) -> Bool {
@@ -79,20 +87,46 @@ fn Model.is_tied(self, laid: Laid) -> Bool {
   )
 }
 
+fn Model.choose(edit self, place: Where, track: Instrument, rank: Int, base: Part) {
+  var laid = Laid { place, track, rank, base }
+  numbers = [("rank", rank), ("from", base.from), ("to", base.to)]
+  reply = @session.choose(@paths[Int(place)], track.name, base.tape.id, numbers)
+  expect reply.status() == if @is_tied(laid) { 409 } else { 201 }
+  if @is_tied(laid) { return }
+  laid.base.id = reply.text_at("id")
+  @takes.push(laid)
+}
+
+// A tape is deleted if no take or punch-in draws on it, and otherwise stays as it was uploaded.
+fn Model.erase(edit self, tape: Tape) {
+  users = @takes.filter(laid => {
+    laid.base.tape.id == tape.id or laid.punch_ins.any(part => part.tape.id == tape.id)
+  })
+
+  (tubby, path) = (@session.engineer, "/recordings/{tape.id}")
+  expect fields_in(tubby.get("{path}/takes"), "items", "id") == users.map(laid => copy laid.base.id)
+  if users.is_empty() {
+    expect tubby.delete(path).status() == 204
+    expect tubby.get("{path}/raw").status() == 404
+    @tapes.retain(other => other.id != tape.id)
+  } else {
+    expect tubby.delete(path).status() == 409
+    @compare_file("{path}/raw", tape.bytes)
+  }
+}
+
 fn Model.apply(edit self, step: Step) {
   match step {
     :lay(place, track, rank, from, extra) => {
       // The tape has spare samples at its ends, which the take leaves out.
-      start = from / 2
-      to = from + extra + 1
-      base = Part { id: "", tape: @record(start, to + 1 - start), from, to }
-      var laid = Laid { place, track, rank: rank + 1, base }
-      numbers = [("rank", laid.rank), ("from", from), ("to", to)]
-      reply = @session.choose(@paths[Int(place)], track.name, base.tape.id, numbers)
-      expect reply.status() == if @is_tied(laid) { 409 } else { 201 }
-      if @is_tied(laid) { return }
-      laid.base.id = reply.text_at("id")
-      @takes.push(laid)
+      (start, to) = (from / 2, from + extra + 1)
+      tape = @record(start, to + 1 - start)
+      @choose(place, track, rank + 1, Part { id: "", tape, from, to })
+    }
+    :reuse(place, track, rank, pick) => if not @tapes.is_empty() {
+      tape = @tapes[pick % @tapes.size]
+      to = tape.from + tape.bytes.size / @sound.width()
+      @choose(place, track, rank + 1, Part { id: "", tape, from: tape.from, to })
     }
     :punch(pick, skip, extra) => if not @takes.is_empty() {
       // The singer starts with the take, and is only punched in after `skip` samples.
@@ -106,6 +140,14 @@ fn Model.apply(edit self, step: Step) {
         @takes[at].punch_ins.push(Part { id: reply.text_at("id"), tape, from, to })
       }
     }
+    :unpunch(pick, which) => {
+      punched = @takes.filter(laid => not laid.punch_ins.is_empty())
+      if punched.is_empty() { return }
+      Laid { base, punch_ins, .. } = punched[pick % punched.size]
+      id = punch_ins[which % punch_ins.size].id
+      expect @session.engineer.delete("/takes/{base.id}/punch-ins/{id}").status() == 204
+      for edit laid in @takes { laid.punch_ins.retain(part => part.id != id) }
+    }
     :rerank(pick, rank) => if not @takes.is_empty() {
       at = pick % @takes.size
       moved = Laid { ..@takes[at], rank: rank + 1 }
@@ -116,6 +158,17 @@ fn Model.apply(edit self, step: Step) {
     :remove(pick) => if not @takes.is_empty() {
       removed = @takes.remove(pick % @takes.size)
       expect @session.engineer.delete("/takes/{removed.base.id}").status() == 204
+    }
+    :start_song_again(is_first) => {
+      place: Where = if is_first { :first_song } else { :second_song }
+      expect @session.engineer.delete(@paths[Int(place)]).status() == 204
+      @takes.retain(laid => laid.place != place)
+      @paths[Int(place)] = "/songs/{new_song(@session.engineer, @session.riddim)}"
+    }
+    :erase(pick) => if not @tapes.is_empty() { @erase(@tapes[pick % @tapes.size]) }
+    :power_cut => {
+      scenarios.power_loss()
+      scenarios.start([])
     }
   }
 }
@@ -241,23 +294,61 @@ fn Model.compare_track(self, place: Where, track: Instrument) {
   @compare_window(path, "from={from}&to={to}", from, samples[from..to])
 }
 
-test "every track is what the model paints" (sound: Sound, steps: [Step; 16]) with scenarios {
-  set_time_limit(5m)
+// One field of each item of a list.
+fn fields_in(reply: Reply, list: Str, field: Str) -> List<Text> {
+  List.filled_by(reply.int_at("{list}.size"), i => reply.text_at("{list}.{i}.{field}"))
+}
+
+// This sees a stray change even to a take that's buried, or that a later step removes.
+fn Model.compare_takes(self, place: Where) {
+  listed = @session.engineer.get("{@paths[Int(place)]}/takes")
+  own = @takes.filter(laid => laid.place == place)
+  expect fields_in(listed, "items", "id") == own.map(laid => copy laid.base.id)
+  for i, laid in own {
+    expect listed.int_at("items.{i}.rank") == laid.rank
+    expect fields_in(listed, "items.{i}.punch_ins", "id")
+      == laid.punch_ins.map(part => copy part.id)
+  }
+}
+
+fn play(sound: Sound, steps: [Step]) {
   with_server(() => {
     session = Session(format: sound.json())
     second_song = "/songs/{new_song(session.engineer, session.riddim)}"
     var model = Model { session, sound, paths: [session.backing, session.song, second_song] }
-    for step in steps { model.apply(step) }
-
-    // Whatever the server lets go of, no track may miss it.
-    recordings = session.engineer.get("{session.backing}/recordings")
-    for i in 0..recordings.int_at("items.size") {
-      deleted = session.engineer.delete("/recordings/{recordings.text_at("items.{i}.id")}")
-      expect deleted.status() is 204 | 409
+    for step in steps {
+      model.apply(step)
+      for place in Where.all { model.compare_takes(place) }
     }
 
+    // Whatever the server lets go of, no track may miss it.
+    for tape in copy model.tapes { model.erase(tape) }
     for place in Where.all {
       for track in Instrument.all { model.compare_track(place, track) }
     }
   })
+}
+
+test "every track is what the model paints" (sound: Sound, steps: [Step; 32]) with scenarios {
+  set_time_limit(5m)
+  play(sound, steps)
+}
+
+// Generated steps seldom pile this much on one track.
+test "a busy track is what the model paints, in every format" with scenarios {
+  sound = Sound { coding: each(Coding.all), is_stereo: each(false, true), is_fast: false }
+  play(sound, [
+    :lay(place: :backing, track: :bass, rank: 1, from: 2, extra: 5),
+    :punch(pick: 0, skip: 0, extra: 1),
+    :punch(pick: 0, skip: 1, extra: 3),
+    :punch(pick: 0, skip: 2, extra: 0),
+    :punch(pick: 0, skip: 4, extra: 0),
+    :unpunch(pick: 0, which: 0),
+    :lay(place: :backing, track: :bass, rank: 0, from: 5, extra: 5),
+    :lay(place: :first_song, track: :bass, rank: 0, from: 5, extra: 0),
+    :reuse(place: :second_song, track: :vocal, rank: 0, pick: 1),
+    :erase(pick: 1),
+    :start_song_again(is_first: false),
+    :power_cut,
+  ])
 }
