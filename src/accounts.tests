@@ -1,7 +1,7 @@
 import tasks
 import server/scenarios { anonymous, as_user }
 import ./main { give_role, hire, sign_up, logged_in, with_server }
-import ./riddims { sleng_teng }
+import ./riddims { new_riddim, sleng_teng }
 
 with scenarios
 
@@ -39,5 +39,30 @@ test "when two managers demote each other at once, one is left" {
     })
 
     expect managers.count(manager => manager.get("/members").status() == 200) == 1
+  })
+}
+
+test "an upload isn't saved if its engineer is demoted before it has arrived" {
+  with_server(() => {
+    (boss, tubby) = (logged_in("boss"), hire("tubby", :engineer))
+    (id, path) =
+      (boss.get("/members").text_at("items.1.id"), "/riddims/{new_riddim(boss)}/recordings")
+
+    // A short one is refused as it's saved. A long one is cut off when the library next looks at
+    // who is sending it, which it reports as a 504.
+    (duration, status) = each((4s, 403), (50s, 504))
+    replies = tasks.map_index(2, i => {
+      if i == 0 {
+        return tubby.with_slow_body(duration)
+          .call_with_bytes("POST", "{path}?name=a&from=0", "late")
+      }
+
+      scenarios.wait(2s)
+      give_role(boss, id, :producer)
+    })
+
+    expect replies[1].status() == 204 and replies[0].status() == status
+    expect boss.get(path).int_at("items.size") == 0
+    expect scenarios.count_files_containing("late") == 0
   })
 }

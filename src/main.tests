@@ -3,6 +3,8 @@
 import server/access_test { Customer }
 import server/request_search
 import server/scenarios { Reply, TestClient, anonymous, as_user }
+import server/two_worlds
+import ./recordings { record }
 import ./riddims { new_riddim }
 import ./songs { new_song }
 import ./takes { Session }
@@ -59,6 +61,19 @@ test "a route lets in just the roles that it's meant for" with scenarios {
         expect (client.call(method, path, "").status() == 403) == (Int(role) < Int(least))
       }
     }
+  })
+}
+
+// This finds the routes by itself too, and compares every byte that the outsiders are sent.
+test "someone who hasn't been let in can't tell what the studio holds" with scenarios {
+  two_worlds.run(with_server, worlds => {
+    session = Session()
+    outsiders = [hire("visitor", :guest), anonymous()]
+    _ = worlds.secretly(owner: session.engineer, outsiders: outsiders, () => {
+      riddim = new_riddim(session.engineer)
+      song = "/songs/{new_song(session.engineer, riddim)}"
+      session.choose(song, "vocal", record(session.engineer, riddim, 0, "dubplate"))
+    })
   })
 }
 
