@@ -5,11 +5,13 @@ import settings
 import server/http { Created, Reply, Request, Response }
 import server/verbs { Verbs }
 import ./access { Engineer, Producer }
+import ./downloads
 import ./paging { Page, Paging }
 import ./sample_files
 import ./samples { Format }
 import ./state { database, Name, Recording }
 import ./timeline { Position, Span }
+import ./track_file { TrackFile }
 
 // That's two hours of 24-bit stereo at 96 kHz.
 const max_recording_bytes = 4 << 30
@@ -125,9 +127,10 @@ fn show(_: Producer, id: Str) -> RecordingView {
 }
 
 fn download(_: Producer, edit out: http.Stream, request: Request, id: Str) {
-  Recording { name, sha256, .. } = error.found(database.state().recordings.get(id))
-  head = http.download("{name}.raw", []).header("etag", "\"{sha256}\"")
-  out.send_file(request, sample_files.open(id), head)
+  Recording { name, size, sha256, .. } = error.found(database.state().recordings.get(id))
+  head = http.download("{name}.raw", [])
+  stale = error.new(412, "the version doesn't match", code: "bad_condition")
+  downloads.send(edit out, request, head, TrackFile.of_recording(id, size), sha256, stale)
 }
 
 fn delete(engineer: Engineer, request: Request, id: Str) -> Response {

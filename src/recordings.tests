@@ -35,6 +35,28 @@ test "a recording comes back byte for byte, even after a crash" {
   })
 }
 
+test "a recording's ETag is its sha256" {
+  with_server(() => {
+    tubby = hire("tubby", :engineer)
+    path = "/recordings/{record(tubby, new_riddim(tubby), 0, "aabb")}"
+    tag = tubby.get(path).json_at("sha256")
+    expect tubby.with_header("if-match", tag).get("{path}/raw").header("etag") == tag
+    expect tubby.with_header("if-none-match", tag).get("{path}/raw").status() == 304
+    expect tubby.with_header("if-match", `"other"`).get("{path}/raw").status() == 412
+    expect tubby.with_header("range", "bytes=4-").get("{path}/raw").status() == 416
+  })
+}
+
+test "a recording whose file has been cut short isn't sent" {
+  with_server(() => {
+    tubby = hire("tubby", :engineer)
+    id = record(tubby, new_riddim(tubby), 0, "aabb")
+    expect scenarios.read_file("data/recordings/{id}") == "aabb"
+    scenarios.write_file("data/recordings/{id}", "aa")
+    expect tubby.get("/recordings/{id}/raw").status() == 500
+  })
+}
+
 test "an upload has to be whole samples that fit on a riddim's timeline" {
   with_server(() => {
     tubby = hire("tubby", :engineer)

@@ -63,7 +63,7 @@ pub fn discard(id: Str) {
   }
 }
 
-pub fn open(id: Str) -> io.File {
+fn open(id: Str) -> io.File {
   io.open(path_of(id)) catch e {
     if e.reason is :missing and not database.state().recordings.has(id) {
       fail error.conflict("A recording was deleted during the download.", code: "changed")

@@ -43,6 +43,11 @@ pub fn TrackFile.raw(state: State, arrangement: Arrangement, segments: [Segment]
   file
 }
 
+// All of a recording, which has `size` bytes.
+pub fn TrackFile.of_recording(id: Str, size: Size) -> TrackFile {
+  TrackFile { pieces: [Piece { size, content: :recorded(id, 0) }], size }
+}
+
 // The same samples as a WAV file, or none if there are too many for one.
 pub fn TrackFile.as_wav(take self, format: Format) -> TrackFile? {
   header = try wav.header(format, @size)

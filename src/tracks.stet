@@ -5,6 +5,7 @@ import server/http { Request }
 import server/verbs { Verbs }
 import ./access { Producer }
 import ./arrangement { Arrangement }
+import ./downloads
 import ./samples { Format }
 import ./state { database, Layer }
 import ./timeline { Position }
@@ -138,31 +139,9 @@ fn audio(edit out: http.Stream, request: Request, layer: Layer, track: Str, want
   })
 
   head = http.user_file_download(container.media_type, "{track}.{container.name}", [])
-  send(edit out, request, head, file, version)
-}
 
-// Every track's ETag is the arrangement's version. So If-Match gets a producer a set of tracks that
-// belong together, and If-Range keeps a resumed download from joining two versions.
-fn send(
-  edit out: http.Stream,
-  request: Request,
-  take head: http.Response,
-  file: TrackFile,
-  version: Str,
-) {
-  current = http.Version { tag: version, size: file.size }
-  response = head.header("etag", current.etag()).header("accept-ranges", "bytes")
-  match request.check_preconditions(current) {
-    :full => out.send_with(response, to => {
-      to.set_length(file.size)
-      file.write(0, file.size, chunk => to.add(chunk))
-    })
-    :partial(first, upto) => out.send_with(response, to => {
-      to.set_range(first, upto, file.size)
-      file.write(first, upto, chunk => to.add(chunk))
-    })
-    :not_modified => out.send(http.ConditionalResult.not_modified.empty_response(current))
-    :precondition_failed => fail error.new(412, "Its takes have changed.", code: "changed")
-    :unsatisfiable => fail http.range_error(file.size)
-  }
+  // Every track's ETag is the arrangement's version. So If-Match gets a producer a set of tracks
+  // that belong together, and If-Range keeps a resumed download from joining two versions.
+  stale = error.new(412, "Its takes have changed.", code: "changed")
+  downloads.send(edit out, request, head, file, version, stale)
 }

@@ -1,0 +1,30 @@
+// Sends a track or a raw recording, or the range of its bytes that the request asks for.
+import error
+import server/http { Request }
+import ./track_file { TrackFile }
+
+// `tag` is the file's ETag. A request that insists on another one fails with `stale`.
+pub fn send(
+  edit out: http.Stream,
+  request: Request,
+  take head: http.Response,
+  file: TrackFile,
+  tag: Str,
+  take stale: error.Error,
+) {
+  current = http.Version { tag, size: file.size }
+  response = head.header("etag", current.etag()).header("accept-ranges", "bytes")
+  match request.check_preconditions(current) {
+    :full => out.send_with(response, to => {
+      to.set_length(file.size)
+      file.write(0, file.size, chunk => to.add(chunk))
+    })
+    :partial(first, upto) => out.send_with(response, to => {
+      to.set_range(first, upto, file.size)
+      file.write(first, upto, chunk => to.add(chunk))
+    })
+    :not_modified => out.send(http.ConditionalResult.not_modified.empty_response(current))
+    :precondition_failed => fail stale
+    :unsatisfiable => fail http.range_error(file.size)
+  }
+}
