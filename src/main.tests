@@ -66,14 +66,22 @@ test "a route lets in just the roles that it's meant for" with scenarios {
 
 // This finds the routes by itself too, and compares every byte that the outsiders are sent.
 test "someone who hasn't been let in can't tell what the studio holds" with scenarios {
+  set_time_limit(120s)
   two_worlds.run(with_server, worlds => {
     session = Session()
+    (empty, spare) = (new_riddim(session.engineer), session.record(0, "aa"))
     outsiders = [hire("visitor", :guest), anonymous()]
     _ = worlds.secretly(owner: session.engineer, outsiders: outsiders, () => {
-      riddim = new_riddim(session.engineer)
-      song = "/songs/{new_song(session.engineer, riddim)}"
-      session.choose(song, "vocal", record(session.engineer, riddim, 0, "dubplate"))
+      expect session.choose(session.backing, "bass", spare).status() == 201
+      song = "/songs/{new_song(session.engineer, empty)}"
+      session.choose(song, "vocal", record(session.engineer, empty, 0, "dubplate"))
     })
+
+    // An engineer would get a different answer to these in each world.
+    for outsider in outsiders {
+      _ = outsider.delete("/riddims/{empty}")
+      _ = Session { ..session, engineer: outsider }.choose(session.backing, "bass", spare)
+    }
   })
 }
 
