@@ -36,6 +36,8 @@
 - A range that's empty or runs past the song's end is refused (400), and isn't trimmed or padded.
 - A download uses the takes as they were when it began. If one of their recordings is freed and
   deleted before it's reached, the download fails or breaks off.
+- A recording that's damaged on the disk is refused a block of 16 KiB at a time, so ranges that keep
+  clear of the damage can usually still be fetched. One that has no checksums isn't sent at all.
 - Deleting a song deletes its takes, and no recordings. A riddim can only be deleted once it has no
   songs and no recordings.
 - Limits: a sample rate is 8 to 768 kHz; a recording has 4 GiB, and 8 hours to arrive;

@@ -22,6 +22,12 @@ The two `MANAGER_` settings make the first account. Behind a proxy, set `HOSTS` 
 `TIMELINE_SAMPLES` lowers the limit on where a recording may end, which is sample 2^32.
 The raw files are in DATA/recordings, outside the store, so a backup has to copy that folder too.
 
+Downloads are checked against DATA/checksums. If a file has been damaged, they get 500 `damaged` or
+break off, and the log names the recording. Copy the file back from a backup, since uploading it
+again only returns the old entry. Checksums need no backup: each start makes any that are missing,
+which means reading those recordings, and comparing each with its sha256. So the first start on data
+from before there were checksums reads all of it.
+
 This session uses text for samples, two letters to each, so that you can read the result:
 
 ```sh

@@ -47,16 +47,6 @@ test "a recording's ETag is its sha256" {
   })
 }
 
-test "a recording whose file has been cut short isn't sent" {
-  with_server(() => {
-    tubby = hire("tubby", :engineer)
-    id = record(tubby, new_riddim(tubby), 0, "aabb")
-    expect scenarios.read_file("data/recordings/{id}") == "aabb"
-    scenarios.write_file("data/recordings/{id}", "aa")
-    expect tubby.get("/recordings/{id}/raw").status() == 500
-  })
-}
-
 test "an upload has to be whole samples that fit on a riddim's timeline" {
   with_server(() => {
     tubby = hire("tubby", :engineer)

@@ -4,21 +4,50 @@
 // A file that no recording holds is listed in `State.loose_files`, from before it's created until
 // after it's removed. Only those are ever removed, so a crash leaves nothing behind, and a store
 // that's lost or restored from an old backup doesn't take the recordings with it.
+//
+// Each file's checksums are kept in another folder, under the same name.
 import codec
 import error
 import io
 import sha256 { Sha256 }
+import system
 import server/http
 import server/rules
+import ./checksums { block_size, Checksums, place_of }
 import ./state { database }
 
 fn folder() -> Path { "{database.upload_folder().path}/recordings" }
 fn path_of(id: Str) -> Path { "{folder()}/{id}" }
+fn sums_folder() -> Path { "{database.upload_folder().path}/checksums" }
+fn sums_path_of(id: Str) -> Path { "{sums_folder()}/{id}" }
 
 // Call this before serving, since the file of an upload that's under way is loose too.
 pub fn prepare() {
   io.make_folders(folder())
+  io.make_folders(sums_folder())
   for id in database.state().loose_files.all().keys() { discard(id) }
+
+  summed = Set.of(io.list_names(sums_folder()))
+  for id in database.state().recordings.all().keys() {
+    if summed.has(id) { continue }
+    restore_checksums(id) catch e { Log.line("recording {id} has no checksums: {e}") }
+  }
+}
+
+// For a recording that's older than checksums, or came from a backup without them. They're only
+// saved if the file is still the one that was uploaded.
+fn restore_checksums(id: Str) {
+  var hash = Sha256.new(), sums = Checksums()
+  io.open(path_of(id)).read_with(0, system.no_limit, chunk => {
+    hash.add(chunk)
+    sums.add(chunk)
+  })
+
+  if database.state().recordings.get(id)?.sha256 != codec.hex(hash.digest()) {
+    fail error.other("its file doesn't match its sha256")
+  }
+
+  io.save(sums_path_of(id), sums.into_bytes())
 }
 
 // Returns the id for a new recording.
@@ -37,15 +66,17 @@ pub data Received { size: Size, sha256: Text }
 pub fn receive(id: Str, request: http.Request, edit out: http.Stream) -> Received {
   {
     file = io.create_new(path_of(id), none)
-    var size = 0, hash = Sha256.new()
+    var size = 0, hash = Sha256.new(), sums = Checksums()
     out.each_chunk(request, chunk => {
       file.write_at_yielding(size, chunk)
       size += chunk.size
       hash.add(chunk)
+      sums.add(chunk)
     })
 
     file.sync()
     io.sync_parent(path_of(id))
+    io.save(sums_path_of(id), sums.into_bytes())
     Received { size, sha256: codec.hex(hash.digest()) }
   } catch io.Error(e) {
     fail e.no_effect_error()
@@ -57,29 +88,59 @@ pub fn discard(id: Str) {
   if not database.state().loose_files.has(id) { return }
   as_cleanup(() => {
     io.remove(path_of(id))
+    io.remove(sums_path_of(id))
     database.change(rules.no_caller(), (state, _) => state.loose_files.remove(id))
   }) catch e {
     Log.line("couldn't discard the loose file {id}: {e}")
   }
 }
 
-fn open(id: Str) -> io.File {
-  io.open(path_of(id)) catch e {
-    if e.reason is :missing and not database.state().recordings.has(id) {
-      fail error.conflict("A recording was deleted during the download.", code: "changed")
+// Passes `add` exactly `size` bytes of a recording, from byte `at` on, or fails. It passes nothing
+// of a block that has changed since the upload.
+pub fn read(id: Str, at: Size, size: Size, add: fn([u8]) fails error.Error) {
+  read_checked(io.open(path_of(id)), io.open(sums_path_of(id)), at, at + size, add) catch e {
+    match e {
+      error.Error(refusal) => fail refusal
+      io.Error(trouble) => {
+        if trouble.reason is not :missing { fail trouble.no_effect_error() }
+        if database.state().recordings.has(id) { fail damaged(id, "a file is missing") }
+        fail error.conflict("A recording was deleted during the download.", code: "changed")
+      }
+      Mismatch(_) => fail damaged(id, "its file doesn't match its checksums")
     }
-
-    fail error.other("couldn't open a recording: {e}")
   }
 }
 
-// Passes `add` exactly `size` bytes of a recording, from byte `at` on, or fails.
-pub fn read(id: Str, at: Size, size: Size, add: fn([u8]) fails error.Error) {
-  file = open(id)
-  {
-    if file.size() - at < size { fail error.other("the file of recording {id} is too short") }
-    file.read_with(at, size, chunk => add(chunk))
-  } catch io.Error(e) {
-    fail e.no_effect_error()
+fn damaged(id: Str, how: Literal) -> error.Error {
+  error.new(500, error.any_text("recording {id} is damaged: {how}"), code: "damaged")
+}
+
+data Mismatch {}
+
+const blocks_per_read = 4
+
+// Only whole blocks can be checked, so this reads a little more than it passes on.
+fn read_checked(
+  file: io.File,
+  sums_file: io.File,
+  from: Size,
+  to: Size,
+  add: fn([u8]) fails error.Error,
+) {
+  (first, upto) = (from - from % block_size, to.round_up(block_size))
+  sums = sums_file.read_exact(place_of(first), place_of(upto - first)) else fail Mismatch {}
+  var buffer = List.filled(min(upto - first, blocks_per_read * block_size), u8(0)), at = from
+  while at < to {
+    start = at - at % block_size
+    wanted = min(buffer.size, upto - start)
+    blocks = buffer[..file.read_at(start, edit buffer[..wanted])]
+    end = min(start + wanted, to)
+    if start + blocks.size < end
+        or not checksums.match_blocks(sums[place_of(start - first)..], blocks) {
+      fail Mismatch {}
+    }
+
+    add(blocks[at - start..end - start])
+    at = end
   }
 }

@@ -47,8 +47,19 @@ with Studio() as studio:
     studio.call("DELETE", f"/takes/{take}")
     assert download.read() == expected["vocal"]
 
-    # If one of their recordings is deleted, it breaks off, and isn't filled in with silence.
+    # If a file is damaged on the disk, a download breaks off before the damage.
     take = studio.choose(song, "vocal", vocal_id)
+    with open(f"data/recordings/{vocal_id}", "r+b") as file:
+        file.seek(30 * SECOND)
+        file.write(bytes(255 - byte for byte in vocal[30 * SECOND :][:2]))
+    for path, silence in [(f"/recordings/{vocal_id}/raw", 0), (f"{song}/tracks/vocal/audio", 200)]:
+        try:
+            studio.open("GET", path, connection=studio.connect()).read()
+            sys.exit("a damaged recording was sent")
+        except http.client.IncompleteRead as cut:
+            assert (bytes(silence * SECOND) + vocal[: 30 * SECOND]).startswith(cut.partial)
+
+    # If one of its recordings is deleted, it breaks off too, and isn't filled in with silence.
     download = studio.open("GET", f"{song}/tracks/vocal/audio", connection=studio.connect())
     studio.call("DELETE", f"/takes/{take}")
     studio.call("DELETE", f"/recordings/{vocal_id}")

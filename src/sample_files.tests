@@ -1,0 +1,101 @@
+// These tests change the files behind the server's back.
+import server/scenarios { read_file_bytes, remove_file, start, write_file }
+import ./main { with_server }
+import ./takes { Session }
+
+with scenarios
+
+// A recording that's the whole of a song's bass track. `downloads` are the two ways to fetch it.
+data Stored { session: Session, id: Text, samples: List<u8>, downloads: List<Text> }
+
+fn Stored.new(size: Size) -> Stored {
+  (session, samples) = (Session(), List.filled_by(size, i => u8(i % 251)))
+  id = session.record(0, samples)
+  expect session.choose(session.song, "bass", id).status() == 201
+  downloads: List<Text> = ["/recordings/{id}/raw", "{session.song}/tracks/bass/audio"]
+  Stored { session, id, samples, downloads }
+}
+
+fn Stored.file(self) -> Text { "data/recordings/{@id}" }
+fn Stored.sums_file(self) -> Text { "data/checksums/{@id}" }
+
+fn Stored.overwrite(self, at: Size) {
+  write_file(@file(), concat([@samples[..at], [255, 255], @samples[at + 2..]]))
+}
+
+fn Stored.expect_range(self, first: Size, upto: Size) {
+  client = @session.engineer.with_header("range", "bytes={first}-{upto - 1}")
+  for path in @downloads { expect client.get(path).bytes() == @samples[first..upto] }
+}
+
+fn Stored.expect_refused(self) {
+  for path in @downloads {
+    reply = @session.engineer.get(path)
+    expect reply.status() == 500 and reply.text_at("error") == "damaged"
+  }
+}
+
+test "a recording that's damaged on the disk isn't sent until its file is put back" {
+  with_server(() => {
+    (stored, since) = (Stored(2 * block_size), scenarios.checkpoint())
+    match each(0..5) {
+      0 => stored.overwrite(0)
+      1 => stored.overwrite(2 * block_size - 2)
+      2 => write_file(stored.file(), stored.samples[..2])
+      3 => write_file(stored.file(), stored.samples[..block_size])
+      else => remove_file(stored.file())
+    }
+
+    stored.expect_refused()
+    expect since.was_logged(stored.id) and since.was_logged("is damaged")
+    write_file(stored.file(), stored.samples)
+    stored.expect_range(0, stored.samples.size)
+  })
+}
+
+test "a download breaks off at a damaged block, and the blocks around it can still be fetched" {
+  with_server(() => {
+    stored = Stored(10 * block_size + 2)
+    stored.overwrite(8 * block_size + 100)
+    for path in stored.downloads { expect stored.session.engineer.get(path).end is :truncated }
+
+    stored.expect_range(0, 8 * block_size)
+    stored.expect_range(9 * block_size, 10 * block_size + 2)
+  })
+}
+
+test "a range can begin and end on either side of a block's edge" {
+  with_server(() => {
+    stored = Stored(5 * block_size + 2)
+    edges = [0, 1, 4, 5].flat_map(n => [n * block_size - 1, n * block_size, n * block_size + 1])
+    for first in edges {
+      for upto in edges + [stored.samples.size] {
+        if 0 <= first < upto { stored.expect_range(first, upto) }
+      }
+    }
+  })
+}
+
+test "missing checksums are made again at the next start, but never from a damaged file" {
+  with_server(() => {
+    stored = Stored(block_size + 2)
+    remove_file(stored.sums_file())
+    stored.overwrite(0)
+    start([])
+    stored.expect_refused()
+
+    write_file(stored.file(), stored.samples)
+    start([])
+    stored.expect_range(0, stored.samples.size)
+  })
+}
+
+test "a deleted recording's checksums go with it" {
+  with_server(() => {
+    session = Session()
+    id = session.record(0, "aa")
+    expect read_file_bytes("data/checksums/{id}") is not none
+    expect session.engineer.delete("/recordings/{id}").status() == 204
+    expect read_file_bytes("data/checksums/{id}") is none
+  })
+}
