@@ -5,7 +5,7 @@ import server/http { Created, Reply, Request, Response }
 import server/verbs { Verbs }
 import ./access { Engineer, Producer }
 import ./paging { Page, Paging }
-import ./state { database, Name, Song }
+import ./state { database, Name, Song, State }
 
 pub fn add_routes(edit router: http.Router<Text>) {
   router.write("POST /riddims/:id/songs", create)
@@ -44,9 +44,34 @@ fn show(_: Producer, id: Str) -> SongView {
 
 fn delete(engineer: Engineer, request: Request, id: Str) -> Response {
   database.write(request, engineer.caller, (state, _) => {
+    // It deletes all of this song's takes, and leaves every other take as it was.
+    claim if succeeds {
+      every key: Text {
+        was = (old state).takes.row(key)
+        state.takes.row(key) == if was?.song == some(id) { none } else { was }
+      }
+    }
+
     _ = error.found(state.songs.get(id))
-    _ = state.takes.remove_range_by(it => it.song, :exactly(id))
+    delete_takes_of(edit state, id)
     state.songs.remove(id)
     http.empty(204)
   })
+}
+
+fn delete_takes_of(edit state: State, song: Str) {
+  claim every key: Text {
+    was = (old state).takes.row(key)
+    state.takes.row(key) == if was?.song == some(song) { none } else { was }
+  }
+
+  take_ids = state.takes_in(:song(song)).keys()
+  for done, take_id in take_ids {
+    invariant every key: Text {
+      state.takes.row(key)
+        == if take_ids[..done].has(key) { none } else { (old state).takes.row(key) }
+    }
+
+    state.takes.remove(take_id)
+  }
 }

@@ -48,6 +48,13 @@ pub SongIndexes is store.Indexes<Text, Song> {
 // Where takes are chosen: a riddim's backing, or one song. Each case holds an id.
 pub type Layer = backing(Text) | song(Text)
 
+pub spec fn was_chosen_in(chosen: Take, layer: Layer) -> Bool {
+  match layer {
+    :backing(id) => chosen.song is none and chosen.riddim == id
+    :song(id) => chosen.song == id
+  }
+}
+
 pub data TakeIndexes {
   backing: store.Index<Text>,
   song: store.Index<Text>,
@@ -227,8 +234,24 @@ pub State is saved_state.Stored {
     if not tx.skips_proof {
       proved require if before.has_every_sample() { after.has_every_sample() }
       proved require if before.has_every_sample() { is_supplied }
+      proved require after.edits_one_layer_of(before)
     }
   }
+}
+
+// All of the takes that were added, changed or removed are in one song, or in one backing. The
+// claims on each route say which takes it may touch, and this also covers routes to come.
+spec fn State.edits_one_layer_of(self, before: State) -> Bool {
+  every one: Text, other: Text {
+    if @edited_take(before, one) is some(a) and @edited_take(before, other) is some(b) {
+      a.song == b.song and (a.song is not none or a.riddim == b.riddim)
+    }
+  }
+}
+
+spec fn State.edited_take(self, before: State, id: Text) -> Take? {
+  (was, now) = (before.takes.row(id), @takes.row(id))
+  if was == now { none } else { now else was }
 }
 
 // The harm that the rules are there to prevent is a take whose samples have gone. This says that

@@ -5,7 +5,7 @@ import server/http { Created, Reply, Request, Response }
 import server/verbs { Verbs }
 import ./access { Engineer, Producer }
 import ./paging { Page, Paging }
-import ./state { database, Layer, State }
+import ./state { database, Layer, State, was_chosen_in }
 import ./timeline { Clip, Position, PunchIn, Rank, Span, Take, TrackName }
 
 // The most takes and punch-ins that one song or one backing may have. It bounds the work of
@@ -79,6 +79,18 @@ fn add_to_song(engineer: Engineer, request: Request, id: Str, new: NewTake) -> R
 
 fn add(engineer: Engineer, request: Request, layer: Layer, new: NewTake) -> Response {
   database.write(request, engineer.caller, (state, tx) => {
+    // No take that was there changes, and the new one goes where it was asked for.
+    claim every key: Text {
+      if state.takes.row(key) != (old state).takes.row(key) {
+        (old state).takes.row(key) is none
+          and state.takes.row(key) is some(added)
+          and was_chosen_in(added, layer)
+          and added.track == new.track
+          and (new.rank is none or new.rank == added.rank)
+          and is_as_asked(added.clip, new.recording, new.from, new.to)
+      }
+    }
+
     riddim = error.found(state.riddim_of(layer))
     song: Text? = if layer is :song(song_id) { song_id } else { none }
     chosen = Take {
@@ -95,6 +107,12 @@ fn add(engineer: Engineer, request: Request, layer: Layer, new: NewTake) -> Resp
     state.takes.insert(id, chosen)
     Created(TakeView(id, chosen)).respond()
   })
+}
+
+spec fn is_as_asked(clip: Clip, recording: Str, from: Position?, to: Position?) -> Bool {
+  clip.recording == recording
+    and (from is none or from == clip.span.from)
+    and (to is none or to == clip.span.to)
 }
 
 // A part of one of the riddim's recordings. An end that isn't given is the recording's own.
@@ -164,6 +182,12 @@ data NewRank is Json { rank: Rank }
 
 fn set_rank(engineer: Engineer, request: Request, id: Str, new: NewRank) -> Response {
   database.write(request, engineer.caller, (state, _) => {
+    claim state.takes.differs_only_at((old state).takes, id)
+    claim if succeeds {
+      (old state).takes.row(id) is some(was)
+        and state.takes.row(id) == Take { ..was, rank: new.rank }
+    }
+
     chosen = Take { ..error.found(state.takes.get(id)), rank: new.rank }
     check_rank_is_free(state, id, chosen)
     state.takes.put(id, chosen)
@@ -173,6 +197,10 @@ fn set_rank(engineer: Engineer, request: Request, id: Str, new: NewRank) -> Resp
 
 fn delete(engineer: Engineer, request: Request, id: Str) -> Response {
   database.write(request, engineer.caller, (state, _) => {
+    claim state.takes.differs_only_at((old state).takes, id)
+    claim succeeds == ((old state).takes.row(id) is not none)
+    claim state.takes.row(id) is none
+
     _ = error.found(state.takes.get(id))
     state.takes.remove(id)
     http.empty(204)
@@ -183,6 +211,18 @@ data NewPunchIn is Json { recording: Text, from: Position?, to: Position? }
 
 fn add_punch_in(engineer: Engineer, request: Request, id: Str, new: NewPunchIn) -> Response {
   database.write(request, engineer.caller, (state, tx) => {
+    claim state.takes.differs_only_at((old state).takes, id)
+
+    // The new punch-in goes last, so it's the one that's heard.
+    claim if succeeds {
+      (old state).takes.row(id) is some(was)
+        and state.takes.row(id) is some(now)
+        and now.punch_ins.last() is some(added)
+        and now.punch_ins == was.punch_ins + [added]
+        and (now.track, now.rank, now.clip) == (was.track, was.rank, was.clip)
+        and is_as_asked(added.clip, new.recording, new.from, new.to)
+    }
+
     chosen = error.found(state.takes.get(id))
     clip = clip_of(state, chosen.riddim, new.recording, new.from, new.to)
     if not chosen.clip.span.contains(clip.span) {
@@ -202,6 +242,17 @@ fn add_punch_in(engineer: Engineer, request: Request, id: Str, new: NewPunchIn) 
 
 fn delete_punch_in(engineer: Engineer, request: Request, id: Str, punch_in: Str) -> Response {
   database.write(request, engineer.caller, (state, _) => {
+    claim state.takes.differs_only_at((old state).takes, id)
+
+    // The other punch-ins keep their order.
+    claim if succeeds {
+      (old state).takes.row(id) is some(was)
+        and state.takes.row(id) is some(now)
+        and was.punch_ins.find_where(it => it.id == punch_in) is some(at)
+        and now.punch_ins == was.punch_ins.without(at)
+        and (now.track, now.rank, now.clip) == (was.track, was.rank, was.clip)
+    }
+
     var chosen = error.found(state.takes.get(id))
     _ = chosen.punch_ins.remove(error.found(chosen.punch_ins.find_where(it => it.id == punch_in)))
     state.takes.put(id, chosen)
