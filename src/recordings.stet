@@ -9,7 +9,7 @@ import ./downloads
 import ./paging { Page, Paging }
 import ./sample_files
 import ./samples { Format }
-import ./state { database, Name, Recording }
+import ./state { database, Name, Recording, State }
 import ./timeline { Position, Span }
 import ./track_file { TrackFile }
 
@@ -102,6 +102,10 @@ fn save(
 
 // The part of the timeline that a file of `size` bytes fills, if it starts at `from`.
 fn span_of(size: Size, format: Format, from: Position, limit: TimelineLimit) -> Span {
+  claim if succeeds {
+    result.from == from and (result.to - from) * format.sample_size() == size
+  }
+
   if size == 0 or size % format.sample_size() != 0 {
     fail error.bad_request("The file must be one or more whole samples.", code: "not_whole_samples")
   }
@@ -135,6 +139,12 @@ fn download(_: Producer, edit out: http.Stream, request: Request, id: Str) {
 
 fn delete(engineer: Engineer, request: Request, id: Str) -> Response {
   response = database.write(request, engineer.caller, (state, tx) => {
+    // It's deleted if nothing draws on it, and only then.
+    claim succeeds
+      == ((old state).recordings.row(id) is not none and not is_drawn_on(old state, id))
+    claim if succeeds { state.recordings.row(id) is none }
+    claim state.recordings.differs_only_at((old state).recordings, id)
+
     _ = error.found(state.recordings.get(id))
     if state.takes.count_by(it => it.recording, id) > 0 {
       fail error.conflict("A song or a backing still draws on this recording.", code: "in_use")
@@ -148,4 +158,12 @@ fn delete(engineer: Engineer, request: Request, id: Str) -> Response {
 
   sample_files.discard(id)
   response
+}
+
+spec fn is_drawn_on(state: State, recording: Str) -> Bool {
+  any id: Text {
+    state.takes.row(id) is some(chosen)
+      and (chosen.clip.recording == recording
+        or chosen.punch_ins.any(punch_in => punch_in.clip.recording == recording))
+  }
 }

@@ -228,12 +228,14 @@ pub State is saved_state.Stored {
       now is not none or takes.count_by(it => it.song, id) == 0
     })
 
-    // This one is only checked as each change is made.
-    tx.guard_rule("a song's takes are deleted with it", song_is_empty)
+    kept_song = tx.keeps_rule("a song's takes are deleted with it", song_is_empty)
+    proved require kept_song
 
     if not tx.skips_proof {
       proved require if before.has_every_sample() { after.has_every_sample() }
       proved require if before.has_every_sample() { is_supplied }
+      proved require if before.files_fit_spans() { after.files_fit_spans() }
+      proved require if before.takes_have_songs() { after.takes_have_songs() }
       proved require after.edits_one_layer_of(before)
     }
   }
@@ -272,4 +274,29 @@ spec fn State.stores(self, riddim: Str, clip: Clip) -> Bool {
     and clip.span.to <= recording.span.to
 }
 
-pub proof fn new_state_has_every_sample() { claim State {}.has_every_sample() }
+// Each recording's file is as long as its span, in its riddim's format.
+spec fn State.files_fit_spans(self) -> Bool {
+  every id: Text {
+    if @recordings.row(id) is some(recording) {
+      @riddims.row(recording.riddim) is some(riddim)
+        and recording.size
+          == (recording.span.to - recording.span.from) * riddim.format.sample_size()
+    }
+  }
+}
+
+// A song's takes are on that song's riddim.
+spec fn State.takes_have_songs(self) -> Bool {
+  every id: Text {
+    if @takes.row(id) is some(chosen) and chosen.song is some(song) {
+      @songs.row(song)?.riddim == chosen.riddim
+    }
+  }
+}
+
+// What a download relies on. `State.rules` shows that every change keeps each part of it.
+pub spec fn State.is_valid(self) -> Bool {
+  @has_every_sample() and @files_fit_spans() and @takes_have_songs()
+}
+
+pub proof fn new_state_is_valid() { claim State {}.is_valid() }
