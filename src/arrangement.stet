@@ -2,10 +2,11 @@
 // arrangement too.
 import codec
 import error
+import json { Json }
 import sha256 { Sha256 }
 import ./samples { Format }
 import ./state { Layer, State }
-import ./timeline { Position, Segment, Span, Take }
+import ./timeline { Clip, Position, Segment, Source, Span, Take }
 
 // `take_ids` go with `takes`. `length` is the number of samples in every one of the tracks.
 pub type Arrangement {
@@ -37,6 +38,18 @@ pub fn Arrangement.new(state: State, layer: Layer) -> Arrangement {
     }
   }
 
+  claim succeeds == (state.riddim_of(layer) is not none)
+  claim if succeeds {
+    riddim_id = match layer {
+      :backing(id) => some(id)
+      :song(id) => state.songs.row(id)?.riddim
+    }
+
+    riddim_id is some(id) and state.riddims.row(id)?.format == result.format
+  }
+
+  claim if succeeds and state.is_valid() { result.has_samples_in(state) }
+
   riddim = error.found(state.riddim_of(layer))
   format = state.riddims.get(riddim)?.format else panic("a riddim outlasts its songs")
   var take_ids = state.takes_in(:backing(riddim)).keys()
@@ -56,6 +69,21 @@ spec fn belongs(state: State, layer: Layer, chosen: Take) -> Bool {
     :song(id) =>
       chosen.song == id or (chosen.song is none and state.songs.row(id)?.riddim == chosen.riddim)
   }
+}
+
+// Each take and punch-in lies inside a recording, whose file is in the arrangement's format.
+pub spec fn Arrangement.has_samples_in(self, state: State) -> Bool {
+  every chosen in @takes {
+    lies_in_file(state, @format, chosen.clip)
+      and every punch_in in chosen.punch_ins { lies_in_file(state, @format, punch_in.clip) }
+  }
+}
+
+spec fn lies_in_file(state: State, format: Format, clip: Clip) -> Bool {
+  state.recordings.row(clip.recording) is some(stored)
+    and stored.span.from <= clip.span.from
+    and clip.span.to <= stored.span.to
+    and stored.size == (stored.span.to - stored.span.from) * format.sample_size()
 }
 
 pub fn Arrangement.track_names(self) -> List<Text> {
@@ -103,18 +131,20 @@ pub data Origin {
   offset: Size,
 }
 
+// The list of sources sends these as they are.
+pub Origin is Json {
+  writes_null = true
+  take_id as "take"
+  punch_in_id as "punch_in"
+  recording_id as "recording"
+}
+
 // Returns none for silence. Pass the State that the arrangement was made from.
 pub fn Arrangement.origin(self, state: State, segment: Segment) -> Origin? {
   claim (result is none) == (segment.source is none)
 
-  // The samples are read from the file of the take or its punch-in, and keep their place in time.
   claim if segment.source is some(heard) and result is some(origin) {
-    base = @takes[heard.take_index]
-    clip = if heard.punch_in_index is some(index) { base.punch_ins[index].clip } else { base.clip }
-    state.recordings.row(clip.recording) is some(stored)
-      and origin.recording_id == clip.recording
-      and origin.sha256 == stored.sha256
-      and stored.span.from + origin.offset == segment.span.from
+    @is_origin(state, origin, heard, segment.span.from)
   }
 
   source = try segment.source
@@ -129,4 +159,28 @@ pub fn Arrangement.origin(self, state: State, segment: Segment) -> Origin? {
     sha256: recording.sha256,
     offset: segment.span.from - recording.span.from,
   }
+}
+
+// `origin` names the take and the punch-in of `source`, and says where their sample `at` is kept.
+pub spec fn Arrangement.is_origin(
+  self,
+  state: State,
+  origin: Origin,
+  source: Source,
+  at: Int,
+) -> Bool {
+  chosen = @takes.get(source.take_index) else return false
+  clip = clip_of(@takes, source) else return false
+  stored = state.recordings.row(clip.recording) else return false
+  origin.take_id == @take_ids[source.take_index]
+    and origin.punch_in_id
+      == (if source.punch_in_index is some(i) { some(chosen.punch_ins[i].id) } else { none })
+    and origin.recording_id == clip.recording
+    and origin.sha256 == stored.sha256
+    and stored.span.from + origin.offset == at
+}
+
+pub spec fn clip_of(takes: [Take], source: Source) -> Clip? {
+  chosen = takes.get(source.take_index) else return none
+  if source.punch_in_index is some(i) { chosen.punch_ins.get(i)?.clip } else { chosen.clip }
 }

@@ -4,11 +4,11 @@ import json { Json }
 import server/http { Request }
 import server/verbs { Verbs }
 import ./access { Producer }
-import ./arrangement { Arrangement }
+import ./arrangement { Arrangement, Origin }
 import ./downloads
 import ./samples { Format }
-import ./state { database, Layer }
-import ./timeline { Position }
+import ./state { database, Layer, State }
+import ./timeline { Position, Segment }
 import ./track_file { TrackFile }
 
 pub fn add_routes(edit router: http.Router<Text>) {
@@ -47,15 +47,22 @@ fn list(request: Request, layer: Layer) -> TrackList {
 // The part of a track that's wanted. An end that isn't given is the track's own.
 data Window is http.Query { from: Position?, to: Position? }
 
-data SourceView { take_id: Text, punch_in: Text?, recording: Text, sha256: Text, offset: Int }
-
-SourceView is Json {
-  writes_null = true
-  take_id as "take"
-}
-
-data SegmentView { from: Int, to: Int, source: SourceView? }
+data SegmentView { from: Int, to: Int, source: Origin? }
 SegmentView is Json { writes_null = true }
+
+fn SegmentView.new(state: State, arrangement: Arrangement, segment: Segment) -> SegmentView {
+  claim result.from == segment.span.from and result.to == segment.span.to
+  claim (result.source is none) == (segment.source is none)
+  claim if segment.source is some(heard) and result.source is some(shown) {
+    arrangement.is_origin(state, shown, heard, result.from)
+  }
+
+  SegmentView {
+    from: segment.span.from,
+    to: segment.span.to,
+    source: arrangement.origin(state, segment),
+  }
+}
 
 data SourceList is Json { version: Text, segments: List<SegmentView> }
 
@@ -76,19 +83,11 @@ fn backing_sources(
 fn sources(request: Request, layer: Layer, track: Str, window: Window) -> SourceList {
   database.read(request, state => {
     arrangement = Arrangement(state, layer)
-    segments = arrangement.segments(track, window.from, window.to).map(segment => {
-      source = arrangement.origin(state, segment).map(origin => SourceView {
-        take_id: origin.take_id,
-        punch_in: origin.punch_in_id,
-        recording: origin.recording_id,
-        sha256: origin.sha256,
-        offset: origin.offset,
-      })
-
-      SegmentView { from: segment.span.from, to: segment.span.to, source }
-    })
-
-    SourceList { version: arrangement.version(), segments }
+    segments = arrangement.segments(track, window.from, window.to)
+    SourceList {
+      version: arrangement.version(),
+      segments: segments.map(segment => SegmentView(state, arrangement, segment)),
+    }
   })
 }
 
