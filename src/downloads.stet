@@ -17,11 +17,11 @@ pub fn send(
   match request.check_preconditions(current) {
     :full => out.send_with(response, to => {
       to.set_length(file.size)
-      file.write(0, file.size, chunk => to.add(chunk))
+      file.write(chunk => to.add(chunk))
     })
     :partial(first, upto) => out.send_with(response, to => {
       to.set_range(first, upto, file.size)
-      file.write(first, upto, chunk => to.add(chunk))
+      file.part(first, upto).write(chunk => to.add(chunk))
     })
     :not_modified => out.send(http.ConditionalResult.not_modified.empty_response(current))
     :precondition_failed => fail stale

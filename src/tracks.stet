@@ -125,7 +125,7 @@ fn audio(edit out: http.Stream, request: Request, layer: Layer, track: Str, want
   Download { from, to, container } = wanted
   (file, version) = database.read(request, state => {
     arrangement = Arrangement(state, layer)
-    raw = TrackFile.raw(state, arrangement, arrangement.segments(track, from, to))
+    raw = TrackFile.raw(state, arrangement, track, from, to)
     packed = match container {
       :raw => raw
       :wav => raw.as_wav(arrangement.format) else fail error.bad_request(
