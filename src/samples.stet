@@ -15,6 +15,19 @@ pub type Channels = Int where 1 <= it <= 2
 pub data Format is Json { sample_rate: SampleRate, encoding: Encoding, channels: Channels = 1 }
 
 // The bytes in one sample. A stereo sample has both channels, left and then right.
-pub fn Format.sample_size(self) -> Int { @encoding.bytes * @channels }
+pub fn Format.sample_size(self) -> Int {
+  // The claims about tracks use this function too, so they wouldn't notice a slip in the table.
+  claim result * 8 == bits_of(@encoding) * @channels
+
+  @encoding.bytes * @channels
+}
+
+pub spec fn bits_of(encoding: Encoding) -> Int {
+  match encoding {
+    :s16le => 16
+    :s24le => 24
+    :s32le | :f32le => 32
+  }
+}
 
 expect Format { sample_rate: 48_000, encoding: :s24le, channels: 2 }.sample_size() == 6

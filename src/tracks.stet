@@ -122,25 +122,36 @@ fn backing_audio(
 
 // The file is laid out in one read, so an edit that's made during the download isn't part of it.
 fn audio(edit out: http.Stream, request: Request, layer: Layer, track: Str, wanted: Download) {
-  Download { from, to, container } = wanted
   (file, version) = database.read(request, state => {
     arrangement = Arrangement(state, layer)
-    raw = TrackFile.raw(state, arrangement, track, from, to)
-    packed = match container {
-      :raw => raw
-      :wav => raw.as_wav(arrangement.format) else fail error.bad_request(
-        "A WAV file holds 4 GiB. Ask for a range, or for raw.",
-        code: "too_long_for_wav",
-      )
-    }
-
-    (packed, arrangement.version())
+    (lay_out(state, arrangement, track, wanted), arrangement.version())
   })
 
+  container = wanted.container
   head = http.user_file_download(container.media_type, "{track}.{container.name}", [])
 
   // Every track's ETag is the arrangement's version. So If-Match gets a producer a set of tracks
   // that belong together, and If-Range keeps a resumed download from joining two versions.
   stale = error.new(412, "Its takes have changed.", code: "changed")
   downloads.send(edit out, request, head, file, version, stale)
+}
+
+fn lay_out(state: State, arrangement: Arrangement, track: Str, wanted: Download) -> TrackFile {
+  // It's the samples that were asked for, alone or in a WAV file of the arrangement's format.
+  claim if succeeds {
+    TrackFile.raw(state, arrangement, track, wanted.from, wanted.to) returns raw
+      and match wanted.container {
+        :raw => result == raw
+        :wav => raw.as_wav(arrangement.format) == result
+      }
+  }
+
+  raw = TrackFile.raw(state, arrangement, track, wanted.from, wanted.to)
+  match wanted.container {
+    :raw => raw
+    :wav => raw.as_wav(arrangement.format) else fail error.bad_request(
+      "A WAV file holds 4 GiB. Ask for a range, or for raw.",
+      code: "too_long_for_wav",
+    )
+  }
 }
