@@ -12,6 +12,15 @@ pub fn send(
   tag: Str,
   take stale: error.Error,
 ) {
+  claim before TrackFile.write(sent, _) {
+    last Request.check_preconditions returned wanted and match wanted {
+      :full => sent == file
+      :partial(first, upto) =>
+        0 <= first <= upto <= file.size and sent.bytes() == file.bytes()[first..upto]
+      else => false
+    }
+  }
+
   current = http.Version { tag, size: file.size }
   response = head.header("etag", current.etag()).header("accept-ranges", "bytes")
   match request.check_preconditions(current) {

@@ -14,6 +14,7 @@ import system
 import server/http
 import server/rules
 import ./checksums { block_size, Checksums, place_of }
+import ./output { has_reached, pass_on }
 import ./state { database }
 
 fn folder() -> Path { "{database.upload_folder().path}/recordings" }
@@ -98,6 +99,14 @@ pub fn discard(id: Str) {
 // Passes `add` exactly `size` bytes of a recording, from byte `at` on, or fails. It passes nothing
 // of a block that has changed since the upload.
 pub fn read(id: Str, at: Size, size: Size, add: fn([u8]) fails error.Error) {
+  claim before read_checked(file, _, from, to, _) {
+    from == at
+      and to == at + size
+      and any path_of(named) returned path { named == id and file.name == path.display() }
+  }
+
+  claim if succeeds { read_checked returned _ and read_checked.calls.size == 1 }
+
   read_checked(io.open(path_of(id)), io.open(sums_path_of(id)), at, at + size, add) catch e {
     match e {
       error.Error(refusal) => fail refusal
@@ -127,10 +136,31 @@ fn read_checked(
   to: Size,
   add: fn([u8]) fails error.Error,
 ) {
+  require from <= to
+  claim never uses files except [files.read, add]
+
+  // It passes on the file's bytes from `from` to `to`, each once and in order.
+  claim before pass_on(at, bytes, _) { has_reached(from, at) and at + bytes.size <= to }
+  claim before pass_on(at, bytes, _) {
+    every contents: List<u8> {
+      if io.holds(file.name, contents) { appears_at(contents, bytes, at) }
+    }
+  }
+
+  claim if succeeds { has_reached(from, to) }
+
+  // They're all from blocks that have just matched their checksums.
+  claim before pass_on(at, bytes, _) {
+    last checksums.match_blocks(_, blocks) returned true
+      and appears_at(blocks, bytes, at % block_size)
+  }
+
   (first, upto) = (from - from % block_size, to.round_up(block_size))
   sums = sums_file.read_exact(place_of(first), place_of(upto - first)) else fail Mismatch {}
   var buffer = List.filled(min(upto - first, blocks_per_read * block_size), u8(0)), at = from
   while at < to {
+    invariant from <= at <= to and has_reached(from, at)
+
     start = at - at % block_size
     wanted = min(buffer.size, upto - start)
     blocks = buffer[..file.read_at(start, edit buffer[..wanted])]
@@ -140,7 +170,7 @@ fn read_checked(
       fail Mismatch {}
     }
 
-    add(blocks[at - start..end - start])
+    pass_on(at, blocks[at - start..end - start], add)
     at = end
   }
 }

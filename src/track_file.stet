@@ -2,6 +2,7 @@
 // memory as a whole.
 import error
 import ./arrangement { Arrangement, clip_of }
+import ./output { has_reached, pass_on }
 import ./sample_files
 import ./samples { Format }
 import ./state { State }
@@ -148,14 +149,50 @@ const zeros: [u8; 65_536] = [0; 65_536]
 // Passes `add` the file's bytes. It fails partway if a recording is damaged, or has been deleted
 // since the file was laid out.
 pub fn TrackFile.write(self, add: fn([u8]) fails error.Error) {
+  // Each piece is written once, and in order.
+  claim before Piece.write(piece, _) { @pieces.get(Piece.write.calls.size) == piece }
+  claim if succeeds {
+    Piece.write.calls.size == @pieces.size and Piece.write never failed
+  }
+
   for piece in @pieces { piece.write(add) }
 }
 
 fn Piece.write(self, add: fn([u8]) fails error.Error) {
+  claim before write_zeros(size, _) { @content is :zeros and size == @size }
+  claim before write_given(bytes, _) { @content == :given(bytes) }
+  claim before sample_files.read(id, at, size, _) {
+    @content == :recorded(id, at) and size == @size
+  }
+
+  claim if succeeds {
+    write_zeros.calls.size + write_given.calls.size + sample_files.read.calls.size == 1
+      and (write_zeros returned _ or write_given returned _ or sample_files.read returned _)
+  }
+
   match @content {
-    :zeros => for at in 0..@size by zeros.size { add(zeros[..min(@size - at, zeros.size)]) }
-    :given(bytes) => add(bytes)
+    :zeros => write_zeros(@size, add)
+    :given(bytes) => write_given(bytes, add)
     :recorded(id, at) => sample_files.read(id, at, @size, add)
+  }
+}
+
+fn write_given(bytes: [u8], add: fn([u8]) fails error.Error) { add(bytes) }
+
+fn write_zeros(size: Size, add: fn([u8]) fails error.Error) {
+  claim before pass_on(at, bytes, _) {
+    has_reached(0, at) and every byte in bytes { byte == 0 }
+  }
+
+  claim if succeeds { has_reached(0, size) }
+
+  var at = 0
+  while at < size {
+    invariant at <= size and has_reached(0, at)
+
+    chunk = zeros[..min(size - at, zeros.size)]
+    pass_on(at, chunk, add)
+    at += chunk.size
   }
 }
 
