@@ -2,6 +2,7 @@
 // continuous file. NOTES.md lists the rules that must always hold.
 
 import cores
+import io
 import settings
 import system
 import server/auth
@@ -18,6 +19,18 @@ import ./songs
 import ./state { database }
 import ./takes
 import ./tracks
+
+// Apart from the store, only these functions change a file, and each claims what it may do.
+claim never uses files except [
+  files.read,
+  saved_state.Store,
+  saved_state.Database.open,
+  saved_state.Database.attend,
+  io.make_folders,
+  sample_files.receive,
+  sample_files.save_checksums,
+  sample_files.discard,
+]
 
 fn add_routes(edit router: http.Router<Text>) {
   accounts.add_routes(edit router)

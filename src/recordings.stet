@@ -52,6 +52,13 @@ fn RecordingView.new(id: Str, recording: Recording) -> RecordingView {
 data Upload is http.Query { name: Name, from: Position }
 
 fn upload(engineer: Engineer, edit out: http.Stream, request: Request, id: Str, given: Upload) {
+  // A recording is only saved once its own file is durable.
+  claim before save(_, _, _, saved_id, file) {
+    last sample_files.receive(written_id, _, _) returned received
+      and written_id == saved_id
+      and received == file
+  }
+
   _ = error.found(database.state().riddims.get(id))  // Refuse this before reading gigabytes.
   recording_id = sample_files.reserve(engineer.caller)
   file = sample_files.receive(recording_id, request, edit out) catch e {

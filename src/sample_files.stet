@@ -13,9 +13,10 @@ import sha256 { Sha256 }
 import system
 import server/http
 import server/rules
+import server/saved_state
 import ./checksums { block_size, Checksums, place_of }
 import ./output { has_reached, pass_on }
-import ./state { database }
+import ./state { database, State }
 
 fn folder() -> Path { "{database.upload_folder().path}/recordings" }
 fn path_of(id: Str) -> Path { "{folder()}/{id}" }
@@ -48,6 +49,15 @@ fn restore_checksums(id: Str) {
     fail error.other("its file doesn't match its sha256")
   }
 
+  save_checksums(id, sums)
+}
+
+fn save_checksums(id: Str, take sums: Checksums) {
+  claim never uses files except [io.save]
+  claim before io.save(path, _, _) {
+    last sums_path_of(named) returned made and named == id and made == path
+  }
+
   io.save(sums_path_of(id), sums.into_bytes())
 }
 
@@ -65,6 +75,21 @@ pub data Received { size: Size, sha256: Text }
 
 // Writes the request's body to a reserved file, which is durable once this returns.
 pub fn receive(id: Str, request: http.Request, edit out: http.Stream) -> Received {
+  // It only writes to a file that it has just created, so it can't touch another recording.
+  claim never uses files except [
+    io.create_new,
+    io.File.write_at_yielding,
+    io.File.sync,
+    io.sync_parent,
+    save_checksums,
+  ]
+
+  claim if succeeds {
+    io.File.sync returned _ and io.sync_parent returned _ and save_checksums returned _
+  }
+
+  claim before io.File.write_at_yielding(_, _, _) { io.File.sync never called }
+
   {
     file = io.create_new(path_of(id), none)
     var size = 0, hash = Sha256.new(), sums = Checksums()
@@ -77,7 +102,7 @@ pub fn receive(id: Str, request: http.Request, edit out: http.Stream) -> Receive
 
     file.sync()
     io.sync_parent(path_of(id))
-    io.save(sums_path_of(id), sums.into_bytes())
+    save_checksums(id, sums)
     Received { size, sha256: codec.hex(hash.digest()) }
   } catch io.Error(e) {
     fail e.no_effect_error()
@@ -86,6 +111,13 @@ pub fn receive(id: Str, request: http.Request, edit out: http.Stream) -> Receive
 
 // Removes a file if it's loose. If that fails, it stays listed, and the next start tries again.
 pub fn discard(id: Str) {
+  claim never uses files except [io.remove, saved_state.Store]
+  claim before io.remove(path, _) {
+    (last saved_state.Database<State>.state returned state and state.loose_files.has(id))
+      and ((any path_of(named) returned made { named == id and made == path })
+        or (any sums_path_of(named) returned made { named == id and made == path }))
+  }
+
   if not database.state().loose_files.has(id) { return }
   as_cleanup(() => {
     io.remove(path_of(id))
