@@ -113,9 +113,10 @@ test "no sequence of requests breaks a rule" (seed: request_search.Seed) with sc
   request_search.run(with_short_timeline, seed, set_up_customer)
 }
 
+// The tests below search the disk for these samples, so they mustn't look like part of a hex id.
 fn upload_once(session: Session) -> Reply {
   session.engineer.with_header("idempotency-key", "upload")
-    .call_with_bytes("POST", "{session.backing}/recordings?name=bass&from=1", "aabb")
+    .call_with_bytes("POST", "{session.backing}/recordings?name=bass&from=1", "riff")
 }
 
 // This runs many times, with a crash, a power loss or a failing disk at each write in turn.
@@ -125,24 +126,24 @@ test "whatever fails, an acknowledged upload is kept and a retry doesn't save it
     session = Session()
     first = simulate(() => upload_once(session))
     if first.end is :status(201) {
-      expect session.engineer.get("/recordings/{first.text_at("id")}/raw").bytes() == "aabb".bytes
+      expect session.engineer.get("/recordings/{first.text_at("id")}/raw").bytes() == "riff".bytes
     }
 
     id = upload_once(session).text_at("id")
-    expect session.engineer.get("/recordings/{id}/raw").bytes() == "aabb".bytes
+    expect session.engineer.get("/recordings/{id}/raw").bytes() == "riff".bytes
     expect session.engineer.get("{session.backing}/recordings").int_at("items.size") == 1
 
     // Any file that a failed try left behind is gone after a restart.
     scenarios.power_loss()
     scenarios.start([])
-    expect scenarios.count_files_containing("aabb") == 1
+    expect scenarios.count_files_containing("riff") == 1
   })
 }
 
 test "whatever fails during a clear-out, a take that's left still has its samples" with scenarios {
   with_server(() => {
     session = Session()
-    (tubby, recording) = (session.engineer, session.record(0, "aabb"))
+    (tubby, recording) = (session.engineer, session.record(0, "riff"))
     expect session.choose(session.song, "vocal", recording).status() == 201
     simulate(() => {
       _ = tubby.delete(session.song)
@@ -150,7 +151,17 @@ test "whatever fails during a clear-out, a take that's left still has its sample
     })
 
     if tubby.get(session.song).status() != 404 {
-      expect tubby.get("{session.song}/tracks/vocal/audio").bytes() == "aabb".bytes
+      expect tubby.get("{session.song}/tracks/vocal/audio").bytes() == "riff".bytes
+    }
+
+    // The recording is whole, or a restart leaves nothing of it.
+    scenarios.power_loss()
+    scenarios.start([])
+    if tubby.get("/recordings/{recording}").status() == 404 {
+      expect scenarios.count_files_containing("riff") == 0
+      expect scenarios.read_file_bytes("data/checksums/{recording}") is none
+    } else {
+      expect tubby.get("/recordings/{recording}/raw").bytes() == "riff".bytes
     }
   })
 }

@@ -90,6 +90,27 @@ test "missing checksums are made again at the next start, but never from a damag
   })
 }
 
+test "whatever fails while checksums are made again, the next start finishes the job" {
+  with_server(() => {
+    stored = Stored(block_size + 2)
+    remove_file(stored.sums_file())
+    simulate(() => start([]))
+    start([])
+    stored.expect_range(0, stored.samples.size)
+  })
+}
+
+test "damaged checksums can be removed, to have them made again" {
+  with_server(() => {
+    stored = Stored(block_size + 2)
+    write_file(stored.sums_file(), each("", "12345678"))
+    stored.expect_refused()
+    remove_file(stored.sums_file())
+    start([])
+    stored.expect_range(0, stored.samples.size)
+  })
+}
+
 test "a deleted recording's checksums go with it" {
   with_server(() => {
     session = Session()
