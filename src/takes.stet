@@ -70,10 +70,14 @@ data NewTake is Json {
 }
 
 fn add_to_backing(engineer: Engineer, request: Request, id: Str, new: NewTake) -> Response {
+  claim before add(_, _, layer, _) { layer == :backing(id) }
+
   add(engineer, request, :backing(id), new)
 }
 
 fn add_to_song(engineer: Engineer, request: Request, id: Str, new: NewTake) -> Response {
+  claim before add(_, _, layer, _) { layer == :song(id) }
+
   add(engineer, request, :song(id), new)
 }
 

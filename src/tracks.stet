@@ -67,6 +67,8 @@ fn SegmentView.new(state: State, arrangement: Arrangement, segment: Segment) -> 
 data SourceList is Json { version: Text, segments: List<SegmentView> }
 
 fn song_sources(_: Producer, request: Request, id: Str, track: Str, window: Window) -> SourceList {
+  claim before Arrangement.new(_, layer) { layer == :song(id) }
+
   sources(request, :song(id), track, window)
 }
 
@@ -77,6 +79,8 @@ fn backing_sources(
   track: Str,
   window: Window,
 ) -> SourceList {
+  claim before Arrangement.new(_, layer) { layer == :backing(id) }
+
   sources(request, :backing(id), track, window)
 }
 
@@ -106,6 +110,8 @@ fn song_audio(
   track: Str,
   wanted: Download,
 ) {
+  claim before Arrangement.new(_, layer) { layer == :song(id) }
+
   audio(edit out, request, :song(id), track, wanted)
 }
 
@@ -117,6 +123,8 @@ fn backing_audio(
   track: Str,
   wanted: Download,
 ) {
+  claim before Arrangement.new(_, layer) { layer == :backing(id) }
+
   audio(edit out, request, :backing(id), track, wanted)
 }
 
