@@ -26,7 +26,8 @@ Downloads are checked against DATA/checksums. If a file has been damaged, they g
 break off, and the log names the recording. Copy the file back from a backup, since uploading it
 again only returns the old entry. Checksums need no backup: each start makes any that are missing,
 which means reading those recordings, and comparing each with its sha256. So the first start on data
-from before there were checksums reads all of it.
+from before there were checksums reads all of it. If it's the checksums that are damaged, remove their
+file and restart.
 
 This session uses text for samples, two letters to each, so that you can read the result:
 
@@ -89,22 +90,50 @@ is also each download's ETag, so send it as `If-Range` when you resume one.
 
 ## How sure we are
 
-**Proved,** for calls that return, and taking the store's word for its rows and indexes:
-- Every whole track of a song is laid out with the same number of samples, which ends where the last
-  take does. A range is laid out with exactly the samples that were asked for.
-- Each sample is assigned to the highest-ranked take that covers it, or to that take's latest
-  punch-in there, at the right place in that recording's file. It's silent only if no take covers it.
-- A song is assembled from all of its own takes and its backing's, and from no other song's. No
-  route moves a take to another song or to the backing.
-- No route alters a recording's entry, marks its file for removal while the entry is there, or leaves
-  a take or a punch-in without a recording that has all of its samples.
+**Proved,** for calls that return, and taking the store's word for its rows and indexes. Each item
+ends with where its proof stops. The rules are numbered as in NOTES.md.
 
-**Checked as it runs:** only an engineer's or a manager's change is saved, no two takes on a track of
-one song or backing share a rank, a song's takes go with it, and a download that isn't the length
-that it declared is broken off.
+1. No route alters a recording's entry, or marks its file for removal while the entry is there. An
+   upload only writes samples to a file that it has just created, and syncs it before the entry is
+   saved. No other code writes to those files, and one is only removed after it was seen to be marked.
+   That the file gets the bytes of the request is only tested.
+2. Every whole track of a song has the same number of samples, which ends where the last take does,
+   and is in the riddim's format. A range has exactly the samples that were asked for, and is only
+   refused if it's empty, runs past the end, or is too long for a WAV file that was asked for. The
+   response's headers are only tested.
+3. Each byte of a track is read from the highest-ranked take that covers it, or from that take's
+   latest punch-in there, at the right place inside that recording's file. It's zero if no take
+   covers it. A WAV file is a header with the right format and sizes, those same bytes, and any
+   padding, and a `Range` is the right part of either. Writing passes on the bytes once each and in
+   order, if the file doesn't change meanwhile. Each entry in the list of sources names the right
+   take, punch-in, recording, sha256 and offset. These are proved a function at a time: the few lines
+   that hand one's answer to the next and to the socket, the JSON, and the count of samples in a
+   float WAV's `fact` chunk are only tested.
+4. No route leaves a take or a punch-in without a recording that has all of its samples. Deleting a
+   recording is refused as in use only if a take or a punch-in draws on it.
+5. Adding a take changes no other, and puts it only in the song or the backing that was named. A
+   request about one take or its punch-ins touches only that take, and never moves it. Deleting a
+   song removes just its own takes, and all of them. No route, now or later, edits the takes of two
+   songs at once, or of a song and a backing. A song is assembled from all of its own takes and its
+   backing's, and from no other song's. That a valid take, rank or punch-in is accepted, and the
+   defaults for what it leaves out, are only tested.
 
-**Only tested:** turning that layout into bytes, byte ranges, WAV and the JSON list of sources; that
-files are written, kept and removed rightly, through crashes and power cuts; versions; who may read; and the limits.
-The tests compare the whole server with a model that paints each sample, and race its routes. The
+Rule 6 isn't proved, though a route outside src/accounts.stet won't compile if it takes just anyone,
+or anyone who's signed in.
+
+**Checked as it runs:**
+- Each 16 KiB block of a recording has to match the CRC-32C that was made at its upload before any of
+  it is sent, raw or in a track. That catches accidents, and not someone who rewrites the checksums
+  too. Damage is only found when someone downloads that block, since nothing scans the disk.
+- The stored sha256 is only compared with the file when missing checksums are made again, and not at
+  a download. A client can compare it with a raw download.
+- Only an engineer's or a manager's change is saved.
+- No two takes on a track of one song or backing share a rank.
+- A download that isn't the length that it declared is broken off.
+
+**Only tested,** besides what's named above: working out checksums; that files outlast crashes and
+power cuts, and leave nothing behind; versions; who may read, and that no reply to a guest or a
+stranger depends on what the studio holds; and the limits. The tests compare the whole server with a
+model that paints each sample, in every format, and they race its routes and damage its files. The
 scripts in test/ run the built server on a five-minute song and on the most takes allowed, and
 slow/largest.py on a 4 GiB recording in a 32 GiB track.
