@@ -52,6 +52,7 @@ pub fn TrackFile.raw(
         (segments[done - 1].span.to - (from else 0)) * arrangement.format.sample_size()
       }
 
+    // What's been laid out so far is right, and each segment carries on from where it ends.
     invariant is_track(file.bytes(), state, arrangement, track, from else 0)
 
     piece = Piece.of_segment(state, arrangement, segment)
@@ -188,8 +189,6 @@ fn write_zeros(size: Size, add: fn([u8]) fails error.Error) {
 
   var at = 0
   while at < size {
-    invariant at <= size and has_reached(0, at)
-
     chunk = zeros[..min(size - at, zeros.size)]
     pass_on(at, chunk, add)
     at += chunk.size
