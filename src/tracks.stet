@@ -154,6 +154,11 @@ fn lay_out(state: State, arrangement: Arrangement, track: Str, wanted: Download)
       }
   }
 
+  // A good range is only refused if it's too long for the WAV file that was asked for.
+  claim if TrackFile.raw(state, arrangement, track, wanted.from, wanted.to) returns raw {
+    succeeds == (wanted.container is :raw or raw.as_wav(arrangement.format) is not none)
+  }
+
   raw = TrackFile.raw(state, arrangement, track, wanted.from, wanted.to)
   match wanted.container {
     :raw => raw
