@@ -12,7 +12,7 @@ pub fn record(engineer: TestClient, riddim: Str, from: Int, samples: [u8]) -> Te
   reply.text_at("id")
 }
 
-fn send(engineer: TestClient, riddim: Str, from: Int, samples: [u8]) -> scenarios.Reply {
+pub fn send(engineer: TestClient, riddim: Str, from: Int, samples: [u8]) -> scenarios.Reply {
   engineer.call_with_bytes("POST", "/riddims/{riddim}/recordings?name=raw&from={from}", samples)
 }
 

@@ -1,6 +1,7 @@
 // These tests change the files behind the server's back.
 import server/scenarios { read_file_bytes, remove_file, start, write_file }
 import ./main { with_server }
+import ./recordings
 import ./takes { Session }
 
 with scenarios
@@ -21,6 +22,10 @@ fn Stored.sums_file(self) -> Text { "data/checksums/{@id}" }
 
 fn Stored.overwrite(self, at: Size) {
   write_file(@file(), concat([@samples[..at], [255, 255], @samples[at + 2..]]))
+}
+
+fn Stored.upload_again(self) -> scenarios.Reply {
+  recordings.send(@session.engineer, @session.riddim, 0, @samples)
 }
 
 fn Stored.expect_range(self, first: Size, upto: Size) {
@@ -50,6 +55,16 @@ test "a recording that's damaged on the disk isn't sent until its file is put ba
     expect since.was_logged(stored.id) and since.was_logged("is damaged")
     write_file(stored.file(), stored.samples)
     stored.expect_range(0, stored.samples.size)
+  })
+}
+
+test "an upload that repeats a damaged recording is refused, and leaves no file" {
+  with_server(() => {
+    stored = Stored(block_size)
+    remove_file(stored.file())
+    reply = stored.upload_again()
+    expect reply.status() == 500 and reply.text_at("error") == "damaged"
+    expect scenarios.count_files_containing("ABCDEFGHIJKL") == 0
   })
 }
 
