@@ -59,6 +59,14 @@ fn upload(engineer: Engineer, edit out: http.Stream, request: Request, id: Str, 
       and received == file
   }
 
+  // It's only acknowledged with that file, or with an earlier one that has just been read in full.
+  claim before http.Stream.send(_, _) {
+    last save(_, _, _, new_id, file) returned saved
+      and (saved.id == new_id
+        or (last sample_files.read(read_id, at, size, _) returned _
+          and (read_id, at, size) == (saved.id, 0, file.size)))
+  }
+
   _ = error.found(database.state().riddims.get(id))  // Refuse this before reading gigabytes.
   recording_id = sample_files.reserve(engineer.caller)
   file = sample_files.receive(recording_id, request, edit out) catch e {

@@ -34,8 +34,7 @@ fn Stored.expect_range(self, first: Size, upto: Size) {
 }
 
 fn Stored.expect_refused(self) {
-  for path in @downloads {
-    reply = @session.engineer.get(path)
+  for reply in @downloads.map(path => @session.engineer.get(path)) + [@upload_again()] {
     expect reply.status() == 500 and reply.text_at("error") == "damaged"
   }
 }
@@ -73,6 +72,7 @@ test "a download breaks off at a damaged block, and the blocks around it can sti
     stored = Stored(10 * block_size + 2)
     stored.overwrite(8 * block_size + 100)
     for path in stored.downloads { expect stored.session.engineer.get(path).end is :truncated }
+    expect stored.upload_again().status() == 500
 
     stored.expect_range(0, 8 * block_size)
     stored.expect_range(9 * block_size, 10 * block_size + 2)
