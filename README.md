@@ -23,11 +23,11 @@ The two `MANAGER_` settings make the first account. Behind a proxy, set `HOSTS` 
 The raw files are in DATA/recordings, outside the store, so a backup has to copy that folder too.
 
 Downloads are checked against DATA/checksums. If a file has been damaged, they get 500 `damaged` or
-break off, and the log names the recording. Copy the file back from a backup, since uploading it
-again only returns the old entry. Checksums need no backup: each start makes any that are missing,
-which means reading those recordings, and comparing each with its sha256. So the first start on data
-from before there were checksums reads all of it. If it's the checksums that are damaged, remove their
-file and restart.
+break off, and the log names the recording. Uploading it again gets 409 `damaged`, and doesn't mend
+it, so copy a backup or the engineer's original to DATA/recordings/ID. Checksums need no backup: each
+start makes any that are missing, which means reading those recordings, and comparing each with its
+sha256. So the first start on data from before there were checksums reads all of it. If it's the
+checksums that are damaged, remove their file and restart.
 
 This session uses text for samples, two letters to each, so that you can read the result:
 

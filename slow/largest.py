@@ -1,5 +1,5 @@
 #!/usr/bin/env python3
-"""The largest recording, at the far end of the longest track. It needs 4 GiB of disk.
+"""The largest recording, at the far end of the longest track. It needs 8 GiB of disk.
 
 Run it in an empty folder, with the built server in PROGRAM and a free port in PORT.
 """
@@ -31,7 +31,9 @@ def check_download(path, silent_mibs):
 
 with Studio() as studio:
     backing, song = studio.new_song(sample_rate=192_000, encoding="f32le", channels=2)
-    recording = studio.record(backing, SILENT_MIBS * MIB // SAMPLE, chunks())
+    start = SILENT_MIBS * MIB // SAMPLE
+    recording = studio.record(backing, start, chunks())
+    assert studio.record(backing, start, chunks()) == recording  # A repeat has the first one checked.
     studio.choose(song, "bass", recording)
     check_download(f"/recordings/{recording}/raw", 0)
     check_download(f"{song}/tracks/bass/audio", SILENT_MIBS)

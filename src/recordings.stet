@@ -2,6 +2,7 @@
 import error
 import json { Json }
 import settings
+import tasks
 import server/http { Created, Reply, Request, Response }
 import server/verbs { Verbs }
 import ./access { Engineer, Producer }
@@ -26,7 +27,14 @@ pub fn TimelineLimit.from_env() -> TimelineLimit {
 }
 
 pub fn add_routes(edit router: http.Router<Text>) {
-  uploads = http.Options { max_body: max_recording_bytes, stream_body: true, time_limit: 8h }
+  // A repeat of the largest upload spends a few seconds of CPU on checking the earlier copy.
+  uploads = http.Options {
+    max_body: max_recording_bytes,
+    stream_body: true,
+    time_limit: 8h,
+    cpu: 30s,
+  }
+
   router.with(uploads, group => group.write_stream("POST /riddims/:id/recordings", upload))
   router.read("GET /riddims/:id/recordings", list)
   router.read("GET /recordings/:id", show)
@@ -80,8 +88,31 @@ fn upload(engineer: Engineer, edit out: http.Stream, request: Request, id: Str, 
     fail e
   }
 
-  if saved.id != recording_id { sample_files.discard(recording_id) }
+  if saved.id != recording_id {
+    sample_files.discard(recording_id)
+    check_earlier_copy(saved.id, file.size)
+  }
+
   out.send(Created(saved).respond())
+}
+
+// An engineer may wipe their own copy once an upload is acknowledged, so a repeat is refused unless
+// the recording could be downloaded in full.
+fn check_earlier_copy(id: Str, size: Size) {
+  sample_files.read(id, 0, size, _ => {
+    if not tasks.yield_now() {
+      fail error.stopped("it was stopped while checking a recording")
+    }
+  }) catch e {
+    if e.client_code() != "damaged" { fail e }
+
+    // The library would turn a 500 into "it may have been done", since the upload has made changes.
+    Log.line("{e}")
+    fail error.conflict(
+      "The studio's copy of this file is damaged, so keep yours.",
+      code: "damaged",
+    )
+  }
 }
 
 // A streamed body can't have an idempotency key. So to make a retry safe, this returns the earlier

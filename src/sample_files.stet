@@ -145,7 +145,7 @@ pub fn read(id: Str, at: Size, size: Size, add: fn([u8]) fails error.Error) {
       io.Error(trouble) => {
         if trouble.reason is not :missing { fail trouble.no_effect_error() }
         if database.state().recordings.has(id) { fail damaged(id, "a file is missing") }
-        fail error.conflict("A recording was deleted during the download.", code: "changed")
+        fail error.conflict("A recording was deleted while it was being read.", code: "changed")
       }
       Mismatch(_) => fail damaged(id, "its file doesn't match its checksums")
     }

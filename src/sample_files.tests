@@ -24,8 +24,11 @@ fn Stored.overwrite(self, at: Size) {
   write_file(@file(), concat([@samples[..at], [255, 255], @samples[at + 2..]]))
 }
 
-fn Stored.upload_again(self) -> scenarios.Reply {
-  recordings.send(@session.engineer, @session.riddim, 0, @samples)
+fn Stored.expect_repeat_refused(self) {
+  since = scenarios.checkpoint()
+  reply = recordings.send(@session.engineer, @session.riddim, 0, @samples)
+  expect reply.status() == 409 and reply.text_at("error") == "damaged"
+  expect since.was_logged("recording {@id} is damaged")
 }
 
 fn Stored.expect_range(self, first: Size, upto: Size) {
@@ -34,9 +37,12 @@ fn Stored.expect_range(self, first: Size, upto: Size) {
 }
 
 fn Stored.expect_refused(self) {
-  for reply in @downloads.map(path => @session.engineer.get(path)) + [@upload_again()] {
+  for path in @downloads {
+    reply = @session.engineer.get(path)
     expect reply.status() == 500 and reply.text_at("error") == "damaged"
   }
+
+  @expect_repeat_refused()
 }
 
 test "a recording that's damaged on the disk isn't sent until its file is put back" {
@@ -61,8 +67,7 @@ test "an upload that repeats a damaged recording is refused, and leaves no file"
   with_server(() => {
     stored = Stored(block_size)
     remove_file(stored.file())
-    reply = stored.upload_again()
-    expect reply.status() == 500 and reply.text_at("error") == "damaged"
+    stored.expect_repeat_refused()
     expect scenarios.count_files_containing("ABCDEFGHIJKL") == 0
   })
 }
@@ -72,7 +77,7 @@ test "a download breaks off at a damaged block, and the blocks around it can sti
     stored = Stored(10 * block_size + 2)
     stored.overwrite(8 * block_size + 100)
     for path in stored.downloads { expect stored.session.engineer.get(path).end is :truncated }
-    expect stored.upload_again().status() == 500
+    stored.expect_repeat_refused()
 
     stored.expect_range(0, 8 * block_size)
     stored.expect_range(9 * block_size, 10 * block_size + 2)
