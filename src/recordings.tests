@@ -62,6 +62,17 @@ test "an upload has to be whole samples that fit on a riddim's timeline" {
   })
 }
 
+test "a form, as curl -F sends, isn't taken for samples" {
+  with_server(() => {
+    tubby = hire("tubby", :engineer)
+    riddim = new_riddim(tubby)
+    form = "--b\r\nContent-Disposition: form-data; name=\"f\"\r\n\r\naabb\r\n--b--\r\n"
+    sender = tubby.with_header("content-type", "multipart/form-data; boundary=b")
+    expect send(sender, riddim, 0, form).status() == 415
+    expect tubby.get("/riddims/{riddim}/recordings").int_at("items.size") == 0
+  })
+}
+
 test "an operator can shorten the timeline" {
   with_short_timeline(() => {
     tubby = hire("tubby", :engineer)
