@@ -73,6 +73,53 @@ test "a form, as curl -F sends, isn't taken for samples" {
   })
 }
 
+// Each row is a header's value, and whether the body is then still the file itself. An empty value
+// leaves the header out.
+const body_types: List<(Text, Bool)> = [
+  ("", true),
+  ("application/octet-stream", true),
+  ("application/x-www-form-urlencoded", true),  // what curl --data-binary says of any file
+  ("audio/pcm; rate=48000", true),
+  ("multipart/form-data; boundary=b", false),
+  ("Multipart/Related; boundary=b", false),
+]
+
+const body_codings: List<(Text, Bool)> = [
+  ("", true),
+  ("Identity", true),
+  ("gzip", false),
+  ("aws-chunked", false),
+  ("identity, zstd", false),
+]
+
+const body_ranges: List<(Text, Bool)> = [("", true), ("bytes 0-3/8", false), ("bytes 4-7/8", false)]
+
+test "an upload is saved just when its headers say that the body is the whole file, unwrapped" {
+  with_server(() => {
+    tubby = hire("tubby", :engineer)
+    riddim = new_riddim(tubby)
+    var saved = 0
+    for (media_type, is_bare) in body_types {
+      for (coding, is_plain) in body_codings {
+        for (range, is_whole) in body_ranges {
+          sender = tubby
+            .with_header("content-type", media_type)
+            .with_header("content-encoding", coding)
+            .with_header("content-range", range)
+          reply = send(sender, riddim, saved, "riff")
+          expect reply.status() == if is_bare and is_plain and is_whole { 201 } else { 415 }
+          if reply.status() == 201 {
+            expect tubby.get("/recordings/{reply.text_at("id")}/raw").body == "riff"
+            saved += 1
+          }
+        }
+      }
+    }
+
+    expect scenarios.count_files_containing("riff") == saved
+  })
+}
+
 test "an operator can shorten the timeline" {
   with_short_timeline(() => {
     tubby = hire("tubby", :engineer)
