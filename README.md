@@ -67,7 +67,7 @@ Below, LAYER is `/songs/:id`, or `/riddims/:id` for the backing alone. `?` marks
 | `GET /riddims`, `GET` or `DELETE /riddims/:id` | |
 | `POST /riddims/:id/songs` | `{name}` |
 | `GET /riddims/:id/songs`, `GET` or `DELETE /songs/:id` | |
-| `POST /riddims/:id/recordings?name=…&from=…` | The body is samples in the riddim's format, with no header |
+| `POST /riddims/:id/recordings?name=…&from=…` | The body is samples in the riddim's format, with no header. A multipart form, a `Content-Encoding` or a `Content-Range` gets 415 |
 | `GET /riddims/:id/recordings`, `GET` or `DELETE /recordings/:id` | Deleting one that's in use gets 409 |
 | `GET /recordings/:id/raw` | The file as it was uploaded |
 | `GET /recordings/:id/takes` | The takes that draw on it |

@@ -75,7 +75,10 @@ fn upload(engineer: Engineer, edit out: http.Stream, request: Request, id: Str, 
           and (read_id, at, size) == (saved.id, 0, file.size)))
   }
 
-  _ = error.found(database.state().riddims.get(id))  // Refuse this before reading gigabytes.
+  // Refuse these before reading gigabytes.
+  _ = error.found(database.state().riddims.get(id))
+  check_body_is_bare(request)
+
   recording_id = sample_files.reserve(engineer.caller)
   file = sample_files.receive(recording_id, request, edit out) catch e {
     sample_files.discard(recording_id)
@@ -94,6 +97,17 @@ fn upload(engineer: Engineer, edit out: http.Stream, request: Request, id: Str, 
   }
 
   out.send(Created(saved).respond())
+}
+
+// Any bytes could be samples, so only the headers can tell that the body is compressed, is a form,
+// or is just a part of the file.
+fn check_body_is_bare(request: Request) {
+  coding = request.header("content-encoding") else "identity"
+  is_form = (request.media_type() else "").starts_with("multipart/")
+  is_part = request.header("content-range") is not none
+  if not coding.equals_no_case_ascii("identity") or is_form or is_part {
+    fail error.new(415, "Send the whole file as the body, as it is.", code: "bad_type")
+  }
 }
 
 // An engineer may wipe their own copy once an upload is acknowledged, so a repeat is refused unless
