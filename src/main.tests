@@ -165,3 +165,35 @@ test "whatever fails during a clear-out, a take that's left still has its sample
     }
   })
 }
+
+// A recording can't be deleted until what draws on it is, so making room can take any of these.
+test "everything can be deleted once the disk is full" with scenarios {
+  with_server(() => {
+    session = Session()
+    (first, retake) = (session.record(0, "aabb"), session.record(0, "xx"))
+    backing_take = session.choose(session.backing, "bass", first).text_at("id")
+    song_take = session.choose(session.song, "bass", first).text_at("id")
+    punch_in = session.punch_in(song_take, retake).text_at("id")
+    paths: List<Text> = [
+      "/takes/{song_take}/punch-ins/{punch_in}",
+      "/recordings/{retake}",
+      "/takes/{backing_take}",
+      session.song,
+      "/recordings/{first}",
+      session.backing,
+    ]
+
+    // Recordings come twice, and a route that's added later has to be listed too.
+    expect scenarios.served_routes().count(((method, _)) => method == "DELETE") == paths.size - 1
+
+    // Each gets its turn at being the first to meet the full disk.
+    full_at = each(0..6)
+    for i, path in paths {
+      if i == full_at {
+        scenarios.main_host().edit_disk(disk => { disk.free_bytes = 0 })
+      }
+
+      expect session.engineer.delete(path).status() == 204
+    }
+  })
+}
