@@ -245,7 +245,7 @@ fn add_punch_in(engineer: Engineer, request: Request, id: Str, new: NewPunchIn) 
 }
 
 fn delete_punch_in(engineer: Engineer, request: Request, id: Str, punch_in: Str) -> Response {
-  database.write(request, engineer.caller, (state, _) => {
+  database.write(request, engineer.caller, (state, tx) => {
     claim state.takes.differs_only_at((old state).takes, id)
 
     // The other punch-ins keep their order.
@@ -260,6 +260,7 @@ fn delete_punch_in(engineer: Engineer, request: Request, id: Str, punch_in: Str)
     var chosen = error.found(state.takes.get(id))
     _ = chosen.punch_ins.remove(error.found(chosen.punch_ins.find_where(it => it.id == punch_in)))
     state.takes.put(id, chosen)
+    tx.allow_when_full()  // It may be all that keeps a recording from being deleted.
     http.empty(204)
   })
 }
