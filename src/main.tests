@@ -119,6 +119,14 @@ fn upload_once(session: Session) -> Reply {
     .call_with_bytes("POST", "{session.backing}/recordings?name=bass&from=1", "riff")
 }
 
+// Every file in the two folders that recordings are kept in, including hidden ones.
+fn recordings_files() -> List<Text> {
+  scenarios.main_host()
+    .edit_disk(disk => disk.files.keys())
+    .filter(path => path.contains("/checksums/") or path.contains("/recordings/"))
+    .sorted()
+}
+
 // This runs many times, with a crash, a power loss or a failing disk at each write in turn.
 test "whatever fails, an acknowledged upload is kept and a retry doesn't save it twice"
     with scenarios {
@@ -137,6 +145,7 @@ test "whatever fails, an acknowledged upload is kept and a retry doesn't save it
     scenarios.power_loss()
     scenarios.start([])
     expect scenarios.count_files_containing("riff") == 1
+    expect recordings_files() == ["data/checksums/{id}", "data/recordings/{id}"]
   })
 }
 
