@@ -149,17 +149,24 @@ test "a download that races an edit is the old track or the new" {
     _ = session.lay(session.song, "bass", 0, "aabbcc")
     recording = session.record(1, "xx")
     upper = session.choose(session.song, "bass", recording).text_at("id")
+    deletes_recording = each(false, true)
     replies = simulate(only: [], () => tasks.map_index(2, i => {
       if i == 0 {
         return session.engineer.get("{session.song}/tracks/bass/audio")
       }
 
-      expect session.engineer.delete("/takes/{upper}").status() == 204
-      session.engineer.delete("/recordings/{recording}")
+      edited = session.engineer.delete("/takes/{upper}")
+      expect edited.status() == 204
+      if deletes_recording { session.engineer.delete("/recordings/{recording}") } else { edited }
     }))
 
+    // If the old track's recording goes before it's reached, the download is refused.
     expect replies[1].status() == 204
-    expect drawn(replies[0]) is "aaxxcc" | "aabbcc"
+    if deletes_recording and replies[0].status() == 409 {
+      expect replies[0].text_at("error") == "changed"
+    } else {
+      expect drawn(replies[0]) is "aaxxcc" | "aabbcc"
+    }
   })
 }
 
