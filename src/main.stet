@@ -29,6 +29,7 @@ claim never uses files except [
   io.make_folders,
   sample_files.receive,
   sample_files.save_checksums,
+  sample_files.remove_unfinished_checksums,
   sample_files.discard,
 ]
 

@@ -8,6 +8,7 @@
 // Each file's checksums are kept in another folder, under the same name.
 import codec
 import error
+import file_changes
 import io
 import sha256 { Sha256 }
 import system
@@ -28,12 +29,21 @@ pub fn prepare() {
   io.make_folders(folder())
   io.make_folders(sums_folder())
   for id in database.state().loose_files.all().keys() { discard(id) }
+  remove_unfinished_checksums() catch e { Log.line("couldn't remove unfinished checksums: {e}") }
 
   summed = Set.of(io.list_names(sums_folder()))
   for id in database.state().recordings.all().keys() {
     if summed.has(id) { continue }
     restore_checksums(id) catch e { Log.line("recording {id} has no checksums: {e}") }
   }
+}
+
+// A crash during `save_checksums` can leave a temporary file.
+fn remove_unfinished_checksums() {
+  claim never uses files except [file_changes.remove_temps]
+  claim before file_changes.remove_temps(path) { last sums_folder returned made and made == path }
+
+  _ = file_changes.remove_temps(sums_folder())
 }
 
 // For a recording that's older than checksums, or came from a backup without them. They're only
