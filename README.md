@@ -118,8 +118,7 @@ ends with where its proof stops. The rules are numbered as in NOTES.md.
    backing's, and from no other song's. That a valid take, rank or punch-in is accepted, and the
    defaults for what it leaves out, are only tested.
 
-Rule 6 isn't proved, though a route outside src/accounts.stet won't compile if it takes just anyone,
-or anyone who's signed in.
+Rule 6 isn't proved. A test finds every route, and calls it as a stranger and in each role.
 
 **Checked as it runs:**
 - Each 16 KiB block of a recording has to match the CRC-32C that was made at its upload before any of

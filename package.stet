@@ -7,5 +7,6 @@ limits src/main.stet
   // `including` lets an operator link a subfolder to another disk, which they name in MORE_DATA.
   may edit ($DATA or data) including $MORE_DATA
   nobody may use saved_state.Tx.skip_proof
-  // Every other route has to ask for a role.
+  // These callers need no role. A test in src/main.tests checks which role each route asks for.
   only src/accounts may use http.SignedIn.admit, http.Anyone.admit
+  nobody may use http.IfSignedIn.admit, http.Visitor.admit, http.MaybeStaff.admit
