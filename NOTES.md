@@ -11,6 +11,15 @@
 - **How long is a song?** From sample 0 to the end of its last take, on any track, backing included.
 - **What happens to a punch-in when another take is ranked over its take?** It's hidden with its
   take, since it replaces part of that take alone.
+- **Should a WAV file be refused as an upload?** We take it for raw samples, so its header is heard as
+  a click, and the audio is late by that much (22 samples in 16-bit mono). We could refuse it, or
+  read its format and skip the header.
+- **Should uploading a damaged recording again mend it?** We refuse the upload, so that no code ever
+  replaces a recording's file. The operator has to copy it back.
+- **Should the server look for damage by itself?** It doesn't, so a recording that nobody fetches can
+  stay damaged until its last good backup has gone.
+- **Does a download that's under way "draw on" a recording?** We say no. If one is freed and deleted
+  before the download reaches it, that fails or breaks off. The deletion could wait instead.
 
 ## Rules that must always hold
 1. My recording stays exactly as I uploaded it.
@@ -23,10 +32,12 @@
 
 ## Other rules that a user would notice
 - One server is one studio. Everyone who's been let in shares all of its riddims.
-- A manager can change anyone's role but their own. Accounts aren't deleted: make one a guest.
+- A manager can change anyone's role but their own. Accounts aren't deleted: make one a guest. A
+  password can't be changed.
+- Lowering someone's role cuts off their downloads and uploads within about 30 seconds, even those
+  that the new role allows. An upload that's cut off gets 504, and isn't saved.
 - A riddim's format never changes, and covers all of its tracks. Nothing is converted or mixed.
-- An upload has to be one or more whole samples. It isn't looked into, so a WAV header would be taken
-  for samples.
+- An upload has to be one or more whole samples. Its bytes aren't looked into.
 - A recording can only be used on its own riddim, and at the position where it was uploaded.
 - A track exists while it has a take. Its name is 1 to 64 of a-z, 0-9, - and _.
 - Two takes on one track of a song or a backing can't share a rank (409). Ranks run from 1 to
@@ -34,12 +45,11 @@
 - A punch-in has to lie within its take. Where two overlap, the later one is heard. To replace part of
   a backing take in just one song, give that song a short take on the same track.
 - A range that's empty or runs past the song's end is refused (400), and isn't trimmed or padded.
-- A download uses the takes as they were when it began. If one of their recordings is freed and
-  deleted before it's reached, the download fails or breaks off.
+- A download uses the takes as they were when it began.
 - A recording that's damaged on the disk is refused a block of 16 KiB at a time, so ranges that keep
   clear of the damage can usually still be fetched. One that has no checksums isn't sent at all.
 - Deleting a song deletes its takes, and no recordings. A riddim can only be deleted once it has no
-  songs and no recordings.
+  songs and no recordings. Deleting still works when the disk is full.
 - Limits: a sample rate is 8 to 768 kHz; a recording has 4 GiB, and 8 hours to arrive;
   a song or a backing has 5,000 takes and punch-ins; a take has 100
   punch-ins; a name has 200 characters. WAV can't hold more than 4 GiB, so a longer track comes raw

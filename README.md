@@ -21,6 +21,8 @@ It listens on `HOST` and `PORT` (127.0.0.1:8080), and keeps everything in the fo
 The two `MANAGER_` settings make the first account. Behind a proxy, set `HOSTS` to its public names.
 `TIMELINE_SAMPLES` lowers the limit on where a recording may end, which is sample 2^32.
 The raw files are in DATA/recordings, outside the store, so a backup has to copy that folder too.
+Before you restore an older store, keep a copy of that folder: the next start removes the file of any
+upload that was under way when the backup was made.
 
 Downloads are checked against DATA/checksums. If a file has been damaged, they get 500 `damaged` or
 break off, and the log names the recording. Uploading it again gets 409 `damaged`, and doesn't mend
@@ -86,17 +88,20 @@ needs none: the same file, name and position give the same recording.
 
 A song can be edited between two downloads. To be sure that a set of tracks belongs together, send
 its `version` with each as `If-Match: "VERSION"`, and you'll get 412 if it has changed. The version
-is also each download's ETag, so send it as `If-Range` when you resume one.
+is also each download's ETag, so send it as `If-Range` when you resume one. A list of sources ignores
+`If-Match`, so compare the `version` in it.
 
 ## How sure we are
 
 **Proved,** for calls that return, and taking the store's word for its rows and indexes. Each item
 ends with where its proof stops. The rules are numbered as in NOTES.md.
 
-1. No route alters a recording's entry, or marks its file for removal while the entry is there. An
-   upload only writes samples to a file that it has just created, and syncs it before the entry is
-   saved. No other code writes to those files, and one is only removed after it was seen to be marked.
-   That the file gets the bytes of the request is only tested.
+1. No route alters a recording's entry. An upload only writes samples to a file that it has just
+   created, and syncs it before the entry is saved. A repeated upload is only acknowledged once the
+   earlier file has been read in full. No other code writes samples, and a file is only removed after
+   the store was seen to list it as belonging to no recording. Three things are only tested: that the
+   file gets the bytes of the request, that it isn't removed while they arrive, and that checksums
+   are saved in another place.
 2. Every whole track of a song has the same number of samples, which ends where the last take does,
    and is in the riddim's format. A range has exactly the samples that were asked for, and is only
    refused if it's empty, runs past the end, or is too long for a WAV file that was asked for. The
@@ -113,8 +118,8 @@ ends with where its proof stops. The rules are numbered as in NOTES.md.
    recording is refused as in use only if a take or a punch-in draws on it.
 5. Adding a take changes no other, and puts it only in the song or the backing that was named. A
    request about one take or its punch-ins touches only that take, and never moves it. Deleting a
-   song removes just its own takes, and all of them. No route, now or later, edits the takes of two
-   songs at once, or of a song and a backing. A song is assembled from all of its own takes and its
+   song removes just its own takes, and all of them. No one change to the store edits the takes of
+   two songs, or of a song and a backing. A song is assembled from all of its own takes and its
    backing's, and from no other song's. That a valid take, rank or punch-in is accepted, and the
    defaults for what it leaves out, are only tested.
 
@@ -123,7 +128,8 @@ Rule 6 isn't proved. A test finds every route, and calls it as a stranger and in
 **Checked as it runs:**
 - Each 16 KiB block of a recording has to match the CRC-32C that was made at its upload before any of
   it is sent, raw or in a track. That catches accidents, and not someone who rewrites the checksums
-  too. Damage is only found when someone downloads that block, since nothing scans the disk.
+  too. Nothing scans the disk, so damage is only found when someone downloads that block, or uploads
+  the recording again.
 - The stored sha256 is only compared with the file when missing checksums are made again, and not at
   a download. A client can compare it with a raw download.
 - Only an engineer's or a manager's change is saved.
@@ -131,8 +137,8 @@ Rule 6 isn't proved. A test finds every route, and calls it as a stranger and in
 - A download that isn't the length that it declared is broken off.
 
 **Only tested,** besides what's named above: working out checksums; that files outlast crashes and
-power cuts, and leave nothing behind; versions; who may read, and that no reply to a guest or a
-stranger depends on what the studio holds; and the limits. The tests compare the whole server with a
-model that paints each sample, in every format, and they race its routes and damage its files. The
-scripts in test/ run the built server on a five-minute song and on the most takes allowed, and
-slow/largest.py on a 4 GiB recording in a 32 GiB track.
+power cuts, and leave nothing behind; deleting on a full disk; versions; who may read, and that no
+reply to a guest or a stranger depends on what the studio holds; and the limits. The tests compare
+the whole server with a model that paints each sample, in every format, and they race its routes and
+damage its files. The scripts in test/ run the built server on a five-minute song and on the most
+takes allowed, and slow/largest.py on a 4 GiB recording in a 32 GiB track.

@@ -3,7 +3,8 @@
 //
 // A file that no recording holds is listed in `State.loose_files`, from before it's created until
 // after it's removed. Only those are ever removed, so a crash leaves nothing behind, and a store
-// that's lost or restored from an old backup doesn't take the recordings with it.
+// that's lost doesn't take the recordings with it. One that's restored from a backup only takes
+// those that were being uploaded when the backup was made.
 //
 // Each file's checksums are kept in another folder, under the same name.
 import codec
