@@ -120,7 +120,7 @@ fn upload_once(session: Session) -> Reply {
 }
 
 // Every file in the two folders that recordings are kept in, including hidden ones.
-fn recordings_files() -> List<Text> {
+pub fn recordings_files() -> List<Text> {
   scenarios.main_host()
     .edit_disk(disk => disk.files.keys())
     .filter(path => path.contains("/checksums/") or path.contains("/recordings/"))

@@ -1,7 +1,8 @@
 import tasks
 import server/scenarios { kill, start, TestClient }
-import ./main { hire, with_server, with_short_timeline }
+import ./main { hire, recordings_files, with_server, with_short_timeline }
 import ./riddims { new_riddim }
+import ./takes { Session }
 
 with scenarios
 
@@ -117,6 +118,27 @@ test "an upload is saved just when its headers say that the body is the whole fi
     }
 
     expect scenarios.count_files_containing("riff") == saved
+  })
+}
+
+test "a track that was downloaded as WAV can't be uploaded as samples" {
+  with_server(() => {
+    session = Session()
+    (tubby, vocal) = (session.engineer, session.record(0, "v1v2v3v4"))
+    expect session.choose(session.song, "vocal", vocal).status() == 201
+    wav = tubby.get("{session.song}/tracks/vocal/audio?container=wav").bytes()
+    expect wav.size == 52
+
+    // In this format, 52 bytes aren't whole samples either.
+    stereo = new_riddim(tubby, `{"sample_rate":48000,"encoding":"s24le","channels":2}`)
+    for riddim in [session.riddim, stereo] {
+      reply = send(tubby, riddim, 0, wav)
+      expect reply.status() == 415 and reply.text_at("error") == "bad_type"
+      expect reply.text_at("message").contains("raw samples with no header")
+    }
+
+    expect tubby.get("{session.backing}/recordings").int_at("items.size") == 1
+    expect recordings_files() == ["data/checksums/{vocal}", "data/recordings/{vocal}"]
   })
 }
 
