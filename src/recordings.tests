@@ -17,6 +17,18 @@ pub fn send(engineer: TestClient, riddim: Str, from: Int, samples: [u8]) -> scen
   engineer.call_with_bytes("POST", "/riddims/{riddim}/recordings?name=raw&from={from}", samples)
 }
 
+// Begins an upload of `size` bytes at 0, on the connection "upload". `send_more` sends its body.
+pub fn begin_upload(session: Session, size: Size) {
+  headers = session.engineer.headers.map(((name, value)) => "{name}: {value}\r\n").join("")
+  line = "POST {session.backing}/recordings?name=raw&from=0 HTTP/1.1"
+  expect send_more("{line}\r\nhost: 127.0.0.1\r\n{headers}content-length: {size}\r\n\r\n") == ""
+}
+
+// Returns all that the server sends in reply, from the status line on.
+pub fn send_more(bytes: [u8]) -> Text {
+  scenarios.write_bytes("upload", bytes, 200ms).bytes().utf8_lossy()
+}
+
 test "a recording comes back byte for byte, even after a crash" {
   with_server(() => {
     tubby = hire("tubby", :engineer)
@@ -139,6 +151,76 @@ test "a track that was downloaded as WAV can't be uploaded as samples" {
 
     expect tubby.get("{session.backing}/recordings").int_at("items.size") == 1
     expect recordings_files() == ["data/checksums/{vocal}", "data/recordings/{vocal}"]
+  })
+}
+
+const file_headers: List<Text> = [
+  "RIFF....WAVE",
+  "RF64....WAVE",
+  "BW64....WAVE",
+  "FORM....AIFF",
+  "FORM....AIFC",
+]
+
+test "an upload is refused just if it begins with a WAV or AIFF header" {
+  with_server(() => {
+    session = Session()
+    var bodies: List<Text> = [
+      "RI", "RIFF....WA", "..RIFF....WAVE", "RIFFWAVE....", "FORM......AIFF",
+    ]
+    for first in ["RIFF", "RF64", "BW64", "FORM", "RIFX", "riff", "WAVE"] {
+      for kind in ["WAVE", "AIFF", "AIFC", "WAVX", "AIFX", "wave"] {
+        bodies.push("{first}....{kind}")
+      }
+    }
+
+    for body in bodies {
+      reply = send(session.engineer, session.riddim, 0, body)
+      expect reply.status() == if file_headers.has(body) { 415 } else { 201 }
+      if reply.status() == 201 {
+        expect reply.int_at("to") == body.size / 2
+        expect session.engineer.get("/recordings/{reply.text_at("id")}/raw").body == body
+      }
+    }
+
+    expect recordings_files().size == 2 * (bodies.size - file_headers.size)
+  })
+}
+
+test "a header is refused in every format, ahead of the file's size and its position" {
+  with_server(() => {
+    tubby = hire("tubby", :engineer)
+    for encoding in samples.Encoding.all {
+      for channels in 1..=2 {
+        riddim = new_riddim(tubby, json.encode(Format { sample_rate: 48_000, encoding, channels }))
+        for header in file_headers {
+          for (from, rest) in [(0, ""), (0, "x"), (timeline.timeline_end - 1, "aabbccddeeff")] {
+            reply = send(tubby, riddim, from, header + rest)
+            expect reply.status() == 415 and reply.text_at("error") == "bad_type"
+          }
+        }
+      }
+    }
+
+    expect recordings_files().is_empty()
+  })
+}
+
+test "whether an upload has a header doesn't depend on how it arrives" {
+  with_server(() => {
+    session = Session()
+    for (body, status) in [("RIFF....WAVEfmt ", 415), ("..RIFF....WAVE", 201)] {
+      // It comes a byte at a time, and then in two parts, cut at each place.
+      var arrivals: List<List<[u8]>> = [body.bytes.chunks(1).list()]
+      for cut in 1..body.size { arrivals.push([body.bytes[..cut], body.bytes[cut..]]) }
+      for parts in arrivals {
+        begin_upload(session, body.size)
+        expect parts.map(part => send_more(part)).join("").starts_with("HTTP/1.1 {status}")
+        scenarios.close("upload")
+      }
+    }
+
+    expect recordings_files().size == 2
   })
 }
 

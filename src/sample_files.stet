@@ -18,6 +18,7 @@ import server/rules
 import server/saved_state
 import ./checksums { block_size, Checksums, place_of }
 import ./output { has_reached, pass_on }
+import ./samples
 import ./state { database, State }
 
 fn folder() -> Path { "{database.upload_folder().path}/recordings" }
@@ -101,6 +102,15 @@ pub fn receive(id: Str, request: http.Request, edit out: http.Stream) -> Receive
 
   claim before io.File.write_at_yielding(_, _, _) { io.File.sync never called }
 
+  // However the body was cut into chunks, the file doesn't begin with a WAV or AIFF header.
+  claim if succeeds {
+    every contents: List<u8> {
+      if contents.size == result.size and was_written_from(contents) {
+        not samples.has_header(contents)
+      }
+    }
+  }
+
   {
     file = io.create_new(path_of(id), none)
     var size = 0, hash = Sha256.new(), sums = Checksums()
@@ -118,6 +128,11 @@ pub fn receive(id: Str, request: http.Request, edit out: http.Stream) -> Receive
   } catch io.Error(e) {
     fail e.no_effect_error()
   }
+}
+
+// Each write so far has put a part of `contents` in its place.
+spec fn was_written_from(contents: [u8]) -> Bool {
+  every io.File.write_at_yielding(_, at, bytes) returned _ { appears_at(contents, bytes, at) }
 }
 
 // Removes a file if it's loose. If that fails, it stays listed, and the next start tries again.

@@ -31,3 +31,15 @@ pub spec fn bits_of(encoding: Encoding) -> Int {
 }
 
 expect Format { sample_rate: 48_000, encoding: :s24le, channels: 2 }.sample_size() == 6
+
+// A WAV or an AIFF file is known by this many of its first bytes.
+pub const signature_size = 12
+
+// Whether these bytes begin as a WAV or an AIFF file does. Other containers aren't recognized.
+pub fn has_header(bytes: [u8]) -> Bool {
+  if bytes.size < signature_size { return false }
+  (outer, kind) = (bytes[..4], bytes[8..12])
+  is_wav = (outer == "RIFF" or outer == "RF64" or outer == "BW64") and kind == "WAVE"
+  is_aiff = outer == "FORM" and (kind == "AIFF" or kind == "AIFC")
+  is_wav or is_aiff
+}
