@@ -11,9 +11,6 @@
 - **How long is a song?** From sample 0 to the end of its last take, on any track, backing included.
 - **What happens to a punch-in when another take is ranked over its take?** It's hidden with its
   take, since it replaces part of that take alone.
-- **Should a WAV file be refused as an upload?** We take it for raw samples, so its header is heard as
-  a click, and the audio is late by that much (22 samples in 16-bit mono). We could refuse it, or
-  read its format and skip the header.
 - **Should uploading a damaged recording again mend it?** We refuse the upload, so that no code ever
   replaces a recording's file. The operator has to copy it back.
 - **Should the server look for damage by itself?** It doesn't, so a recording that nobody fetches can
@@ -29,6 +26,7 @@
 4. A recording can't be deleted while any song still draws on it.
 5. What I choose for my song never changes another song, or the backing.
 6. Only people whom the studio has let in can hear anything, and only engineers can change anything.
+7. A file that begins with a WAV or AIFF header is never accepted as a recording.
 
 ## Other rules that a user would notice
 - One server is one studio. Everyone who's been let in shares all of its riddims.
@@ -37,7 +35,9 @@
 - Lowering someone's role cuts off their downloads and uploads within about 30 seconds, even those
   that the new role allows. An upload that's cut off gets 504, and isn't saved.
 - A riddim's format never changes, and covers all of its tracks. Nothing is converted or mixed.
-- An upload has to be one or more whole samples. Its bytes aren't looked into.
+- An upload has to be one or more whole samples. Only its first 12 bytes are looked into.
+- An upload gets its 415 without waiting for the rest of its body. A client that sends on for over a
+  minute without reading the reply may see the connection close instead.
 - A recording can only be used on its own riddim, and at the position where it was uploaded.
 - A track exists while it has a take. Its name is 1 to 64 of a-z, 0-9, - and _.
 - Two takes on one track of a song or a backing can't share a rank (409). Ranks run from 1 to

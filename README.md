@@ -82,6 +82,13 @@ Below, LAYER is `/songs/:id`, or `/riddims/:id` for the backing alone. `?` marks
 | `GET LAYER/tracks/:track/audio` | The track. Add `from` or `to` for a range, and `container=wav` for a WAV file. A `Range` header works too |
 | `GET LAYER/tracks/:track/sources` | `{version, segments: [{from, to, source}]}`, for the same `from` and `to`. A source is null for silence, or `{take, punch_in, recording, sha256, offset}`, where `offset` counts samples into the recording |
 
+An upload also gets 415 `bad_type`, and nothing of it is kept, if it begins with a WAV or AIFF header:
+bytes 0 to 3 are `RIFF`, `RF64` or `BW64` and bytes 8 to 11 are `WAVE`, or bytes 0 to 3 are `FORM` and
+bytes 8 to 11 are `AIFF` or `AIFC`. That holds in every format, whatever its name or content type, and
+comes before `not_whole_samples` and `past_the_end`. Other containers, such as FLAC, CAF or Wave64,
+aren't recognized, and would be saved as samples. A WAV or AIFF file that was saved before there was
+this rule stays usable, header and all.
+
 Lists of members, riddims, songs, recordings and takes come as `{items, next}`, and take `limit` and
 `cursor`. Errors are `{error, message}`. To retry a write safely, send an `Idempotency-Key`. An upload
 needs none: the same file, name and position give the same recording.
@@ -122,8 +129,10 @@ ends with where its proof stops. The rules are numbered as in NOTES.md.
    two songs, or of a song and a backing. A song is assembled from all of its own takes and its
    backing's, and from no other song's. That a valid take, rank or punch-in is accepted, and the
    defaults for what it leaves out, are only tested.
-
-Rule 6 isn't proved. A test finds every route, and calls it as a stranger and in each role.
+6. This one isn't proved. A test finds every route, and calls it as a stranger and in each role.
+7. The file that an upload wrote is only saved if it doesn't begin with a WAV or AIFF header, however
+   the body was cut into chunks. Which bytes count as a header, the 415, and that other bodies are
+   accepted, are only tested.
 
 **Checked as it runs:**
 - Each 16 KiB block of a recording has to match the CRC-32C that was made at its upload before any of

@@ -99,8 +99,8 @@ fn upload(engineer: Engineer, edit out: http.Stream, request: Request, id: Str, 
   out.send(Created(saved).respond())
 }
 
-// Any bytes could be samples, so only the headers can tell that the body is compressed, is a form,
-// or is just a part of the file.
+// Almost any bytes could be samples, so only the request's headers can tell that the body is
+// compressed, is a form, or is just a part of the file.
 fn check_body_is_bare(request: Request) {
   coding = request.header("content-encoding") else "identity"
   is_form = (request.media_type() else "").starts_with("multipart/")

@@ -113,13 +113,27 @@ pub fn receive(id: Str, request: http.Request, edit out: http.Stream) -> Receive
 
   {
     file = io.create_new(path_of(id), none)
-    var size = 0, hash = Sha256.new(), sums = Checksums()
-    out.each_chunk(request, chunk => {
+    var size = 0, start = List<u8>(), hash = Sha256.new(), sums = Checksums()
+    while out.next_chunk(request) is some(chunk) {
+      invariant start.size == min(size, samples.signature_size) and not samples.has_header(start)
+      invariant every contents: List<u8> {
+        if was_written_from(contents) { appears_at(contents, start, 0) }
+      }
+
+      start.extend(chunk.first_items(samples.signature_size - start.size))
+      if samples.has_header(start) {
+        fail error.new(
+          415,
+          "That's WAV or AIFF. Send raw samples with no header.",
+          code: "bad_type",
+        )
+      }
+
       file.write_at_yielding(size, chunk)
       size += chunk.size
       hash.add(chunk)
       sums.add(chunk)
-    })
+    }
 
     file.sync()
     io.sync_parent(path_of(id))
