@@ -1,7 +1,8 @@
 // These tests change the files behind the server's back.
+import system { FakeDisk }
 import server/scenarios { read_file_bytes, remove_file, start, write_file }
-import ./main { with_server }
-import ./recordings
+import ./main { recordings_files, with_server }
+import ./recordings { begin_upload, send_more }
 import ./takes { Session }
 
 with scenarios
@@ -138,5 +139,49 @@ test "a deleted recording's checksums go with it" {
     expect read_file_bytes("data/checksums/{id}") is not none
     expect session.engineer.delete("/recordings/{id}").status() == 204
     expect read_file_bytes("data/checksums/{id}") is none
+  })
+}
+
+// A backup of the store alone.
+data Backup { files: Map<Text, List<u8>> }
+
+fn Backup.new(disk: FakeDisk) -> Backup {
+  var files = copy disk.files
+  files.retain((path, _) => path.starts_with("data/state."))
+  Backup { files }
+}
+
+fn Backup.now() -> Backup { scenarios.main_host().edit_disk(disk => Backup(disk)) }
+
+// Stops the server, and puts this store back.
+fn Backup.restore(self) {
+  scenarios.kill()
+  for path, _ in Backup.now().files { remove_file(path) }
+  for path, contents in @files { write_file(path, contents) }
+}
+
+test "restoring a store that was copied during an upload leaves its file" {
+  with_server(() => {
+    (session, sent) = (Session(), List.filled_by(200_000, i => u8(i % 251)))
+    expect session.choose(session.song, "vocal", session.record(0, "v1v2v3v4")).status() == 201
+    begin_upload(session, sent.size)
+    expect send_more(sent[..100_000]) == ""
+    backup = Backup.now()
+    expect send_more(sent[100_000..]).starts_with("HTTP/1.1 201")
+    id = session.engineer.get("{session.backing}/recordings").text_at("items.1.id")
+
+    backup.restore()
+    loses_checksums = each(false, true)
+    for path in recordings_files() {
+      if loses_checksums and path.contains("/checksums/") { remove_file(path) }
+    }
+
+    for _ in 0..2 {
+      since = scenarios.checkpoint()
+      start([])
+      expect read_file_bytes("data/recordings/{id}") == sent
+      expect since.was_logged(id)
+      expect session.engineer.get("{session.song}/tracks/vocal/audio").body == "v1v2v3v4"
+    }
   })
 }
