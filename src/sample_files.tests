@@ -185,3 +185,56 @@ test "restoring a store that was copied during an upload leaves its file" {
     }
   })
 }
+
+// The store is copied before each change to the disk in turn, during every kind of upload and a
+// deletion.
+test "whichever store is restored, the files that stay are the acknowledged ones that nobody deleted" {
+  set_time_limit(120s)
+  with_server(() => {
+    (session, host, most_changes) = (Session(), scenarios.main_host(), 90)
+    (earlier, outtake) = (session.record(0, "early riff"), session.record(0, "outtakes"))
+    copy_at = each(0..most_changes)
+    changes_before = host.edit_disk(disk => {
+      disk.snapshot_at = copy_at
+      disk.changes_tried
+    })
+
+    later = session.record(0, "later riff")
+    expect session.record(0, "later riff") == later
+    expect recordings.send(session.engineer, session.riddim, 0, "refused").status() == 400
+    expect session.engineer.delete("/recordings/{outtake}").status() == 204
+    begin_upload(session, 8)
+    expect send_more("half") == ""
+    expect host.edit_disk(disk => disk.changes_tried) - changes_before < most_changes
+
+    host.edit_disk(disk => Backup(disk.at_snapshot())).restore()
+    for _ in 0..2 {
+      since = scenarios.checkpoint()
+      start([])
+      for (id, sent) in [(earlier, "early riff"), (later, "later riff")] {
+        expect scenarios.read_file("data/recordings/{id}") == sent
+        is_named = since.was_logged(id)
+        expect session.engineer.get("/recordings/{id}/raw").status()
+          == if is_named { 404 } else { 200 }
+      }
+
+      expect recordings_files().count(path => path.contains("/recordings/")) == 2
+    }
+  })
+}
+
+test "nothing is left of an upload that a crash cut short" {
+  with_server(() => {
+    session = Session()
+    _ = session.record(0, "v1v2v3v4")
+    kept = recordings_files()
+    begin_upload(session, 200_000)
+    expect send_more("riff".repeat(25_000)) == ""
+    expect scenarios.count_files_containing("riff") == 1
+
+    scenarios.kill()
+    start([])
+    expect recordings_files() == kept and scenarios.count_files_containing("riff") == 0
+    expect scenarios.stored_rows("loose_files").is_empty()
+  })
+}

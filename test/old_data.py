@@ -6,6 +6,7 @@ song whose vocal is v1v2v3v4, and that track's WAV download, saved as a recordin
 copied halfway through an upload of l1l2l3l4, which then got 201.
 """
 import os
+import pathlib
 import shutil
 import sys
 
@@ -28,3 +29,7 @@ with Studio() as studio:
     assert (take["from"], take["to"]) == (0, 26)
     studio.call("POST", f"{backing}/recordings?name={saved_wav['name']}&from=0", wav, status=415)
     assert studio.call("GET", f"{backing}/tracks/wav/audio") == wav
+
+# The old store doesn't say whether its loose file was acknowledged, so that's kept, and named.
+[late] = [file for file in pathlib.Path("data/recordings").iterdir() if file.read_bytes() == b"l1l2l3l4"]
+assert late.name in pathlib.Path("server.log").read_text()
