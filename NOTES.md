@@ -27,6 +27,8 @@
 5. What I choose for my song never changes another song, or the backing.
 6. Only people whom the studio has let in can hear anything, and only engineers can change anything.
 7. A file that begins with a WAV or AIFF header is never accepted as a recording.
+8. Once my upload has been acknowledged, the server only removes its file if someone deletes that
+   recording.
 
 ## Other rules that a user would notice
 - One server is one studio. Everyone who's been let in shares all of its riddims.

@@ -21,8 +21,15 @@ It listens on `HOST` and `PORT` (127.0.0.1:8080), and keeps everything in the fo
 The two `MANAGER_` settings make the first account. Behind a proxy, set `HOSTS` to its public names.
 `TIMELINE_SAMPLES` lowers the limit on where a recording may end, which is sample 2^32.
 The raw files are in DATA/recordings, outside the store, so a backup has to copy that folder too.
-Before you restore an older store, keep a copy of that folder: the next start removes the file of any
-upload that was under way when the backup was made.
+
+An upload is DATA/recordings/ID.part until all of it has arrived. Each start removes those, and what's
+left of deleted recordings. It keeps any other file that the store has no recording for, and logs
+`kept the file ID` each time. That happens if you restore a store that's older than the file, or if a
+crash or a failing disk hits the end of an upload. Such a file isn't listed or served, and may be the
+only copy of a take. It's the raw samples as they were sent, so ask the engineers whose it is. To use
+it, upload it again with its riddim, name and position. Once you have, or if nobody wants it, remove
+DATA/recordings/ID and any DATA/checksums/ID by hand. One that was left by a version from before there
+were .part files may be incomplete.
 
 Downloads are checked against DATA/checksums. If a file has been damaged, they get 500 `damaged` or
 break off, and the log names the recording. Uploading it again gets 409 `damaged`, and doesn't mend
@@ -105,10 +112,9 @@ ends with where its proof stops. The rules are numbered as in NOTES.md.
 
 1. No route alters a recording's entry. An upload only writes samples to a file that it has just
    created, and syncs it before the entry is saved. A repeated upload is only acknowledged once the
-   earlier file has been read in full. No other code writes samples, and a file is only removed after
-   the store was seen to list it as belonging to no recording. Three things are only tested: that the
-   file gets the bytes of the request, that it isn't removed while they arrive, and that checksums
-   are saved in another place.
+   earlier file has been read in full. No other code writes samples. Three things are only tested:
+   that the file gets the bytes of the request, that it isn't removed while they arrive, and that
+   checksums are saved in another place.
 2. Every whole track of a song has the same number of samples, which ends where the last take does,
    and is in the riddim's format. A range has exactly the samples that were asked for, and is only
    refused if it's empty, runs past the end, or is too long for a WAV file that was asked for. The
@@ -133,6 +139,11 @@ ends with where its proof stops. The rules are numbered as in NOTES.md.
 7. The file that an upload wrote is only saved if it doesn't begin with a WAV or AIFF header, however
    the body was cut into chunks. Which bytes count as a header, the 415, and that other bodies are
    accepted, are only tested.
+8. An upload's file has its final name before it's saved. A file with such a name is only removed
+   after the store was seen to list it as belonging to no recording, and only by three things: its
+   own upload, if that certainly wasn't saved; a request that has deleted that recording; and a
+   start, if the store marks it deleted. Only the change that deletes a recording marks it so. That
+   a .part file or a file of checksums never has a recording's path is only tested.
 
 **Checked as it runs:**
 - Each 16 KiB block of a recording has to match the CRC-32C that was made at its upload before any of
@@ -146,8 +157,9 @@ ends with where its proof stops. The rules are numbered as in NOTES.md.
 - A download that isn't the length that it declared is broken off.
 
 **Only tested,** besides what's named above: working out checksums; that files outlast crashes and
-power cuts, and leave nothing behind; deleting on a full disk; versions; who may read, and that no
-reply to a guest or a stranger depends on what the studio holds; and the limits. The tests compare
-the whole server with a model that paints each sample, in every format, and they race its routes and
-damage its files. The scripts in test/ run the built server on a five-minute song and on the most
-takes allowed, and slow/largest.py on a 4 GiB recording in a 32 GiB track.
+power cuts; that a start clears away what it should, and logs what it keeps; deleting on a full disk;
+versions; who may read, and that no reply to a guest or a stranger depends on what the studio holds;
+and the limits. The tests compare the whole server with a model that paints each sample, in every
+format, and they race its routes, damage its files and restore older stores. The scripts in test/ run
+the built server on a five-minute song, on the most takes allowed and on an earlier version's data,
+and slow/largest.py on a 4 GiB recording in a 32 GiB track.

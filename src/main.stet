@@ -30,8 +30,21 @@ claim never uses files except [
   sample_files.receive,
   sample_files.save_checksums,
   sample_files.remove_unfinished_checksums,
+  sample_files.remove_part,
+  sample_files.forget,
   sample_files.discard,
 ]
+
+// Only `discard` removes a file that arrived in full, and each of these claims when it may call it.
+claim never uses sample_files.discard except [
+  recordings.upload,
+  recordings.delete,
+  sample_files.prepare,
+]
+
+// Once it's serving, these are only reached through `discard`, which checks that the file is loose.
+claim never uses sample_files.remove_part except [sample_files.discard, sample_files.prepare]
+claim never uses sample_files.forget except [sample_files.discard, sample_files.prepare]
 
 fn add_routes(edit router: http.Router<Text>) {
   accounts.add_routes(edit router)

@@ -141,11 +141,21 @@ test "whatever fails, an acknowledged upload is kept and a retry doesn't save it
     expect session.engineer.get("/recordings/{id}/raw").bytes() == "riff".bytes
     expect session.engineer.get("{session.backing}/recordings").int_at("items.size") == 1
 
-    // Any file that a failed try left behind is gone after a restart.
     scenarios.power_loss()
+    since = scenarios.checkpoint()
     scenarios.start([])
-    expect scenarios.count_files_containing("riff") == 1
-    expect recordings_files() == ["data/checksums/{id}", "data/recordings/{id}"]
+    saved: List<Text> = ["data/checksums/{id}", "data/recordings/{id}"]
+    left = recordings_files().filter(path => not saved.has(path))
+    expect recordings_files() == (saved + left).sorted()
+    expect scenarios.count_files_containing("riff") == 1 + left.size
+
+    // Only a try that got no clear answer may leave a file. It's whole, and the log names it.
+    is_unclear = first.end is not :status(_) or first.contains(`"error":"unsure"`)
+    expect left.size <= if is_unclear { 1 } else { 0 }
+    for path in left {
+      expect scenarios.read_file(path) == "riff"
+      expect path.strip_prefix("data/recordings/") is some(name) and since.was_logged(name)
+    }
   })
 }
 

@@ -4,6 +4,7 @@ import json { Json }
 import settings
 import tasks
 import server/http { Created, Reply, Request, Response }
+import server/saved_state
 import server/verbs { Verbs }
 import ./access { Engineer, Producer }
 import ./downloads
@@ -75,6 +76,13 @@ fn upload(engineer: Engineer, edit out: http.Stream, request: Request, id: Str, 
           and (read_id, at, size) == (saved.id, 0, file.size)))
   }
 
+  // It only discards its own file, and never one that may have been saved.
+  claim before sample_files.discard(gone) {
+    (last sample_files.reserve returned reserved and reserved == gone)
+      and (every save(_, _, _, _, _) failed e { e.had_no_effect() })
+      and (every save(_, _, _, _, _) returned saved { saved.id != gone })
+  }
+
   // Refuse these before reading gigabytes.
   _ = error.found(database.state().riddims.get(id))
   check_body_is_bare(request)
@@ -86,7 +94,7 @@ fn upload(engineer: Engineer, edit out: http.Stream, request: Request, id: Str, 
   }
 
   saved = save(engineer, id, given, recording_id, file) catch e {
-    // If it may have been saved, only the next start can tell.
+    // If it may have been saved, its file has to stay.
     if e.had_no_effect() { sample_files.discard(recording_id) }
     fail e
   }
@@ -198,6 +206,8 @@ fn download(_: Producer, edit out: http.Stream, request: Request, id: Str) {
 }
 
 fn delete(engineer: Engineer, request: Request, id: Str) -> Response {
+  claim before sample_files.discard(gone) { gone == id and saved_state.Database.write returned _ }
+
   response = database.write(request, engineer.caller, (state, tx) => {
     // It's deleted if nothing draws on it, and only then.
     claim succeeds
@@ -212,6 +222,7 @@ fn delete(engineer: Engineer, request: Request, id: Str) -> Response {
 
     state.recordings.remove(id)
     state.loose_files.put(id, tx.now)
+    state.deleted_files.put(id, tx.now)
     tx.allow_when_full()
     http.empty(204)
   })

@@ -1,10 +1,10 @@
 // The recordings' files, each named by its recording's id. They aren't kept by server/attachments,
 // since that can only send a file whole, and a track needs parts of many.
 //
-// A file that no recording holds is listed in `State.loose_files`, from before it's created until
-// after it's removed. Only those are ever removed, so a crash leaves nothing behind, and a store
-// that's lost doesn't take the recordings with it. One that's restored from a backup only takes
-// those that were being uploaded when the backup was made.
+// A file is listed in `State.loose_files` while it's being uploaded, and again once its recording
+// is deleted, when it's in `State.deleted_files` too. The store may come from a backup that's older
+// than the files, so a start can't take its word that an upload never finished. It goes by the
+// file's name instead, which is ID.part until the whole body has arrived.
 //
 // Each file's checksums are kept in another folder, under the same name.
 import codec
@@ -21,16 +21,39 @@ import ./output { has_reached, pass_on }
 import ./samples
 import ./state { database, State }
 
+const part_suffix = ".part"
+
 fn folder() -> Path { "{database.upload_folder().path}/recordings" }
 fn path_of(id: Str) -> Path { "{folder()}/{id}" }
+fn part_path_of(id: Str) -> Path { path_of(id + part_suffix) }
 fn sums_folder() -> Path { "{database.upload_folder().path}/checksums" }
 fn sums_path_of(id: Str) -> Path { "{sums_folder()}/{id}" }
 
 // Call this before serving, since the file of an upload that's under way is loose too.
 pub fn prepare() {
+  // Of the files that arrived in full, a start only removes those that someone deleted.
+  claim before discard(id) {
+    last saved_state.Database<State>.state returned state and state.deleted_files.has(id)
+  }
+
   io.make_folders(folder())
   io.make_folders(sums_folder())
-  for id in database.state().loose_files.all().keys() { discard(id) }
+  for id in database.state().loose_files.all().keys() {
+    if database.state().deleted_files.has(id) {
+      discard(id)
+    } else {
+      forget(id) catch e { Log.line("couldn't forget the upload {id}: {e}") }
+    }
+  }
+
+  for name in io.list_names(folder()) {
+    if name.strip_suffix(part_suffix) is some(id) {
+      remove_part(id) catch e { Log.line("couldn't remove the unfinished upload {id}: {e}") }
+    } else if not database.state().recordings.has(name) {
+      Log.line("kept the file {name}, which no recording holds: it may be the only copy of a take")
+    }
+  }
+
   remove_unfinished_checksums() catch e { Log.line("couldn't remove unfinished checksums: {e}") }
 
   summed = Set.of(io.list_names(sums_folder()))
@@ -92,6 +115,7 @@ pub fn receive(id: Str, request: http.Request, edit out: http.Stream) -> Receive
     io.create_new,
     io.File.write_at_yielding,
     io.File.sync,
+    io.rename_new,
     io.sync_parent,
     save_checksums,
   ]
@@ -101,6 +125,12 @@ pub fn receive(id: Str, request: http.Request, edit out: http.Stream) -> Receive
   }
 
   claim before io.File.write_at_yielding(_, _, _) { io.File.sync never called }
+
+  // It has its final name by then, so no start takes it for an unfinished upload.
+  claim before io.sync_parent(path) {
+    io.rename_new(to: path) returned _
+      and any path_of(named) returned made { named == id and made == path }
+  }
 
   // However the body was cut into chunks, the file doesn't begin with a WAV or AIFF header.
   claim if succeeds {
@@ -112,7 +142,7 @@ pub fn receive(id: Str, request: http.Request, edit out: http.Stream) -> Receive
   }
 
   {
-    file = io.create_new(path_of(id), none)
+    file = io.create_new(part_path_of(id), none)
     var size = 0, start = List<u8>(), hash = Sha256.new(), sums = Checksums()
     while out.next_chunk(request) is some(chunk) {
       invariant start.size == min(size, samples.signature_size) and not samples.has_header(start)
@@ -136,8 +166,10 @@ pub fn receive(id: Str, request: http.Request, edit out: http.Stream) -> Receive
     }
 
     file.sync()
-    io.sync_parent(path_of(id))
     save_checksums(id, sums)
+    path = path_of(id)
+    io.rename_new(part_path_of(id), path, durable: false)
+    io.sync_parent(path)
     Received { size, sha256: codec.hex(hash.digest()) }
   } catch io.Error(e) {
     fail e.no_effect_error()
@@ -149,23 +181,44 @@ spec fn was_written_from(contents: [u8]) -> Bool {
   every io.File.write_at_yielding(_, at, bytes) returned _ { appears_at(contents, bytes, at) }
 }
 
-// Removes a file if it's loose. If that fails, it stays listed, and the next start tries again.
+// Removes a file if it's loose. The caller has to know that it was deleted, or that its upload was
+// never acknowledged. If this fails, it's left to the next start.
 pub fn discard(id: Str) {
   claim never uses files except [io.remove, saved_state.Store]
   claim before io.remove(path, _) {
     (last saved_state.Database<State>.state returned state and state.loose_files.has(id))
       and ((any path_of(named) returned made { named == id and made == path })
+        or (any part_path_of(named) returned made { named == id and made == path })
         or (any sums_path_of(named) returned made { named == id and made == path }))
   }
 
   if not database.state().loose_files.has(id) { return }
   as_cleanup(() => {
     io.remove(path_of(id))
-    io.remove(sums_path_of(id))
-    database.change(rules.no_caller(), (state, _) => state.loose_files.remove(id))
+    remove_part(id)
+    forget(id)
   }) catch e {
     Log.line("couldn't discard the loose file {id}: {e}")
   }
+}
+
+fn remove_part(id: Str) {
+  claim never uses files except [io.remove]
+  claim before io.remove(path, _) { last part_path_of(id) returned made and made == path }
+
+  io.remove(part_path_of(id))
+}
+
+// Removes all that's kept about a loose file, but not the file. Checksums can be made again.
+fn forget(id: Str) {
+  claim never uses files except [io.remove, saved_state.Store]
+  claim before io.remove(path, _) { last sums_path_of(id) returned made and made == path }
+
+  io.remove(sums_path_of(id))
+  database.change(rules.no_caller(), (state, _) => {
+    state.loose_files.remove(id)
+    state.deleted_files.remove(id)
+  })
 }
 
 // Passes `add` exactly `size` bytes of a recording, from byte `at` on, or fails. It passes nothing

@@ -94,7 +94,8 @@ pub type State {
   pub recordings: Table<Text, Recording, InMemory, RecordingIndexes> = Table(),
   pub songs: Table<Text, Song, InMemory, SongIndexes> = Table(),
   pub takes: Table<Text, Take, InMemory, TakeIndexes> = Table(),
-  pub loose_files: Table<Text, Moment> = Table(),  // See sample_files.stet.
+  pub loose_files: Table<Text, Moment> = Table(),    // See sample_files.stet.
+  pub deleted_files: Table<Text, Moment> = Table(),  // the loose files that a start may remove
 }
 
 pub State is store.Tables
@@ -132,9 +133,9 @@ pub State is saved_state.Stored {
 
   fn rules(before: State, after: State, edit tx: Tx) {
     // A new table won't compile until it's listed here.
-    State { riddims, recordings, songs, takes, loose_files } = after
+    State { riddims, recordings, songs, takes, loose_files, deleted_files } = after
 
-    // `loose_files` is left out, since the server tidies that by itself.
+    // The two lists of files are left out, since the server tidies those by itself.
     is_unchanged = riddims.all_changes(before.riddims, (_, _, _) => false)
       and recordings.all_changes(before.recordings, (_, _, _) => false)
       and songs.all_changes(before.songs, (_, _, _) => false)
@@ -169,6 +170,18 @@ pub State is saved_state.Stored {
 
     kept_held = tx.keeps_rule("a file is loose only while no recording holds it", is_held)
     proved require kept_held
+
+    was_deleted = recordings.all_changes(
+      before.recordings,
+      (id, _, now) => now is not none or deleted_files.has(id),
+    )
+      and deleted_files.all_changes(
+        before.deleted_files,
+        (id, _, now) => now is none or (before.recordings.has(id) and not recordings.has(id)),
+      )
+
+    kept_deleted = tx.keeps_rule("a file is marked deleted just when its recording is", was_deleted)
+    proved require kept_deleted
 
     fills_its_span = recordings.all_changes(before.recordings, (_, _, now) => {
       recording = now else return true

@@ -44,6 +44,7 @@ fn studio() -> State {
 fn State.delete_recording(edit self, id: Str) {
   @recordings.remove(id)
   @loose_files.put(id, Moment.epoch())
+  @deleted_files.put(id, Moment.epoch())
 }
 
 // The name of the rule that this edit of `studio` breaks, if any.
@@ -72,6 +73,19 @@ test "a file is loose only while no recording holds it" {
   rule = "a file is loose only while no recording holds it"
   expect broken_by(state => state.loose_files.put("spare", Moment.epoch())) == rule
   expect broken_by(state => state.recordings.remove("spare")) == rule
+}
+
+test "a file is marked deleted just when its recording is" {
+  rule = "a file is marked deleted just when its recording is"
+  id = each("spare", "an upload")
+  expect broken_by(state => state.deleted_files.put(id, Moment.epoch())) == rule
+
+  unmarked = broken_by(state => {
+    state.delete_recording("spare")
+    state.deleted_files.remove("spare")
+  })
+
+  expect unmarked == rule
 }
 
 test "a recording's file has each sample of its span" {
