@@ -143,6 +143,51 @@ test "downloads that name a version never mix it with another" {
   })
 }
 
+test "the sources are refused to someone who names an earlier version" {
+  with_server(() => {
+    session = Session()
+    (tubby, vocal) = (session.engineer, "{session.song}/tracks/vocal/sources")
+    chosen = session.lay(session.song, "vocal", 0, "v1v2v3v4")
+    first = session.tracks(session.song).json_at("version")
+    expect session.punch_in(chosen, session.record(1, "XX")).status() == 201
+    second = session.tracks(session.song).json_at("version")
+
+    behind = tubby.with_header("if-match", first)
+    refused = behind.get(vocal)
+    expect refused.status() == 412 and refused.text_at("error") == "changed"
+    expect behind.get("{session.song}/tracks/nope/sources").status() == 404
+    outside = behind.get("{vocal}?to=99")
+    expect outside.status() == 400 and outside.text_at("error") == "outside_track"
+
+    conditions: List<Text> = [second, "{first}, {second}", "*"]
+    for client in conditions.map(tags => tubby.with_header("if-match", tags)) + [tubby] {
+      listed = client.get(vocal)
+      expect listed.status() == 200 and listed.json_at("version") == second
+      spans = List.filled_by(listed.int_at("segments.size"), i => {
+        (listed.int_at("segments.{i}.from"), listed.int_at("segments.{i}.to"))
+      })
+
+      expect spans == [(0, 1), (1, 2), (2, 4)]
+    }
+  })
+}
+
+test "a backing's sources go by its own version, and not by a song's" {
+  with_server(() => {
+    session = Session()
+    bass = "{session.backing}/tracks/bass/sources"
+    _ = session.lay(session.backing, "bass", 0, "b1b2")
+    tag = session.tracks(session.backing).json_at("version")
+    pinned = session.engineer.with_header("if-match", tag)
+    _ = session.lay(session.song, "vocal", 0, "v1v2v3v4")
+    expect pinned.get(bass).status() == 200
+
+    _ = session.lay(session.backing, "drums", 0, "d1")
+    refused = pinned.get(bass)
+    expect refused.status() == 412 and refused.text_at("error") == "changed"
+  })
+}
+
 test "a download that races an edit is the old track or the new" {
   with_server(() => {
     session = Session()
