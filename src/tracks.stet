@@ -85,6 +85,13 @@ fn backing_sources(
 }
 
 fn sources(request: Request, layer: Layer, track: Str, window: Window) -> SourceList {
+  // The request's conditions were tried on the version that it's given, and allow it.
+  claim if succeeds {
+    last Request.check_preconditions(_, current) returned verdict
+      and current?.tag == result.version
+      and verdict is not :precondition_failed
+  }
+
   database.read(request, state => {
     arrangement = Arrangement(state, layer)
     segments = arrangement.segments(track, window.from, window.to)

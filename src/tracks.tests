@@ -188,6 +188,55 @@ test "a backing's sources go by its own version, and not by a song's" {
   })
 }
 
+// Each row is an If-Match, and whether it lets the current version through.
+const conditions_on_version: List<(Text, Bool)> = [
+  (`"NEW"`, true),
+  (`"OLD", "NEW"`, true),
+  (`"NEW","OLD"`, true),
+  ("*", true),
+  (`"OLD"`, false),
+  (`"OLD", "other"`, false),
+  (`W/"NEW"`, false),
+  (`"NEWER"`, false),
+  (`""`, false),
+]
+
+// This finds the routes by itself, so it covers any other view of a track that's added.
+test "every view of a track is of a version that was asked for, or is refused" {
+  with_server(() => {
+    session = Session()
+    _ = session.lay_bass()
+    views = scenarios.served_routes().filter(((_, pattern)) => pattern.contains("/:track"))
+    expect views.size >= 4
+    for (_, pattern) in views {
+      layer = if pattern.starts_with("/songs") { session.song } else { session.backing }
+      path = pattern
+        .replace("/songs/:id", layer)
+        .replace("/riddims/:id", layer)
+        .replace(":track", "bass")
+      earlier = session.tracks(layer).text_at("version")
+      _ = session.lay(session.backing, "drums", 0, "dd")
+      current = session.tracks(layer).text_at("version")
+      for (condition, is_met) in conditions_on_version {
+        tags = condition.replace("OLD", earlier).replace("NEW", current)
+        reply = session.engineer.with_header("if-match", tags).get(path)
+        expect reply.status() == if is_met { 200 } else { 412 }
+        expect is_met or reply.text_at("error") == "changed"
+      }
+    }
+  })
+}
+
+test "the sources come whole, whatever a download's other conditions say" {
+  with_server(() => {
+    session = Session()
+    (tubby, path) = (session.engineer, session.lay_bass().replace("/audio", "/sources"))
+    whole = tubby.get(path)
+    expect tubby.with_header("if-none-match", whole.json_at("version")).get(path).body == whole.body
+    expect tubby.with_header("range", "bytes=9999-").get(path).body == whole.body
+  })
+}
+
 test "a download that races an edit is the old track or the new" {
   with_server(() => {
     session = Session()
