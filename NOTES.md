@@ -29,6 +29,7 @@
 7. A file that begins with a WAV or AIFF header is never accepted as a recording.
 8. Once my upload has been acknowledged, the server only removes its file if someone deletes that
    recording.
+9. If I ask for a version, I get that version's sources or a refusal.
 
 ## Other rules that a user would notice
 - One server is one studio. Everyone who's been let in shares all of its riddims.

@@ -102,8 +102,8 @@ needs none: the same file, name and position give the same recording.
 
 A song can be edited between two downloads. To be sure that a set of tracks belongs together, send
 its `version` with each as `If-Match: "VERSION"`, and you'll get 412 if it has changed. The version
-is also each download's ETag, so send it as `If-Range` when you resume one. A list of sources ignores
-`If-Match`, so compare the `version` in it.
+is also each download's ETag, so send it as `If-Range` when you resume one. A list of sources takes
+`If-Match` just as the audio does. An unknown track's 404 and a bad range's 400 come before the 412.
 
 ## How sure we are
 
@@ -144,6 +144,9 @@ ends with where its proof stops. The rules are numbered as in NOTES.md.
    own upload, if that certainly wasn't saved; a request that has deleted that recording; and a
    start, if the store marks it deleted. Only the change that deletes a recording marks it so. That
    a .part file or a file of checksums never has a recording's path is only tested.
+9. A list of sources is only returned if the server library's check of the request's conditions
+   allowed the version that's in it. How that check reads `If-Match`, that the version is the one
+   that its segments came from, and that a matching request is answered, are only tested.
 
 **Checked as it runs:**
 - Each 16 KiB block of a recording has to match the CRC-32C that was made at its upload before any of

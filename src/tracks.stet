@@ -92,7 +92,7 @@ fn sources(request: Request, layer: Layer, track: Str, window: Window) -> Source
       and verdict is not :precondition_failed
   }
 
-  database.read(request, state => {
+  listed = database.read(request, state => {
     arrangement = Arrangement(state, layer)
     segments = arrangement.segments(track, window.from, window.to)
     SourceList {
@@ -100,7 +100,15 @@ fn sources(request: Request, layer: Layer, track: Str, window: Window) -> Source
       segments: segments.map(segment => SegmentView(state, arrangement, segment)),
     }
   })
+
+  if request.check_preconditions(http.Version { tag: listed.version }) is :precondition_failed {
+    fail stale_version()
+  }
+
+  listed
 }
+
+fn stale_version() -> error.Error { error.new(412, "Its takes have changed.", code: "changed") }
 
 table Container | media_type: Str {
   raw           | "application/octet-stream"
@@ -147,8 +155,7 @@ fn audio(edit out: http.Stream, request: Request, layer: Layer, track: Str, want
 
   // Every track's ETag is the arrangement's version. So If-Match gets a producer a set of tracks
   // that belong together, and If-Range keeps a resumed download from joining two versions.
-  stale = error.new(412, "Its takes have changed.", code: "changed")
-  downloads.send(edit out, request, head, file, version, stale)
+  downloads.send(edit out, request, head, file, version, stale_version())
 }
 
 fn lay_out(state: State, arrangement: Arrangement, track: Str, wanted: Download) -> TrackFile {
