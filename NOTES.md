@@ -1,23 +1,5 @@
 # Notes
 
-## Open questions about the spec
-- **Does a song "draw on" a take that is buried under others?** We say yes, since re-ranking or
-  removing the upper take brings it back. So a recording can't be deleted while any take or punch-in
-  uses it, heard or not. That includes the backing of a riddim that has no songs yet.
-- **Can a backing take outrank a song's own?** We say no. A song's takes lie over the whole backing,
-  and rank numbers are only compared within one song or one backing.
-- **Does a change to the backing reach songs that already exist?** We say yes: the backing is shared,
-  and isn't copied. It can change their length too.
-- **How long is a song?** From sample 0 to the end of its last take, on any track, backing included.
-- **What happens to a punch-in when another take is ranked over its take?** It's hidden with its
-  take, since it replaces part of that take alone.
-- **Should uploading a damaged recording again mend it?** We refuse the upload, so that no code ever
-  replaces a recording's file. The operator has to copy it back.
-- **Should the server look for damage by itself?** It doesn't, so a recording that nobody fetches can
-  stay damaged until its last good backup has gone.
-- **Does a download that's under way "draw on" a recording?** We say no. If one is freed and deleted
-  before the download reaches it, that fails or breaks off. The deletion could wait instead.
-
 ## Rules that must always hold
 1. My recording stays exactly as I uploaded it.
 2. All tracks of a song come out with exactly the same number of samples.
@@ -45,12 +27,26 @@
 - A track exists while it has a take. Its name is 1 to 64 of a-z, 0-9, - and _.
 - Two takes on one track of a song or a backing can't share a rank (409). Ranks run from 1 to
   1,000,000,000, and higher wins.
+- A song's takes lie over the whole backing, so a backing take never outranks one. Rank numbers are
+  only compared within one song or one backing.
+- The backing is shared, and isn't copied. A change to it reaches the songs that already exist, and
+  can change their length too.
+- A song runs from sample 0 to the end of its last take, on any track, backing included.
+- A punch-in replaces part of its own take alone, so it's hidden with that take when another is ranked
+  over it.
 - A punch-in has to lie within its take. Where two overlap, the later one is heard. To replace part of
   a backing take in just one song, give that song a short take on the same track.
 - A range that's empty or runs past the song's end is refused (400), and isn't trimmed or padded.
-- A download uses the takes as they were when it began.
+- A download uses the takes as they were when it began, but doesn't draw on their recordings. If one
+  is freed and deleted before the download reaches it, the download fails or breaks off.
 - A recording that's damaged on the disk is refused a block of 16 KiB at a time, so ranges that keep
   clear of the damage can usually still be fetched. One that has no checksums isn't sent at all.
+- Uploading a damaged recording again is refused, and doesn't mend it, so that no code ever replaces
+  a recording's file. The operator has to copy it back.
+- The server doesn't look for damage by itself, so a recording that nobody fetches can stay damaged
+  until its last good backup has gone.
+- A song draws on a take even if it's buried under others. So a recording can't be deleted while any
+  take or punch-in uses it, heard or not, even in the backing of a riddim that has no songs yet.
 - Deleting a song deletes its takes, and no recordings. A riddim can only be deleted once it has no
   songs and no recordings. Deleting still works when the disk is full.
 - Limits: a sample rate is 8 to 768 kHz; a recording has 4 GiB, and 8 hours to arrive;

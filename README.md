@@ -66,6 +66,9 @@ api /recordings/$fix -X DELETE | field error             # in_use
 Anyone can `POST /join` or `POST /login` with `{name, password}`, and gets a bearer token, which
 `POST /logout` ends. A new account is a `guest`, and can do nothing until a manager gives it a role.
 A `producer` may use the GET routes, an `engineer` the others too, and only a `manager` /members.
+Anyone can join under a name that looks like someone else's, such as "tubby" with a Cyrillic letter.
+So as a manager, confirm a newcomer's id with them before you give them a role. They get it as `id` in
+the reply to `/join`.
 
 Below, LAYER is `/songs/:id`, or `/riddims/:id` for the backing alone. `?` marks an optional field.
 
