@@ -29,7 +29,7 @@ fn part_path_of(id: Str) -> Path { path_of(id + part_suffix) }
 fn sums_folder() -> Path { "{database.upload_folder().path}/checksums" }
 fn sums_path_of(id: Str) -> Path { "{sums_folder()}/{id}" }
 
-// Call this before serving, since the file of an upload that's under way is loose too.
+// Call this before serving, since it would take an upload that's under way for one that broke off.
 pub fn prepare() {
   // Of the files that arrived in full, a start only removes those that someone deleted.
   claim before discard(id) {
@@ -126,7 +126,11 @@ pub fn receive(id: Str, request: http.Request, edit out: http.Stream) -> Receive
 
   claim before io.File.write_at_yielding(_, _, _) { io.File.sync never called }
 
-  // It has its final name by then, so no start takes it for an unfinished upload.
+  // That file alone gets its final name, so no start takes it for an unfinished upload.
+  claim before io.rename_new(from, _, _) {
+    io.create_new(from, _) returned _ and io.rename_new never called
+  }
+
   claim before io.sync_parent(path) {
     io.rename_new(to: path) returned _
       and any path_of(named) returned made { named == id and made == path }
@@ -142,7 +146,8 @@ pub fn receive(id: Str, request: http.Request, edit out: http.Stream) -> Receive
   }
 
   {
-    file = io.create_new(part_path_of(id), none)
+    (part, path) = (part_path_of(id), path_of(id))
+    file = io.create_new(part, none)
     var size = 0, start = List<u8>(), hash = Sha256.new(), sums = Checksums()
     while out.next_chunk(request) is some(chunk) {
       invariant start.size == min(size, samples.signature_size) and not samples.has_header(start)
@@ -167,8 +172,7 @@ pub fn receive(id: Str, request: http.Request, edit out: http.Stream) -> Receive
 
     file.sync()
     save_checksums(id, sums)
-    path = path_of(id)
-    io.rename_new(part_path_of(id), path, durable: false)
+    io.rename_new(part, path, durable: false)
     io.sync_parent(path)
     Received { size, sha256: codec.hex(hash.digest()) }
   } catch io.Error(e) {
