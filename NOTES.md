@@ -5,13 +5,15 @@
 2. All tracks of a song come out with exactly the same number of samples.
 3. Where takes overlap, the highest-ranked one supplies every sample, unchanged. Where there is no
    take, I get silence. The list of sources says which it was.
-4. A recording can't be deleted while any song still draws on it.
+4. A recording can't be deleted while any song or delivery still draws on it.
 5. What I choose for my song never changes another song, or the backing.
 6. Only people whom the studio has let in can hear anything, and only engineers can change anything.
 7. A file that begins with a WAV or AIFF header is never accepted as a recording.
 8. Once my upload has been acknowledged, the server only removes its file if someone deletes that
    recording.
 9. If I ask for a version, I get that version's sources or a refusal.
+10. Until I delete a delivery, its tracks, sources and bundle stay exactly as they were when I made
+    it, whatever else is changed or deleted.
 
 ## Other rules that a user would notice
 - One server is one studio. Everyone who's been let in shares all of its riddims.
@@ -47,9 +49,13 @@
   until its last good backup has gone.
 - A song draws on a take even if it's buried under others. So a recording can't be deleted while any
   take or punch-in uses it, heard or not, even in the backing of a riddim that has no songs yet.
-- Deleting a song deletes its takes, and no recordings. A riddim can only be deleted once it has no
-  songs and no recordings. Deleting still works when the disk is full.
+- A delivery draws on just the recordings that its sources name, and not on one that was wholly buried.
+- Deliveries can share a name, and a version can be delivered more than once.
+- A song that has no tracks and 100 deliveries gets `empty`, and not `too_many`.
+- A song can only be deleted once it has no deliveries. That deletes its takes, and no recordings. A
+  riddim can only be deleted once it has no songs and no recordings. Deleting still works when the
+  disk is full.
 - Limits: a sample rate is 8 to 768 kHz; a recording has 4 GiB, and 8 hours to arrive;
-  a song or a backing has 5,000 takes and punch-ins; a take has 100
+  a song or a backing has 5,000 takes and punch-ins; a song has 100 deliveries; a take has 100
   punch-ins; a name has 200 characters. WAV can't hold more than 4 GiB, so a longer track comes raw
-  or in ranges.
+  or in ranges, and its delivery has no bundle.
