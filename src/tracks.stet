@@ -4,11 +4,12 @@ import json { Json }
 import server/http { Request }
 import server/verbs { Verbs }
 import ./access { Producer }
-import ./arrangement { Arrangement, Origin }
+import ./arrangement { Arrangement }
 import ./downloads
 import ./samples { Format }
+import ./source_list { Entry, SourceList }
 import ./state { database, Layer, State }
-import ./timeline { Position, Segment }
+import ./timeline { Position }
 import ./track_file { TrackFile }
 
 pub fn add_routes(edit router: http.Router<Text>) {
@@ -47,25 +48,6 @@ fn list(request: Request, layer: Layer) -> TrackList {
 // The part of a track that's wanted. An end that isn't given is the track's own.
 data Window is http.Query { from: Position?, to: Position? }
 
-data SegmentView { from: Int, to: Int, source: Origin? }
-SegmentView is Json { writes_null = true }
-
-fn SegmentView.new(state: State, arrangement: Arrangement, segment: Segment) -> SegmentView {
-  claim result.from == segment.span.from and result.to == segment.span.to
-  claim (result.source is none) == (segment.source is none)
-  claim if segment.source is some(heard) and result.source is some(shown) {
-    arrangement.is_origin(state, shown, heard, result.from)
-  }
-
-  SegmentView {
-    from: segment.span.from,
-    to: segment.span.to,
-    source: arrangement.origin(state, segment),
-  }
-}
-
-data SourceList is Json { version: Text, segments: List<SegmentView> }
-
 fn song_sources(_: Producer, request: Request, id: Str, track: Str, window: Window) -> SourceList {
   claim before Arrangement.new(_, layer) { layer == :song(id) }
 
@@ -97,7 +79,7 @@ fn sources(request: Request, layer: Layer, track: Str, window: Window) -> Source
     segments = arrangement.segments(track, window.from, window.to)
     SourceList {
       version: arrangement.version(),
-      segments: segments.map(segment => SegmentView(state, arrangement, segment)),
+      segments: segments.map(segment => Entry(state, arrangement, segment)),
     }
   })
 

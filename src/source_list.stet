@@ -1,0 +1,22 @@
+// A track's list of sources, which says where each of its samples is kept.
+import json { Json }
+import ./arrangement { Arrangement, Origin }
+import ./state { State }
+import ./timeline { Position, Segment }
+
+pub data SourceList { version: Text, segments: List<Entry> }
+pub SourceList is Json
+
+// A run of samples that have one source, or are silent if that's none.
+pub data Entry { from: Position, to: Position, source: Origin? } where from < to
+pub Entry is Json { writes_null = true }
+
+pub fn Entry.new(state: State, arrangement: Arrangement, segment: Segment) -> Entry {
+  claim result.from == segment.span.from and result.to == segment.span.to
+  claim (result.source is none) == (segment.source is none)
+  claim if segment.source is some(heard) and result.source is some(shown) {
+    arrangement.is_origin(state, shown, heard, result.from)
+  }
+
+  Entry { from: segment.span.from, to: segment.span.to, source: arrangement.origin(state, segment) }
+}
