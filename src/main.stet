@@ -12,6 +12,7 @@ import server/members
 import server/saved_state
 import ./access { Role }
 import ./accounts
+import ./deliveries
 import ./recordings
 import ./riddims
 import ./sample_files
@@ -53,6 +54,7 @@ fn add_routes(edit router: http.Router<Text>) {
   songs.add_routes(edit router)
   takes.add_routes(edit router)
   tracks.add_routes(edit router)
+  deliveries.add_routes(edit router)
   router.health("/healthz", () => true)
 }
 

@@ -4,6 +4,7 @@ import server/access_test { Customer }
 import server/request_search
 import server/scenarios { Reply, TestClient, anonymous, as_user }
 import server/two_worlds
+import ./deliveries { deliver }
 import ./recordings { record }
 import ./riddims { new_riddim }
 import ./songs { new_song }
@@ -104,6 +105,7 @@ fn set_up_customer(name: Str) -> Customer {
     }
   }
 
+  expect deliver(engineer, session.song).status() == 201
   Customer { people: [logged_in("boss"), engineer, hire("{name}-producer", :producer)] }
 }
 
@@ -194,6 +196,7 @@ test "everything can be deleted once the disk is full" with scenarios {
     song_take = session.choose(session.song, "bass", first).text_at("id")
     punch_in = session.punch_in(song_take, retake).text_at("id")
     paths: List<Text> = [
+      "/deliveries/{deliver(session.engineer, session.song).text_at("id")}",
       "/takes/{song_take}/punch-ins/{punch_in}",
       "/recordings/{retake}",
       "/takes/{backing_take}",
@@ -206,7 +209,7 @@ test "everything can be deleted once the disk is full" with scenarios {
     expect scenarios.served_routes().count(((method, _)) => method == "DELETE") == paths.size - 1
 
     // Each gets its turn at being the first to meet the full disk.
-    full_at = each(0..6)
+    full_at = each(0..7)
     for i, path in paths {
       if i == full_at {
         scenarios.main_host().edit_disk(disk => { disk.free_bytes = 0 })

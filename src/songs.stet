@@ -53,6 +53,10 @@ fn delete(engineer: Engineer, request: Request, id: Str) -> Response {
     }
 
     _ = error.found(state.songs.get(id))
+    if state.deliveries.count_by(it => it.song, id) > 0 {
+      fail error.conflict("Delete its deliveries first.", code: "in_use")
+    }
+
     delete_takes_of(edit state, id)
     state.songs.remove(id)
     http.empty(204)

@@ -2,6 +2,7 @@
 import server/saved_state { Tx }
 import server/store { InMemory, Table }
 import ./access { Role }
+import ./delivery { Delivery }
 import ./samples { Format }
 import ./timeline { Clip, Span, Take }
 
@@ -89,11 +90,18 @@ pub TakeIndexes is store.Indexes<Text, Take> {
   }
 }
 
+pub data DeliveryIndexes { song: store.Index<Text> }
+
+pub DeliveryIndexes is store.Indexes<Text, Delivery> {
+  fn add_keys(edit self, _id: Text, delivery: Delivery) { @song.add(delivery.song) }
+}
+
 pub type State {
   pub riddims: Table<Text, Riddim> = Table(),
   pub recordings: Table<Text, Recording, InMemory, RecordingIndexes> = Table(),
   pub songs: Table<Text, Song, InMemory, SongIndexes> = Table(),
   pub takes: Table<Text, Take, InMemory, TakeIndexes> = Table(),
+  pub deliveries: Table<Text, Delivery, InMemory, DeliveryIndexes> = Table(),
   pub loose_files: Table<Text, Moment> = Table(),    // See sample_files.stet.
   pub deleted_files: Table<Text, Moment> = Table(),  // the loose files that a start may remove
 }
@@ -133,13 +141,14 @@ pub State is saved_state.Stored {
 
   fn rules(before: State, after: State, edit tx: Tx) {
     // A new table won't compile until it's listed here.
-    State { riddims, recordings, songs, takes, loose_files, deleted_files } = after
+    State { riddims, recordings, songs, takes, deliveries, loose_files, deleted_files } = after
 
     // The two lists of files are left out, since the server tidies those by itself.
     is_unchanged = riddims.all_changes(before.riddims, (_, _, _) => false)
       and recordings.all_changes(before.recordings, (_, _, _) => false)
       and songs.all_changes(before.songs, (_, _, _) => false)
       and takes.all_changes(before.takes, (_, _, _) => false)
+      and deliveries.all_changes(before.deliveries, (_, _, _) => false)
     tx.guard_rule(
       "only an engineer changes anything",
       is_unchanged or tx.role >= Role.engineer.level,
@@ -243,6 +252,21 @@ pub State is saved_state.Stored {
 
     kept_song = tx.keeps_rule("a song's takes are deleted with it", song_is_empty)
     proved require kept_song
+
+    is_as_delivered = deliveries.all_changes(before.deliveries, (_, was, now) => {
+      was is none or now is none or was == now
+    })
+
+    kept_as_delivered = tx.keeps_rule("a delivery never changes", is_as_delivered)
+    proved require kept_as_delivered
+
+    has_song = deliveries.all_new_values(before.deliveries, it => it.song, id => songs.has(id))
+      and songs.all_changes(before.songs, (id, _, now) => {
+        now is not none or deliveries.count_by(it => it.song, id) == 0
+      })
+
+    kept_has_song = tx.keeps_rule("a song outlasts its deliveries", has_song)
+    proved require kept_has_song
 
     if not tx.skips_proof {
       proved require if before.has_every_sample() { after.has_every_sample() }

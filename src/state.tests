@@ -1,5 +1,7 @@
 // These tests break each rule in `State.rules` on purpose. The routes never do, so nothing else
 // would notice if a rule were weakened or removed.
+import ./arrangement
+import ./source_list
 
 const mono = Format { sample_rate: 48_000, encoding: :s16le }
 
@@ -29,6 +31,29 @@ fn punched(recording: Str) -> Take {
   Take { ..vocal("used"), punch_ins: [timeline.PunchIn { id: "fix", clip: vocal(recording).clip }] }
 }
 
+// One track, which is `samples` of a recording from its second sample on.
+fn master(recording: Str, samples: timeline.Position = 3) -> Delivery {
+  source = arrangement.Origin {
+    take_id: "deleted",
+    punch_in_id: none,
+    recording_id: recording,
+    sha256: recording_in("stalag").sha256,
+    offset: 1,
+  }
+
+  entry = source_list.Entry { from: 0, to: samples, source }
+  Delivery {
+    song: "bam",
+    song_name: "Bam Bam",
+    name: "Master",
+    delivered_at: Moment.epoch(),
+    version: "first",
+    format: mono,
+    samples,
+    tracks: Frozen.of([delivery.Track { name: "vocal", entries: [entry] }]),
+  }
+}
+
 fn studio() -> State {
   var state = State {}
   state.riddims.insert("stalag", Riddim { name: "Stalag", format: mono })
@@ -38,6 +63,9 @@ fn studio() -> State {
   state.recordings.insert("used", recording_in("stalag"))
   state.recordings.insert("punched", recording_in("stalag"))
   state.takes.insert("lead", punched("punched"))
+  state.songs.insert("bam", Song { riddim: "stalag", name: "Bam Bam" })
+  state.recordings.insert("delivered", recording_in("stalag"))
+  state.deliveries.insert("master", master("delivered"))
   state
 }
 
@@ -136,13 +164,27 @@ test "a song's takes are deleted with it" {
   expect broken_by(state => state.songs.remove("alarm")) == "a song's takes are deleted with it"
 }
 
+test "a delivery never changes" {
+  expect broken_by(state => state.deliveries.remove("master")) is none
+  changed = each(master("spare"), Delivery { ..master("delivered"), name: "Dub" })
+  expect broken_by(state => state.deliveries.put("master", changed)) == "a delivery never changes"
+}
+
+test "a song outlasts its deliveries" {
+  rule = "a song outlasts its deliveries"
+  stray = Delivery { ..master("spare"), song: "nothing" }
+  expect broken_by(state => state.deliveries.insert("new", stray)) == rule
+  expect broken_by(state => state.songs.remove("bam")) == rule
+}
+
 test "only an engineer changes anything" {
-  changed = each(0..4)
+  changed = each(0..5)
   broken = broken_by(
     state => match changed {
       0 => state.riddims.remove("answer")
       1 => state.delete_recording("spare")
       2 => state.songs.insert("new", Song { riddim: "stalag", name: "Bam Bam" })
+      3 => state.deliveries.remove("master")
       else => state.takes.remove("lead")
     },
     role: each(Role.guest, Role.producer),

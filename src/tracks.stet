@@ -90,7 +90,7 @@ fn sources(request: Request, layer: Layer, track: Str, window: Window) -> Source
   listed
 }
 
-fn stale_version() -> error.Error { error.new(412, "Its takes have changed.", code: "changed") }
+pub fn stale_version() -> error.Error { error.new(412, "Its takes have changed.", code: "changed") }
 
 table Container | media_type: Str {
   raw           | "application/octet-stream"

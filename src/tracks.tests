@@ -85,7 +85,7 @@ test "a song's version follows its own takes and its backing's, and no other son
 }
 
 // The audio as text, with a dot for each zero byte.
-fn drawn(reply: scenarios.Reply) -> Text { reply.bytes().replace([0], ".").utf8_lossy() }
+pub fn drawn(reply: scenarios.Reply) -> Text { reply.bytes().replace([0], ".").utf8_lossy() }
 
 // A bass track of "..aaxxcc..dd....", which the drums make two samples longer than its takes.
 fn Session.lay_bass(self) -> Text {
@@ -189,7 +189,7 @@ test "a backing's sources go by its own version, and not by a song's" {
 }
 
 // Each row is an If-Match, and whether it lets the current version through.
-const conditions_on_version: List<(Text, Bool)> = [
+pub const conditions_on_version: List<(Text, Bool)> = [
   (`"NEW"`, true),
   (`"OLD", "NEW"`, true),
   (`"NEW","OLD"`, true),

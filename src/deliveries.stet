@@ -1,0 +1,95 @@
+// The routes that make, find and delete deliveries.
+import error
+import json { Json }
+import server/http { Created, Reply, Request, Response }
+import server/verbs { Verbs }
+import ./access { Engineer, Producer }
+import ./arrangement { Arrangement }
+import ./delivery { Delivery, tracks_of }
+import ./paging { Page, Paging }
+import ./samples { Format }
+import ./state { database, Name }
+import ./tracks { stale_version }
+
+const max_per_song = 100
+
+pub fn add_routes(edit router: http.Router<Text>) {
+  router.write("POST /songs/:id/deliveries", create)
+  router.read("GET /songs/:id/deliveries", list)
+  router.read("GET /deliveries/:id", show)
+  router.write("DELETE /deliveries/:id", delete)
+}
+
+data NewDelivery is Json { name: Name }
+
+data DeliveryView is Json {
+  id: Text,
+  song: Text,
+  name: Text,
+  delivered_at: Moment,
+  version: Text,
+  format: Format,
+  samples: Int,
+  tracks: List<Text>,
+}
+
+fn DeliveryView.new(id: Str, delivery: Delivery) -> DeliveryView {
+  Delivery { song, name, delivered_at, version, format, samples, .. } = delivery
+  tracks = delivery.track_names()
+  DeliveryView { id, song, name, delivered_at, version, format, samples, tracks }
+}
+
+fn create(engineer: Engineer, request: Request, id: Str, new: NewDelivery) -> Response {
+  database.write(request, engineer.caller, (state, tx) => {
+    song = error.found(state.songs.get(id))
+    arrangement = Arrangement(state, :song(id))
+    version = arrangement.version()
+    if request.check_preconditions(http.Version { tag: version }) is :precondition_failed {
+      fail stale_version()
+    }
+
+    if arrangement.takes.is_empty() {
+      fail error.conflict("This song has no tracks.", code: "empty")
+    }
+
+    if state.deliveries.count_by(it => it.song, id) >= max_per_song {
+      fail error.conflict("This song has too many deliveries.", code: "too_many")
+    }
+
+    delivery = Delivery {
+      song: id,
+      song_name: song.name,
+      name: new.name,
+      delivered_at: tx.now,
+      version,
+      format: arrangement.format,
+      samples: arrangement.length,
+      tracks: Frozen.of(tracks_of(state, arrangement)),
+    }
+
+    delivery_id = tx.new_id()
+    state.deliveries.insert(delivery_id, delivery)
+    Created(DeliveryView(delivery_id, delivery)).respond()
+  })
+}
+
+fn list(_: Producer, request: Request, id: Str, paging: Paging) -> Page<DeliveryView> {
+  database.read(request, state => {
+    _ = error.found(state.songs.get(id))
+    rows = state.deliveries.all_with_key(it => it.song, id)
+    Page(rows.page(paging.cursor, paging.limit, (key, delivery) => DeliveryView(key, delivery)))
+  })
+}
+
+fn show(_: Producer, id: Str) -> DeliveryView {
+  DeliveryView(id, error.found(database.state().deliveries.get(id)))
+}
+
+fn delete(engineer: Engineer, request: Request, id: Str) -> Response {
+  database.write(request, engineer.caller, (state, tx) => {
+    _ = error.found(state.deliveries.get(id))
+    state.deliveries.remove(id)
+    tx.allow_when_full()
+    http.empty(204)
+  })
+}

@@ -1,0 +1,149 @@
+import tasks
+import server/scenarios { TestClient }
+import ./main { hire, with_server }
+import ./riddims { new_riddim }
+import ./songs { new_song }
+import ./takes { Session }
+
+with scenarios
+
+pub fn deliver(client: TestClient, song: Str, name: Str = "Master") -> scenarios.Reply {
+  client.post("{song}/deliveries", json.object().put("name", name).finish())
+}
+
+pub fn refusal(reply: scenarios.Reply) -> Text { "{reply.status()} {reply.text_at("error")}" }
+
+// The song in README.md's example, with the ids of its takes and of its vocal's recordings.
+pub data Example {
+  session: Session,
+  tubby: TestClient,
+  song: Text,
+  vocal: Text,
+  fix: Text,
+  bass_take: Text,
+  vocal_take: Text,
+  punch_in: Text,
+}
+
+pub fn Example.new() -> Example {
+  session = Session()
+  made = session.engineer.post("{session.backing}/songs", `{"name":"Bam Bam"}`)
+  song = "/songs/{made.text_at("id")}"
+  bass = session.record(0, "b1b2b3b4b5b6")
+  (vocal, fix) = (session.record(1, "v1v2v3v4"), session.record(2, "XX"))
+  bass_take = session.choose(session.backing, "bass", bass).text_at("id")
+  vocal_take = session.choose(song, "vocal", vocal).text_at("id")
+  punch_in = session.punch_in(vocal_take, fix).text_at("id")
+  Example { session, tubby: session.engineer, song, vocal, fix, bass_take, vocal_take, punch_in }
+}
+
+// Returns the new delivery's path.
+pub fn Example.deliver(self) -> Text { "/deliveries/{deliver(@tubby, @song).text_at("id")}" }
+
+// The song's version, in quotes.
+pub fn Example.tag(self) -> Text { @tubby.get("{@song}/tracks").json_at("version") }
+
+fn Example.delete_punch_in(self) {
+  expect @tubby.delete("/takes/{@vocal_take}/punch-ins/{@punch_in}").status() == 204
+}
+
+fn Example.count(self) -> Int {
+  @tubby.get("{@song}/deliveries?limit=200").int_at("items.size")
+}
+
+test "a delivery says what the song's list of tracks said, and leaves its version alone" {
+  with_server(() => {
+    example = Example()
+    listed = example.tubby.get("{example.song}/tracks")
+    made = deliver(example.tubby, example.song)
+    expect made.status() == 201 and made.text_at("name") == "Master"
+    expect "/songs/{made.text_at("song")}" == example.song
+    expect made.text_at("delivered_at").starts_with("2027-03-01T09:")
+    expect made.int_at("samples") == 6 and made.json_at("tracks") == `["bass","vocal"]`
+    expect made.body.ends_with(listed.body.trim_prefix("\{"))
+    expect example.tag() == made.json_at("version")
+
+    expect example.tubby.get("/deliveries/{made.text_at("id")}").body == made.body
+    expect example.tubby.get("{example.song}/deliveries").json_at("items") == "[{made.body}]"
+    expect example.tubby.get("{example.session.song}/deliveries").json_at("items") == "[]"
+    expect example.tubby.get("/songs/nothing/deliveries").status() == 404
+  })
+}
+
+test "only a version that If-Match names is delivered" {
+  with_server(() => {
+    example = Example()
+    behind = example.tubby.with_header("if-match", example.tag())
+    example.delete_punch_in()
+    expect refusal(deliver(behind, example.song)) == "412 changed"
+    expect deliver(behind, example.song, " ").status() == 400
+    expect deliver(behind, example.song, "n".repeat(201)).status() == 400
+    expect deliver(behind, "/songs/nothing").status() == 404
+    expect example.count() == 0
+
+    for (condition, is_met) in tracks.conditions_on_version {
+      tags = condition.replace("NEW", example.tag().replace(`"`, ""))
+      reply = deliver(example.tubby.with_header("if-match", tags), example.song)
+      expect reply.status() == if is_met { 201 } else { 412 }
+    }
+  })
+}
+
+test "a retry makes no second delivery, even if the song has changed since" {
+  with_server(() => {
+    example = Example()
+    client =
+      example.tubby.with_header("idempotency-key", "once").with_header("if-match", example.tag())
+    first = deliver(client, example.song)
+    expect deliver(client, example.song).body == first.body
+    example.delete_punch_in()
+    expect deliver(client, example.song).body == first.body
+    expect example.count() == 1
+  })
+}
+
+test "a song needs a track to be delivered, and its backing's will do" {
+  with_server(() => {
+    Example { tubby, session, .. } = Example()
+    expect deliver(tubby, session.song).json_at("tracks") == `["bass"]`
+    bare = "/songs/{new_song(tubby, new_riddim(tubby))}"
+    expect refusal(deliver(tubby, bare)) == "409 empty"
+    expect refusal(deliver(tubby.with_header("if-match", `"other"`), bare)) == "412 changed"
+  })
+}
+
+test "a song has up to 100 deliveries, which are listed oldest first" {
+  with_server(() => {
+    Example { tubby, song, session, .. } = Example()
+    ids = List.filled_by(99, _ => deliver(tubby, song).text_at("id"))
+    expect tasks.map_index(3, _ => deliver(tubby, song).status()).sorted() == [201, 409, 409]
+    expect refusal(deliver(tubby, song)) == "409 too_many"
+    expect refusal(deliver(tubby.with_header("if-match", `"other"`), song)) == "412 changed"
+    expect deliver(tubby, session.song).status() == 201
+
+    first = tubby.get("{song}/deliveries")
+    pages = [first, tubby.get("{song}/deliveries?cursor={first.text_at("next")}")]
+    for i, id in ids { expect pages[i / 50].text_at("items.{i % 50}.id") == id }
+    expect pages[1].json_at("next") == "null"
+
+    expect tubby.delete("/deliveries/{ids[7]}").status() == 204
+    expect deliver(tubby, song).status() == 201
+  })
+}
+
+test "a song can't be deleted until an engineer deletes its delivery" {
+  with_server(() => {
+    example = Example()
+    (tubby, song, path) = (example.tubby, example.song, example.deliver())
+    for (client, status) in [(hire("bunny", :producer), 200), (hire("visitor", :guest), 403)] {
+      expect client.get("{song}/deliveries").status() == status
+      expect deliver(client, song).status() == 403 and client.delete(path).status() == 403
+    }
+
+    expect refusal(tubby.delete(song)) == "409 in_use"
+    expect tubby.delete(path).status() == 204
+    expect tracks.drawn(tubby.get("{song}/tracks/vocal/audio")) == "..v1XXv3v4.."
+    expect tubby.get(path).status() == 404 and tubby.delete(path).status() == 404
+    expect tubby.delete(song).status() == 204
+  })
+}
