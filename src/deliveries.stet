@@ -16,6 +16,7 @@ const max_per_song = 100
 pub fn add_routes(edit router: http.Router<Text>) {
   router.write("POST /songs/:id/deliveries", create)
   router.read("GET /songs/:id/deliveries", list)
+  router.read("GET /recordings/:id/deliveries", list_uses)
   router.read("GET /deliveries/:id", show)
   router.write("DELETE /deliveries/:id", delete)
 }
@@ -77,6 +78,15 @@ fn list(_: Producer, request: Request, id: Str, paging: Paging) -> Page<Delivery
   database.read(request, state => {
     _ = error.found(state.songs.get(id))
     rows = state.deliveries.all_with_key(it => it.song, id)
+    Page(rows.page(paging.cursor, paging.limit, (key, delivery) => DeliveryView(key, delivery)))
+  })
+}
+
+// The deliveries that keep a recording from being deleted.
+fn list_uses(_: Producer, request: Request, id: Str, paging: Paging) -> Page<DeliveryView> {
+  database.read(request, state => {
+    _ = error.found(state.recordings.get(id))
+    rows = state.deliveries.all_with_key(it => it.recording, id)
     Page(rows.page(paging.cursor, paging.limit, (key, delivery) => DeliveryView(key, delivery)))
   })
 }

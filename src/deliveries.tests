@@ -147,3 +147,63 @@ test "a song can't be deleted until an engineer deletes its delivery" {
     expect tubby.delete(song).status() == 204
   })
 }
+
+test "a delivery keeps the recordings that are heard in it, and none that was buried" {
+  with_server(() => {
+    example = Example()
+    Example { tubby, song, session, vocal_take, .. } = example
+    expect tubby.put("/takes/{vocal_take}/rank", `{"rank":2}`).status() == 200
+    (outtake, adlib) = (session.record(2, "o1o2"), session.record(2, "a1"))
+    lower_take = session.choose(song, "vocal", outtake, [("rank", 1)]).text_at("id")
+    adlib_take = session.choose(song, "adlib", adlib).text_at("id")
+    retake = session.record(2, "YY")
+    for id in [vocal_take, adlib_take] { expect session.punch_in(id, retake).status() == 201 }
+    path = example.deliver()
+    for id in [vocal_take, lower_take, adlib_take] {
+      expect tubby.delete("/takes/{id}").status() == 204
+    }
+
+    for id in [outtake, adlib, example.fix] {
+      expect tubby.get("/recordings/{id}/deliveries").json_at("items") == "[]"
+      expect tubby.delete("/recordings/{id}").status() == 204
+      expect tubby.get("/recordings/{id}/deliveries").status() == 404
+    }
+
+    for id in [example.vocal, retake] {
+      expect refusal(tubby.delete("/recordings/{id}")) == "409 in_use"
+      expect tubby.get("/recordings/{id}/takes").json_at("items") == "[]"
+      expect tubby.get("/recordings/{id}/deliveries").json_at("items") == "[{tubby.get(path).body}]"
+    }
+
+    expect tubby.delete(path).status() == 204
+    for id in [example.vocal, retake] { expect tubby.delete("/recordings/{id}").status() == 204 }
+  })
+}
+
+test "a recording lists the deliveries of every song that it's heard in, a page at a time" {
+  with_server(() => {
+    Example { tubby, song, session, vocal, .. } = Example()
+    expect session.choose(session.song, "echo", vocal).status() == 201
+    ids = [song, session.song, song].map(path => deliver(tubby, path).text_at("id"))
+    var cursor = ""
+    for i, id in ids {
+      page = tubby.get("/recordings/{vocal}/deliveries?limit=1&cursor={cursor}")
+      expect page.int_at("items.size") == 1 and page.text_at("items.0.id") == id
+      if i < 2 { cursor = page.text_at("next") } else { expect page.json_at("next") == "null" }
+    }
+  })
+}
+
+test "a delivery that races a clear-out keeps its recording, or is refused" {
+  with_server(() => {
+    example = Example()
+    pinned = example.tubby.with_header("if-match", example.tag())
+    statuses = simulate(only: [], () => tasks.map_index(2, i => {
+      if i == 0 { return deliver(pinned, example.song).status() }
+      example.delete_punch_in()
+      example.tubby.delete("/recordings/{example.fix}").status()
+    }))
+
+    expect statuses == [201, 409] or statuses == [412, 204]
+  })
+}

@@ -21,6 +21,11 @@ pub data Delivery {
 
 pub fn Delivery.track_names(self) -> List<Text> { @tracks.map(track => track.name) }
 
+// The recordings that its sources name.
+pub fn Delivery.recordings(self) -> Set<Text> {
+  Set.of(@tracks.flat_map(track => track.entries.filter_map(entry => entry.source?.recording_id)))
+}
+
 // Each whole track of an arrangement, in order of name.
 pub fn tracks_of(state: State, arrangement: Arrangement) -> List<Track> {
   arrangement.track_names().map(name => {

@@ -220,6 +220,10 @@ fn delete(engineer: Engineer, request: Request, id: Str) -> Response {
       fail error.conflict("A song or a backing still draws on this recording.", code: "in_use")
     }
 
+    if state.deliveries.count_by(it => it.recording, id) > 0 {
+      fail error.conflict("A delivery still draws on this recording.", code: "in_use")
+    }
+
     state.recordings.remove(id)
     state.loose_files.put(id, tx.now)
     state.deleted_files.put(id, tx.now)

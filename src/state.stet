@@ -4,6 +4,7 @@ import server/store { InMemory, Table }
 import ./access { Role }
 import ./delivery { Delivery }
 import ./samples { Format }
+import ./source_list { Entry }
 import ./timeline { Clip, Span, Take }
 
 pub type Name = Text where not it.is_blank() and it.char_count() <= 200
@@ -90,10 +91,13 @@ pub TakeIndexes is store.Indexes<Text, Take> {
   }
 }
 
-pub data DeliveryIndexes { song: store.Index<Text> }
+pub data DeliveryIndexes { song: store.Index<Text>, recording: store.Index<Text> }
 
 pub DeliveryIndexes is store.Indexes<Text, Delivery> {
-  fn add_keys(edit self, _id: Text, delivery: Delivery) { @song.add(delivery.song) }
+  fn add_keys(edit self, _id: Text, delivery: Delivery) {
+    @song.add(delivery.song)
+    for id in delivery.recordings().keys() { @recording.add(id) }
+  }
 }
 
 pub type State {
@@ -132,6 +136,14 @@ fn State.supplies(self, riddim: Str, clip: Clip) -> Bool {
   @recordings.get(clip.recording) is some(recording)
     and recording.riddim == riddim
     and recording.span.contains(clip.span)
+}
+
+// Whether the entry is silent, or the recording that it names has all of its samples.
+fn State.supplies_entry(self, entry: Entry) -> Bool {
+  source = entry.source else return true
+  @recordings.get(source.recording_id) is some(recording)
+    and recording.sha256 == source.sha256
+    and source.offset + entry.to - entry.from <= recording.span.size()
 }
 
 pub const database = saved_state.Database<State>.new()
@@ -227,7 +239,9 @@ pub State is saved_state.Stored {
     tx.guard_rule("a take lies within recordings of its riddim", is_supplied)
 
     is_unused = recordings.all_changes(before.recordings, (id, _, now) => {
-      now is not none or takes.count_by(it => it.recording, id) == 0
+      now is not none
+        or (takes.count_by(it => it.recording, id) == 0
+          and deliveries.count_by(it => it.recording, id) == 0)
     })
 
     kept_unused = tx.keeps_rule("only an unused recording is deleted", is_unused)
@@ -267,6 +281,13 @@ pub State is saved_state.Stored {
 
     kept_has_song = tx.keeps_rule("a song outlasts its deliveries", has_song)
     proved require kept_has_song
+
+    has_sources = deliveries.all_changes(before.deliveries, (_, _, now) => {
+      delivery = now else return true
+      delivery.tracks.all(track => track.entries.all(entry => after.supplies_entry(entry)))
+    })
+
+    tx.guard_rule("a delivery's sources lie within their recordings", has_sources)
 
     if not tx.skips_proof {
       proved require if before.has_every_sample() { after.has_every_sample() }

@@ -148,7 +148,7 @@ test "a take lies within recordings of its riddim" {
 
 test "only an unused recording is deleted" {
   expect broken_by(state => state.delete_recording("spare")) is none
-  id = each("used", "punched")
+  id = each("used", "punched", "delivered")
   expect broken_by(state => state.delete_recording(id)) == "only an unused recording is deleted"
 }
 
@@ -175,6 +175,17 @@ test "a song outlasts its deliveries" {
   stray = Delivery { ..master("spare"), song: "nothing" }
   expect broken_by(state => state.deliveries.insert("new", stray)) == rule
   expect broken_by(state => state.songs.remove("bam")) == rule
+}
+
+test "a delivery's sources lie within their recordings" {
+  expect broken_by(state => state.deliveries.insert("new", master("spare"))) is none
+  bad = each(master("nothing"), master("spare", samples: 4), master("other"))
+  broken = broken_by(state => {
+    state.recordings.insert("other", recording_in("stalag", "wwxxyyzz"))
+    state.deliveries.insert("new", bad)
+  })
+
+  expect broken == "a delivery's sources lie within their recordings"
 }
 
 test "only an engineer changes anything" {
