@@ -115,11 +115,15 @@ pub fn Arrangement.segments(self, track: Str, from: Position?, to: Position?) ->
   }
 
   if not @takes.any(chosen => chosen.track == track) { fail error.not_found() }
-  window = Span { from: 0, to: @length }.part(from, to) else fail error.bad_request(
+  timeline.assemble(@takes, track, window_of(@length, from, to))
+}
+
+// The part that's wanted of a track that has `length` samples.
+pub fn window_of(length: Position, from: Position?, to: Position?) -> Span {
+  Span { from: 0, to: length }.part(from, to) else fail error.bad_request(
     "from and to must be a range within the track.",
     code: "outside_track",
   )
-  timeline.assemble(@takes, track, window)
 }
 
 // Where a segment's samples are kept. `offset` is how many of the file's samples come before them.

@@ -9,7 +9,7 @@ import ./delivery { Delivery, tracks_of }
 import ./paging { Page, Paging }
 import ./samples { Format }
 import ./state { database, Name }
-import ./tracks { stale_version }
+import ./tracks { check_version }
 
 const max_per_song = 100
 
@@ -45,10 +45,7 @@ fn create(engineer: Engineer, request: Request, id: Str, new: NewDelivery) -> Re
     song = error.found(state.songs.get(id))
     arrangement = Arrangement(state, :song(id))
     version = arrangement.version()
-    if request.check_preconditions(http.Version { tag: version }) is :precondition_failed {
-      fail stale_version()
-    }
-
+    check_version(request, version)
     if arrangement.takes.is_empty() {
       fail error.conflict("This song has no tracks.", code: "empty")
     }

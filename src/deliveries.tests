@@ -1,9 +1,11 @@
+import codec
 import tasks
 import server/scenarios { TestClient }
 import ./main { hire, with_server }
 import ./riddims { new_riddim }
 import ./songs { new_song }
 import ./takes { Session }
+import ./tracks { conditions_on_version, drawn }
 
 with scenarios
 
@@ -47,6 +49,17 @@ fn Example.delete_punch_in(self) {
   expect @tubby.delete("/takes/{@vocal_take}/punch-ins/{@punch_in}").status() == 204
 }
 
+// Replaces the bass with a longer one, adds drums, and takes the punch-in out.
+pub fn Example.rework(self) {
+  for (track, samples) in [("bass", "B1B2B3B4B5B6B7B8"), ("drums", "d1")] {
+    expect @session.choose(@session.backing, track, @session.record(0, samples)).status() == 201
+  }
+
+  expect @tubby.delete("/takes/{@bass_take}").status() == 204
+  @delete_punch_in()
+  expect drawn(@tubby.get("{@song}/tracks/vocal/audio")) == "..v1v2v3v4......"
+}
+
 fn Example.count(self) -> Int {
   @tubby.get("{@song}/deliveries?limit=200").int_at("items.size")
 }
@@ -81,10 +94,14 @@ test "only a version that If-Match names is delivered" {
     expect deliver(behind, "/songs/nothing").status() == 404
     expect example.count() == 0
 
-    for (condition, is_met) in tracks.conditions_on_version {
+    for (condition, is_met) in conditions_on_version {
       tags = condition.replace("NEW", example.tag().replace(`"`, ""))
       reply = deliver(example.tubby.with_header("if-match", tags), example.song)
       expect reply.status() == if is_met { 201 } else { 412 }
+      if is_met {
+        vocal = example.tubby.get("/deliveries/{reply.text_at("id")}/tracks/vocal/audio")
+        expect drawn(vocal) == "..v1v2v3v4.."
+      }
     }
   })
 }
@@ -142,8 +159,12 @@ test "a song can't be deleted until an engineer deletes its delivery" {
 
     expect refusal(tubby.delete(song)) == "409 in_use"
     expect tubby.delete(path).status() == 204
-    expect tracks.drawn(tubby.get("{song}/tracks/vocal/audio")) == "..v1XXv3v4.."
-    expect tubby.get(path).status() == 404 and tubby.delete(path).status() == 404
+    expect drawn(tubby.get("{song}/tracks/vocal/audio")) == "..v1XXv3v4.."
+    for view in ["", "/tracks", "/tracks/vocal/audio", "/tracks/vocal/sources"] {
+      expect tubby.get("{path}{view}").status() == 404
+    }
+
+    expect tubby.delete(path).status() == 404
     expect tubby.delete(song).status() == 204
   })
 }
@@ -175,6 +196,8 @@ test "a delivery keeps the recordings that are heard in it, and none that was bu
       expect tubby.get("/recordings/{id}/deliveries").json_at("items") == "[{tubby.get(path).body}]"
     }
 
+    expect drawn(tubby.get("{path}/tracks/vocal/audio")) == "..v1YYv3v4.."
+    expect drawn(tubby.get("{path}/tracks/adlib/audio")) == "....YY......"
     expect tubby.delete(path).status() == 204
     for id in [example.vocal, retake] { expect tubby.delete("/recordings/{id}").status() == 204 }
   })
@@ -205,5 +228,73 @@ test "a delivery that races a clear-out keeps its recording, or is refused" {
     }))
 
     expect statuses == [201, 409] or statuses == [412, 204]
+  })
+}
+
+test "a delivery's tracks outlast edits to its song and its backing, and a power cut" {
+  with_server(() => {
+    example = Example()
+    (tubby, path) = (example.tubby, example.deliver())
+    vocal = "{path}/tracks/vocal/audio"
+    sources = tubby.get("{example.song}/tracks/vocal/sources")
+    expect List.filled_by(5, i => sources.int_at("segments.{i}.to")) == [1, 2, 3, 5, 6]
+    expect sources.text_at("segments.2.source.punch_in") == example.punch_in
+    for round in 0..3 {
+      if round == 1 { example.rework() }
+      if round == 2 {
+        scenarios.power_loss()
+        scenarios.start([])
+      }
+
+      expect drawn(tubby.get(vocal)) == "..v1XXv3v4.."
+      expect drawn(tubby.get("{vocal}?from=2&to=4")) == "XXv3"
+      expect drawn(tubby.with_header("range", "bytes=2-5").get(vocal)) == "v1XX"
+      expect refusal(tubby.get("{vocal}?to=7")) == "400 outside_track"
+      expect refusal(tubby.with_header("if-match", `"other"`).get(vocal)) == "412 changed"
+      expect tubby.get("{path}/tracks/vocal/sources").body == sources.body
+      expect drawn(tubby.get("{path}/tracks/bass/audio")) == "b1b2b3b4b5b6"
+      expect tubby.get("{path}/tracks/bass/sources").text_at("segments.0.source.take")
+        == example.bass_take
+      expect tubby.get("{path}/tracks/drums/audio").status() == 404
+    }
+  })
+}
+
+// The replies to all sorts of requests for the tracks under `path`, whose version is `tag`.
+fn every_answer(client: TestClient, path: Str, tag: Str) -> List<Text> {
+  var views: List<Text> = ["", "/drums/audio?to=99", "/drums/sources?to=99"]
+  for query in [
+    "", "from=4", "from=2&to=4", "from=3&to=3", "to=7", "to=x", "container=wav&from=1",
+    "container=mp3",
+  ] {
+    for view in ["bass/audio", "vocal/audio", "vocal/sources"] { views.push("/{view}?{query}") }
+  }
+
+  resuming = client.with_header("range", "bytes=3-")
+  clients = [
+    client,
+    client.with_header("if-match", tag),
+    client.with_header("if-match", `"other"`),
+    client.with_header("if-none-match", tag),
+    client.with_header("range", "bytes=99-"),
+    resuming.with_header("if-range", tag),
+    resuming.with_header("if-range", `"other"`),
+  ]
+
+  clients.flat_map(asker => views.map(view => {
+    reply = asker.get("{path}/tracks{view}")
+    headers =
+      reply.header_text.lines().filter(line => line.cut(':').0 is not "date" | "x-request-id")
+    "{view} {reply.status()} {headers} {codec.hex(reply.bytes())}"
+  }))
+}
+
+test "a delivery's tracks answer every request as the song's did" {
+  with_server(() => {
+    example = Example()
+    (tubby, tag) = (example.tubby, example.tag())
+    (expected, path) = (every_answer(tubby, example.song, tag), example.deliver())
+    example.rework()
+    for i, answer in every_answer(tubby, path, tag) { expect answer == expected[i] }
   })
 }

@@ -1,8 +1,9 @@
 // A song, fixed as it stood. It keeps each track's list of sources and not the takes, so nothing
 // that it serves depends on another row of the store.
-import ./arrangement { Arrangement }
+import error
+import ./arrangement { Arrangement, window_of }
 import ./samples { Format }
-import ./source_list { Entry }
+import ./source_list { cut_to, Entry, SourceList }
 import ./state { Name, State }
 import ./timeline { Position }
 
@@ -20,6 +21,12 @@ pub data Delivery {
 }
 
 pub fn Delivery.track_names(self) -> List<Text> { @tracks.map(track => track.name) }
+
+// The sources of a track, or of the part of it between `from` and `to`.
+pub fn Delivery.sources(self, track: Str, from: Position?, to: Position?) -> SourceList {
+  whole = @tracks.first_where(it => it.name == track) else fail error.not_found()
+  SourceList { version: @version, segments: cut_to(whole.entries, window_of(@samples, from, to)) }
+}
 
 // The recordings that its sources name.
 pub fn Delivery.recordings(self) -> Set<Text> {

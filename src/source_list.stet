@@ -2,7 +2,7 @@
 import json { Json }
 import ./arrangement { Arrangement, Origin }
 import ./state { State }
-import ./timeline { Position, Segment }
+import ./timeline { Position, Segment, Span }
 
 pub data SourceList { version: Text, segments: List<Entry> }
 pub SourceList is Json
@@ -19,4 +19,22 @@ pub fn Entry.new(state: State, arrangement: Arrangement, segment: Segment) -> En
   }
 
   Entry { from: segment.span.from, to: segment.span.to, source: arrangement.origin(state, segment) }
+}
+
+// What a whole track's entries say of the samples in `window`.
+pub fn cut_to(entries: [Entry], window: Span) -> List<Entry> {
+  var kept = List<Entry>()
+  for entry in entries {
+    (from, to) = (max(entry.from, window.from), min(entry.to, window.to))
+    if from < to { kept.push(entry.part(from, to)) }
+  }
+
+  kept
+}
+
+fn Entry.part(self, from: Position, to: Position) -> Entry {
+  require @from <= from < to <= @to
+
+  source = @source.map(origin => Origin { ..origin, offset: origin.offset + (from - @from) })
+  Entry { from, to, source }
 }

@@ -1,10 +1,11 @@
 // A track as one file. It's only a list of pieces until it's sent, so it's never on the disk or in
 // memory as a whole.
 import error
-import ./arrangement { Arrangement, clip_of }
+import ./arrangement { Arrangement, clip_of, Origin }
 import ./output { has_reached, pass_on }
 import ./sample_files
 import ./samples { Format }
+import ./source_list { Entry }
 import ./state { State }
 import ./timeline { Position, Segment, Source }
 import ./wav
@@ -67,13 +68,27 @@ pub fn TrackFile.raw(
 fn Piece.of_segment(state: State, arrangement: Arrangement, segment: Segment) -> Piece {
   claim is_segment(result.bytes(), state, arrangement, segment)
 
-  sample_size = arrangement.format.sample_size()
-  content: Content = match arrangement.origin(state, segment) {
+  Piece.of_samples(arrangement.origin(state, segment), segment.span.size(), arrangement.format)
+}
+
+// The samples that a list of sources names, with nothing before or after.
+pub fn TrackFile.of_sources(entries: [Entry], format: Format) -> TrackFile {
+  var file = TrackFile { pieces: [], size: 0 }
+  for entry in entries {
+    file.append(Piece.of_samples(entry.source, entry.to - entry.from, format))
+  }
+
+  file
+}
+
+fn Piece.of_samples(source: Origin?, count: Size, format: Format) -> Piece {
+  sample_size = format.sample_size()
+  content: Content = match source {
     some(origin) => :recorded(origin.recording_id, origin.offset * sample_size)
     none => :zeros
   }
 
-  Piece { size: segment.span.size() * sample_size, content }
+  Piece { size: count * sample_size, content }
 }
 
 // All of a recording, which has `size` bytes.

@@ -1,10 +1,11 @@
-// The routes that serve the tracks of a song, or of a riddim's backing alone.
+// The routes that serve the tracks of a song, of a riddim's backing alone, or of a delivery.
 import error
 import json { Json }
 import server/http { Request }
 import server/verbs { Verbs }
 import ./access { Producer }
 import ./arrangement { Arrangement }
+import ./delivery { Delivery }
 import ./downloads
 import ./samples { Format }
 import ./source_list { Entry, SourceList }
@@ -21,13 +22,16 @@ pub fn add_routes(edit router: http.Router<Text>) {
     "GET /riddims/:id/tracks",
     (_: Producer, request: Request, id: Str) => list(request, :backing(id)),
   )
+  router.read("GET /deliveries/:id/tracks", list_delivered)
 
   // A track with thousands of takes needs more than the usual 250 ms to assemble.
   router.with(http.Options { cpu: 5s }, group => {
     group.read("GET /songs/:id/tracks/:track/sources", song_sources)
     group.read("GET /riddims/:id/tracks/:track/sources", backing_sources)
+    group.read("GET /deliveries/:id/tracks/:track/sources", delivered_sources)
     group.stream("GET /songs/:id/tracks/:track/audio", song_audio)
     group.stream("GET /riddims/:id/tracks/:track/audio", backing_audio)
+    group.stream("GET /deliveries/:id/tracks/:track/audio", delivered_audio)
   })
 }
 
@@ -43,6 +47,12 @@ fn list(request: Request, layer: Layer) -> TrackList {
       tracks: arrangement.track_names(),
     }
   })
+}
+
+fn list_delivered(_: Producer, id: Str) -> TrackList {
+  delivery = error.found(database.state().deliveries.get(id))
+  Delivery { version, format, samples, .. } = delivery
+  TrackList { version, format, samples, tracks: delivery.track_names() }
 }
 
 // The part of a track that's wanted. An end that isn't given is the track's own.
@@ -83,11 +93,30 @@ fn sources(request: Request, layer: Layer, track: Str, window: Window) -> Source
     }
   })
 
-  if request.check_preconditions(http.Version { tag: listed.version }) is :precondition_failed {
+  check_version(request, listed.version)
+  listed
+}
+
+fn delivered_sources(
+  _: Producer,
+  request: Request,
+  id: Str,
+  track: Str,
+  window: Window,
+) -> SourceList {
+  listed = database.read(request, state => {
+    error.found(state.deliveries.get(id)).sources(track, window.from, window.to)
+  })
+
+  check_version(request, listed.version)
+  listed
+}
+
+// Fails if the request insists on another version.
+pub fn check_version(request: Request, version: Str) {
+  if request.check_preconditions(http.Version { tag: version }) is :precondition_failed {
     fail stale_version()
   }
-
-  listed
 }
 
 pub fn stale_version() -> error.Error { error.new(412, "Its takes have changed.", code: "changed") }
@@ -132,12 +161,27 @@ fn audio(edit out: http.Stream, request: Request, layer: Layer, track: Str, want
     (lay_out(state, arrangement, track, wanted), arrangement.version())
   })
 
-  container = wanted.container
-  head = http.user_file_download(container.media_type, "{track}.{container.name}", [])
-
   // Every track's ETag is the arrangement's version. So If-Match gets a producer a set of tracks
   // that belong together, and If-Range keeps a resumed download from joining two versions.
-  downloads.send(edit out, request, head, file, version, stale_version())
+  downloads.send(edit out, request, wanted.container.head(track), file, version, stale_version())
+}
+
+fn delivered_audio(
+  _: Producer,
+  edit out: http.Stream,
+  request: Request,
+  id: Str,
+  track: Str,
+  wanted: Download,
+) {
+  (file, version) = database.read(request, state => {
+    delivery = error.found(state.deliveries.get(id))
+    listed = delivery.sources(track, wanted.from, wanted.to)
+    raw = TrackFile.of_sources(listed.segments, delivery.format)
+    (wanted.container.wrap(raw, delivery.format), listed.version)
+  })
+
+  downloads.send(edit out, request, wanted.container.head(track), file, version, stale_version())
 }
 
 fn lay_out(state: State, arrangement: Arrangement, track: Str, wanted: Download) -> TrackFile {
@@ -156,9 +200,17 @@ fn lay_out(state: State, arrangement: Arrangement, track: Str, wanted: Download)
   }
 
   raw = TrackFile.raw(state, arrangement, track, wanted.from, wanted.to)
-  match wanted.container {
+  wanted.container.wrap(raw, arrangement.format)
+}
+
+fn Container.head(self, track: Str) -> http.Response {
+  http.user_file_download(@media_type, "{track}.{@name}", [])
+}
+
+fn Container.wrap(self, take raw: TrackFile, format: Format) -> TrackFile {
+  match self {
     :raw => raw
-    :wav => raw.as_wav(arrangement.format) else fail error.bad_request(
+    :wav => raw.as_wav(format) else fail error.bad_request(
       "A WAV file holds 4 GiB. Ask for a range, or for raw.",
       code: "too_long_for_wav",
     )

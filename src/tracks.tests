@@ -1,5 +1,6 @@
 import tasks
 import server/scenarios
+import ./deliveries { deliver }
 import ./main { with_server }
 import ./songs { new_song }
 import ./takes { Session }
@@ -207,16 +208,18 @@ test "every view of a track is of a version that was asked for, or is refused" {
     session = Session()
     _ = session.lay_bass()
     views = scenarios.served_routes().filter(((_, pattern)) => pattern.contains("/:track"))
-    expect views.size >= 4
+    expect views.size >= 6
     for (_, pattern) in views {
-      layer = if pattern.starts_with("/songs") { session.song } else { session.backing }
-      path = pattern
-        .replace("/songs/:id", layer)
-        .replace("/riddims/:id", layer)
-        .replace(":track", "bass")
+      layer = if pattern.starts_with("/riddims") { session.backing } else { session.song }
       earlier = session.tracks(layer).text_at("version")
       _ = session.lay(session.backing, "drums", 0, "dd")
       current = session.tracks(layer).text_at("version")
+      delivered = deliver(session.engineer, session.song).text_at("id")
+      path = pattern
+        .replace("/songs/:id", layer)
+        .replace("/riddims/:id", layer)
+        .replace("/deliveries/:id", "/deliveries/{delivered}")
+        .replace(":track", "bass")
       for (condition, is_met) in conditions_on_version {
         tags = condition.replace("OLD", earlier).replace("NEW", current)
         reply = session.engineer.with_header("if-match", tags).get(path)
