@@ -1,15 +1,17 @@
-// The routes that make, find and delete deliveries.
+// The routes that make, find, download and delete deliveries. tracks.stet serves their tracks.
 import error
 import json { Json }
 import server/http { Created, Reply, Request, Response }
 import server/verbs { Verbs }
 import ./access { Engineer, Producer }
 import ./arrangement { Arrangement }
+import ./bundle
 import ./delivery { Delivery, tracks_of }
+import ./downloads
 import ./paging { Page, Paging }
 import ./samples { Format }
 import ./state { database, Name }
-import ./tracks { check_version }
+import ./tracks { check_version, stale_version }
 
 const max_per_song = 100
 
@@ -18,6 +20,7 @@ pub fn add_routes(edit router: http.Router<Text>) {
   router.read("GET /songs/:id/deliveries", list)
   router.read("GET /recordings/:id/deliveries", list_uses)
   router.read("GET /deliveries/:id", show)
+  router.stream("GET /deliveries/:id/bundle", download)
   router.write("DELETE /deliveries/:id", delete)
 }
 
@@ -90,6 +93,18 @@ fn list_uses(_: Producer, request: Request, id: Str, paging: Paging) -> Page<Del
 
 fn show(_: Producer, id: Str) -> DeliveryView {
   DeliveryView(id, error.found(database.state().deliveries.get(id)))
+}
+
+fn download(_: Producer, edit out: http.Stream, request: Request, id: Str) {
+  delivery = error.found(database.state().deliveries.get(id))
+  file = request.compute(() => bundle.lay_out(delivery)) else fail error.bad_request(
+    "A WAV file holds 4 GiB. Ask for each track in ranges, or raw.",
+    code: "too_long_for_wav",
+  )
+
+  name = "{delivery.song_name} - {delivery.name}.tar"
+  head = http.user_file_download("application/x-tar", name, [])
+  downloads.send(edit out, request, head, file, delivery.version, stale_version())
 }
 
 fn delete(engineer: Engineer, request: Request, id: Str) -> Response {

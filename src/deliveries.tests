@@ -154,13 +154,14 @@ test "a song can't be deleted until an engineer deletes its delivery" {
     (tubby, song, path) = (example.tubby, example.song, example.deliver())
     for (client, status) in [(hire("bunny", :producer), 200), (hire("visitor", :guest), 403)] {
       expect client.get("{song}/deliveries").status() == status
+      expect client.get("{path}/bundle").status() == status
       expect deliver(client, song).status() == 403 and client.delete(path).status() == 403
     }
 
     expect refusal(tubby.delete(song)) == "409 in_use"
     expect tubby.delete(path).status() == 204
     expect drawn(tubby.get("{song}/tracks/vocal/audio")) == "..v1XXv3v4.."
-    for view in ["", "/tracks", "/tracks/vocal/audio", "/tracks/vocal/sources"] {
+    for view in ["", "/bundle", "/tracks", "/tracks/vocal/audio", "/tracks/vocal/sources"] {
       expect tubby.get("{path}{view}").status() == 404
     }
 

@@ -1,4 +1,4 @@
-// Sends a track or a raw recording, or the range of its bytes that the request asks for.
+// Sends a track, a bundle or a raw recording, or the range of its bytes that the request asks for.
 import error
 import server/http { Request }
 import ./track_file { TrackFile }

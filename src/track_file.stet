@@ -101,6 +101,28 @@ pub fn TrackFile.of_recording(id: Str, size: Size) -> TrackFile {
   file
 }
 
+pub fn TrackFile.of_bytes(take bytes: List<u8>) -> TrackFile {
+  var file = TrackFile { pieces: [], size: 0 }
+  file.append(Piece { size: bytes.size, content: :given(bytes) })
+  file
+}
+
+pub fn TrackFile.of_zeros(size: Size) -> TrackFile {
+  var file = TrackFile { pieces: [], size: 0 }
+  file.append(Piece { size, content: :zeros })
+  file
+}
+
+pub fn TrackFile.extend(edit self, more: TrackFile) {
+  claim @bytes() == (old self).bytes() + more.bytes()
+
+  for done, piece in more.pieces {
+    invariant @bytes() == (old self).bytes() + bytes_of(more.pieces[..done])
+
+    @append(piece)
+  }
+}
+
 // The same samples as a WAV file, or none if there are too many for one.
 pub fn TrackFile.as_wav(self, format: Format) -> TrackFile? {
   claim (result is none) == (wav.header(format, @size) is none)
@@ -108,16 +130,8 @@ pub fn TrackFile.as_wav(self, format: Format) -> TrackFile? {
     file.bytes() == exactly(header) + @bytes() + exactly(repeated_byte(0, @size % 2))
   }
 
-  header = try wav.header(format, @size)
-  var file = TrackFile { pieces: [], size: 0 }
-  file.append(Piece { size: header.size, content: :given(header) })
-  spec opening = file.bytes()
-  for done, piece in @pieces {
-    invariant file.bytes() == opening + bytes_of(@pieces[..done])
-
-    file.append(piece)
-  }
-
+  var file = TrackFile.of_bytes(try wav.header(format, @size))
+  file.extend(self)
   if @size % 2 == 1 { file.append(Piece { size: 1, content: :zeros }) }
   file
 }
