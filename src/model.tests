@@ -5,6 +5,8 @@ import json
 import sha256
 import sim
 import server/scenarios { Reply }
+import ./bundle { unpack }
+import ./deliveries { deliver }
 import ./main { with_server }
 import ./songs { new_song }
 import ./takes { Session }
@@ -40,7 +42,7 @@ fn Sound.json(self) -> Text {
     .finish()
 }
 
-// A step that names a take, a punch-in or a tape picks it from those that are left.
+// A step that names a take, a punch-in, a tape or a delivery picks it from those that are left.
 type Step =
   | lay(place: Where, track: Instrument, rank: Small, from: Small, extra: Small)
   | reuse(place: Where, track: Instrument, rank: Small, pick: Small)
@@ -50,6 +52,8 @@ type Step =
   | remove(pick: Small)
   | start_song_again(is_first: Bool)
   | erase(pick: Small)
+  | deliver(is_first: Bool)
+  | withdraw(pick: Small)
   | power_cut
 
 data Tape { id: Text, from: Int, bytes: List<u8> }
@@ -61,12 +65,20 @@ data Laid { place: Where, track: Instrument, rank: Int, base: Part, punch_ins: L
 // `source` is as the list of sources should give it.
 data Sample { bytes: List<u8>, source: Text }
 
+// A song or a backing at one moment, and the path that serves it. `tracks` are in order of name.
+data Painting { place: Where, path: Text, tracks: List<(Text, List<Sample>)> }
+
+fn Painting.draws_on(self, tape: Tape) -> Bool {
+  @tracks.any(((_, samples)) => samples.any(sample => sample.source.contains(tape.id)))
+}
+
 data Model {
   session: Session,
   sound: Sound,
   paths: List<Text>,
   takes: List<Laid> = [],
   tapes: List<Tape> = [],
+  delivered: List<Painting> = [],
   recorded: Int = 0,
 }
 
@@ -97,7 +109,7 @@ fn Model.choose(edit self, place: Where, track: Instrument, rank: Int, base: Par
   @takes.push(laid)
 }
 
-// A tape is deleted if no take or punch-in draws on it, and otherwise stays as it was uploaded.
+// A tape is deleted if nothing draws on it, and otherwise stays as it was uploaded.
 fn Model.erase(edit self, tape: Tape) {
   users = @takes.filter(laid => {
     laid.base.tape.id == tape.id or laid.punch_ins.any(part => part.tape.id == tape.id)
@@ -105,7 +117,10 @@ fn Model.erase(edit self, tape: Tape) {
 
   (tubby, path) = (@session.engineer, "/recordings/{tape.id}")
   expect fields_in(tubby.get("{path}/takes"), "items", "id") == users.map(laid => copy laid.base.id)
-  if users.is_empty() {
+  keepers = @delivered.filter(painting => painting.draws_on(tape))
+  expect fields_in(tubby.get("{path}/deliveries"), "items", "id").map(id => "/deliveries/{id}")
+    == keepers.map(painting => painting.path)
+  if users.is_empty() and keepers.is_empty() {
     expect tubby.delete(path).status() == 204
     expect tubby.get("{path}/raw").status() == 404
     @tapes.retain(other => other.id != tape.id)
@@ -161,11 +176,26 @@ fn Model.apply(edit self, step: Step) {
     }
     :start_song_again(is_first) => {
       place: Where = if is_first { :first_song } else { :second_song }
-      expect @session.engineer.delete(@paths[Int(place)]).status() == 204
+      is_held = @delivered.any(painting => painting.place == place)
+      expect @session.engineer.delete(@paths[Int(place)]).status()
+        == if is_held { 409 } else { 204 }
+      if is_held { return }
       @takes.retain(laid => laid.place != place)
       @paths[Int(place)] = "/songs/{new_song(@session.engineer, @session.riddim)}"
     }
     :erase(pick) => if not @tapes.is_empty() { @erase(@tapes[pick % @tapes.size]) }
+    :deliver(is_first) => {
+      painting = @painting(if is_first { :first_song } else { :second_song })
+      reply = deliver(@session.engineer, painting.path)
+      expect reply.status() == if painting.tracks.is_empty() { 409 } else { 201 }
+      if reply.status() == 201 {
+        @delivered.push(Painting { ..painting, path: "/deliveries/{reply.text_at("id")}" })
+      }
+    }
+    :withdraw(pick) => if not @delivered.is_empty() {
+      removed = @delivered.remove(pick % @delivered.size)
+      expect @session.engineer.delete(removed.path).status() == 204
+    }
     :power_cut => {
       scenarios.power_loss()
       scenarios.start([])
@@ -205,6 +235,12 @@ fn Model.paint(self, place: Where, track: Instrument) -> List<Sample>? {
   }
 
   samples
+}
+
+fn Model.painting(self, place: Where) -> Painting {
+  tracks: List<(Text, List<Sample>)> =
+    Instrument.all.filter_map(track => ("{track.name}", try @paint(place, track)))
+  Painting { place, path: @paths[Int(place)], tracks }
 }
 
 // What a list of sources says of each sample, from sample `from` on.
@@ -280,18 +316,34 @@ fn Model.compare_window(self, path: Str, query: Str, from: Int, samples: [Sample
     == samples.map(sample => copy sample.source)
 }
 
-fn Model.compare_track(self, place: Where, track: Instrument) {
-  path = "{@paths[Int(place)]}/tracks/{track.name}"
-  samples = @paint(place, track) else {
-    expect @session.engineer.get("{path}/audio").status() == 404
-    return
+fn Model.compare_tracks(self, painting: Painting) {
+  listed = @session.engineer.get("{painting.path}/tracks")
+  for track in Instrument.all {
+    path = "{painting.path}/tracks/{track.name}"
+    (_, samples) = painting.tracks.first_where(((name, _)) => name == track.name) else {
+      expect @session.engineer.get("{path}/audio").status() == 404
+      continue
+    }
+
+    expect listed.int_at("samples") == samples.size and listed.json_at("format") == @sound.json()
+    @compare_window(path, "", 0, samples)
+    (from, to) = any_range(samples.size)
+    @compare_window(path, "from={from}&to={to}", from, samples[from..to])
+  }
+}
+
+fn Model.compare_bundle(self, painting: Painting) {
+  (tubby, path) = (@session.engineer, "{painting.path}/bundle")
+  archive = tubby.get(path).bytes()
+  var expected = List<(Text, List<u8>)>()
+  for (name, samples) in painting.tracks {
+    expected.push(("{name}.wav", @sound.wav(samples.flat_map(sample => sample.bytes))))
+    sources = tubby.get("{painting.path}/tracks/{name}/sources")
+    expected.push(("{name}.sources.json", sources.bytes()))
   }
 
-  listed = @session.engineer.get("{@paths[Int(place)]}/tracks")
-  expect listed.int_at("samples") == samples.size and listed.json_at("format") == @sound.json()
-  @compare_window(path, "", 0, samples)
-  (from, to) = any_range(samples.size)
-  @compare_window(path, "from={from}&to={to}", from, samples[from..to])
+  expect unpack(archive).map(file => (file.name, file.bytes)) == expected
+  @compare_file(path, archive)
 }
 
 // One field of each item of a list.
@@ -323,8 +375,14 @@ fn play(sound: Sound, steps: [Step]) {
 
     // Whatever the server lets go of, no track may miss it.
     for tape in copy model.tapes { model.erase(tape) }
-    for place in Where.all {
-      for track in Instrument.all { model.compare_track(place, track) }
+    for place in Where.all { model.compare_tracks(model.painting(place)) }
+
+    // Nor may a delivery, even once every take has gone.
+    while not model.takes.is_empty() { model.apply(:remove(pick: 0)) }
+    for tape in copy model.tapes { model.erase(tape) }
+    for painting in model.delivered {
+      model.compare_tracks(painting)
+      model.compare_bundle(painting)
     }
   })
 }
@@ -343,10 +401,13 @@ test "a busy track is what the model paints, in every format" with scenarios {
     :punch(pick: 0, skip: 1, extra: 3),
     :punch(pick: 0, skip: 2, extra: 0),
     :punch(pick: 0, skip: 4, extra: 0),
+    :deliver(is_first: true),
     :unpunch(pick: 0, which: 0),
     :lay(place: :backing, track: :bass, rank: 0, from: 5, extra: 5),
     :lay(place: :first_song, track: :bass, rank: 0, from: 5, extra: 0),
     :reuse(place: :second_song, track: :vocal, rank: 0, pick: 1),
+    :lay(place: :first_song, track: :vocal, rank: 0, from: 1, extra: 2),
+    :deliver(is_first: true),
     :erase(pick: 1),
     :start_song_again(is_first: false),
     :power_cut,
