@@ -51,6 +51,9 @@
   take or punch-in uses it, heard or not, even in the backing of a riddim that has no songs yet.
 - A delivery draws on just the recordings that its sources name, and not on one that was wholly buried.
 - Deliveries can share a name, and a version can be delivered more than once.
+- Other writes wait while a song is delivered. At the limit of 10,000 takes that's a third of a second,
+  or two seconds if each has a track of its own, and the delivery then takes about 6 MB of memory.
+- A bundle's file name isn't shortened, so two long names can be more than a file system allows.
 - A song that has no tracks and 100 deliveries gets `empty`, and not `too_many`.
 - A song can only be deleted once it has no deliveries. That deletes its takes, and no recordings. A
   riddim can only be deleted once it has no songs and no recordings. Deleting still works when the

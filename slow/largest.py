@@ -6,6 +6,7 @@ Run it in an empty folder, with the built server in PROGRAM and a free port in P
 import os
 import random
 import sys
+import tarfile
 import time
 
 sys.path.insert(0, os.path.join(os.path.dirname(__file__), "..", "test", "support"))
@@ -37,5 +38,17 @@ with Studio() as studio:
     studio.choose(song, "bass", recording)
     check_download(f"/recordings/{recording}/raw", 0)
     check_download(f"{song}/tracks/bass/audio", SILENT_MIBS)
+    delivery = studio.deliver(song)
+    check_download(f"{delivery}/tracks/bass/audio?from={start}", 0)
+    assert studio.call("GET", f"{delivery}/bundle", status=400)["error"] == "too_long_for_wav"
+
+    # A bundle of over 8 GiB, whose tracks are as long as WAV allows.
+    backing, song = studio.new_song(sample_rate=48_000, encoding="s16le")
+    ending = studio.record(backing, (1 << 31) - 20, b"zz")
+    for track in ["bass", "drums", "vocal"]:
+        studio.choose(song, track, ending)
+    response = studio.open("GET", f"{studio.deliver(song)}/bundle")
+    with tarfile.open(fileobj=response, mode="r|", bufsize=MIB) as archive:
+        assert [file.size for file in archive if file.name.endswith(".wav")] == [(1 << 32) + 6] * 3
     with open(f"/proc/{studio.server.pid}/status") as status:
         print("peak memory:", next(line.split(":")[1].strip() for line in status if "VmHWM" in line))

@@ -16,12 +16,16 @@ import ./tracks { check_version, stale_version }
 const max_per_song = 100
 
 pub fn add_routes(edit router: http.Router<Text>) {
-  router.write("POST /songs/:id/deliveries", create)
   router.read("GET /songs/:id/deliveries", list)
   router.read("GET /recordings/:id/deliveries", list_uses)
   router.read("GET /deliveries/:id", show)
-  router.stream("GET /deliveries/:id/bundle", download)
   router.write("DELETE /deliveries/:id", delete)
+
+  // These work on every track at once, and a song can have thousands.
+  router.with(http.Options { cpu: 30s }, group => {
+    group.write("POST /songs/:id/deliveries", create)
+    group.stream("GET /deliveries/:id/bundle", download)
+  })
 }
 
 data NewDelivery is Json { name: Name }

@@ -232,6 +232,39 @@ test "a delivery that races a clear-out keeps its recording, or is refused" {
   })
 }
 
+test "a delivery that races an edit is the old song or the new, and has that one's version" {
+  with_server(() => {
+    example = Example()
+    (tubby, before) = (example.tubby, example.tag())
+    replies = simulate(only: [], () => tasks.map_index(2, i => {
+      if i == 1 { return deliver(tubby, example.song) }
+      example.delete_punch_in()
+      tubby.delete("/recordings/{example.fix}")
+    }))
+
+    vocal = drawn(tubby.get("/deliveries/{replies[1].text_at("id")}/tracks/vocal/audio"))
+    outcome = (replies[1].json_at("version"), vocal, replies[0].status())
+    expect outcome == (before, "..v1XXv3v4..", 409)
+      or outcome == (example.tag(), "..v1v2v3v4..", 204)
+  })
+}
+
+test "whatever fails, an acknowledged delivery is kept and a retry doesn't make another" {
+  with_server(() => {
+    example = Example()
+    client = example.tubby.with_header("idempotency-key", "once")
+    first = simulate(() => deliver(client, example.song))
+    made = deliver(client, example.song)
+    if first.end is :status(201) { expect made.body == first.body }
+    expect example.count() == 1
+
+    example.delete_punch_in()
+    expect refusal(example.tubby.delete("/recordings/{example.fix}")) == "409 in_use"
+    vocal = example.tubby.get("/deliveries/{made.text_at("id")}/tracks/vocal/audio")
+    expect drawn(vocal) == "..v1XXv3v4.."
+  })
+}
+
 test "a delivery's tracks outlast edits to its song and its backing, and a power cut" {
   with_server(() => {
     example = Example()

@@ -30,5 +30,15 @@ with Studio() as studio:
     assert studio.call("GET", f"{song}/tracks/bass/audio") == expected
     print(f"sources took {listed - began:.2f} s, and audio {time.monotonic() - listed:.2f} s")
 
+    began = time.monotonic()
+    delivery = studio.deliver(song)
+    print(f"delivering took {time.monotonic() - began:.2f} s")
+    studio.crash_and_restart()
+    files = studio.unpack(delivery)
+    assert files["bass.wav"][44:] == studio.call("GET", f"{delivery}/tracks/bass/audio") == expected
+    for path in [song, delivery]:
+        assert studio.open("GET", f"{path}/tracks/bass/sources").read() == files["bass.sources.json"]
+
+    studio.call("DELETE", delivery)
     studio.call("DELETE", song)
     assert studio.call("GET", f"{backing}/tracks")["samples"] == LENGTH - 2

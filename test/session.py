@@ -41,6 +41,15 @@ with Studio() as studio:
         assert file.getparams()[:4] == (2, 3, RATE, 300 * RATE)
         assert file.readframes(300 * RATE) == samples
 
+    # A bundle has those same files.
+    delivery = studio.deliver(song)
+    assert list(studio.unpack(delivery).items()) == [
+        (f"{track}.{ending}", studio.open("GET", f"{song}/tracks/{track}/{view}").read())
+        for track in expected
+        for ending, view in [("wav", "audio?container=wav"), ("sources.json", "sources")]
+    ]
+    studio.call("DELETE", delivery)
+
     # A download keeps to the takes that it began with. The server can't have got past the opening
     # silence, since nothing has been read yet.
     download = studio.open("GET", f"{song}/tracks/vocal/audio", connection=studio.connect())
@@ -58,6 +67,13 @@ with Studio() as studio:
             sys.exit("a damaged recording was sent")
         except http.client.IncompleteRead as cut:
             assert (bytes(silence * SECOND) + vocal[: 30 * SECOND]).startswith(cut.partial)
+
+    delivery = studio.deliver(song)
+    try:
+        studio.open("GET", f"{delivery}/bundle", connection=studio.connect()).read()
+        sys.exit("a damaged recording was sent in a bundle")
+    except http.client.IncompleteRead:
+        studio.call("DELETE", delivery)
 
     # If one of its recordings is deleted, it breaks off too, and isn't filled in with silence.
     download = studio.open("GET", f"{song}/tracks/vocal/audio", connection=studio.connect())

@@ -1,8 +1,10 @@
 """Starts the built server, and calls it as the manager. Scripts are given PROGRAM and PORT."""
 import http.client
+import io
 import json
 import os
 import subprocess
+import tarfile
 
 LOGIN = {"name": "boss", "password": "a long password"}
 
@@ -65,3 +67,11 @@ class Studio:
     def choose(self, layer, track, recording, **options):
         body = {"track": track, "recording": recording} | options
         return self.call("POST", f"{layer}/takes", body)["id"]
+
+    def deliver(self, song):
+        return "/deliveries/" + self.call("POST", f"{song}/deliveries", {"name": "Master"}, 201)["id"]
+
+    def unpack(self, delivery):
+        """The files in a delivery's bundle, in order, as Python's own tar reader finds them."""
+        archive = tarfile.open(fileobj=io.BytesIO(self.call("GET", f"{delivery}/bundle")), mode="r:")
+        return {file.name: archive.extractfile(file).read() for file in archive}
