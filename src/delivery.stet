@@ -29,8 +29,19 @@ pub fn Delivery.sources(self, track: Str, from: Position?, to: Position?) -> Sou
 }
 
 // The recordings that its sources name.
-pub fn Delivery.recordings(self) -> Set<Text> {
-  Set.of(@tracks.flat_map(track => track.entries.filter_map(entry => entry.source?.recording_id)))
+pub fn Delivery.recordings(self) -> List<Text> {
+  claim every id: Text { result.has(id) == @draws_on(id) }
+
+  named = @tracks.flat_map(track => track.entries.filter_map(entry => entry.source?.recording_id))
+  Set.of(named).keys()
+}
+
+pub spec fn Delivery.draws_on(self, recording: Str) -> Bool {
+  any track in @tracks {
+    any entry in track.entries {
+      entry.source is some(origin) and origin.recording_id == recording
+    }
+  }
 }
 
 // Each whole track of an arrangement, in order of name.

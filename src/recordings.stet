@@ -241,4 +241,7 @@ spec fn is_drawn_on(state: State, recording: Str) -> Bool {
       and (chosen.clip.recording == recording
         or chosen.punch_ins.any(punch_in => punch_in.clip.recording == recording))
   }
+    or any id: Text {
+      state.deliveries.row(id) is some(delivery) and delivery.draws_on(recording)
+    }
 }

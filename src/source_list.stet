@@ -38,3 +38,13 @@ fn Entry.part(self, from: Position, to: Position) -> Entry {
   source = @source.map(origin => Origin { ..origin, offset: origin.offset + (from - @from) })
   Entry { from, to, source }
 }
+
+// ## What the claims mean
+
+// It's silent, or the recording that it names is still there, and has all of its samples.
+pub spec fn Entry.is_stored_in(self, state: State) -> Bool {
+  origin = @source else return true
+  state.recordings.row(origin.recording_id) is some(stored)
+    and stored.sha256 == origin.sha256
+    and origin.offset + (@to - @from) <= stored.span.to - stored.span.from
+}

@@ -95,8 +95,16 @@ pub data DeliveryIndexes { song: store.Index<Text>, recording: store.Index<Text>
 
 pub DeliveryIndexes is store.Indexes<Text, Delivery> {
   fn add_keys(edit self, _id: Text, delivery: Delivery) {
+    claim every key: Text {
+      @song.has(key) == ((old @song).has(key) or key == delivery.song)
+    }
+
+    claim every key: Text {
+      @recording.has(key) == ((old @recording).has(key) or delivery.draws_on(key))
+    }
+
     @song.add(delivery.song)
-    for id in delivery.recordings().keys() { @recording.add(id) }
+    for id in delivery.recordings() { @recording.add(id) }
   }
 }
 
@@ -140,6 +148,8 @@ fn State.supplies(self, riddim: Str, clip: Clip) -> Bool {
 
 // Whether the entry is silent, or the recording that it names has all of its samples.
 fn State.supplies_entry(self, entry: Entry) -> Bool {
+  claim result == entry.is_stored_in(self)
+
   source = entry.source else return true
   @recordings.get(source.recording_id) is some(recording)
     and recording.sha256 == source.sha256
@@ -294,6 +304,10 @@ pub State is saved_state.Stored {
       proved require if before.has_every_sample() { is_supplied }
       proved require if before.files_fit_spans() { after.files_fit_spans() }
       proved require if before.takes_have_songs() { after.takes_have_songs() }
+      proved require if before.keeps_delivered_samples() and has_sources {
+        after.keeps_delivered_samples()
+      }
+
       proved require after.edits_one_layer_of(before)
     }
   }
@@ -332,6 +346,17 @@ spec fn State.stores(self, riddim: Str, clip: Clip) -> Bool {
     and clip.span.to <= recording.span.to
 }
 
+// Nor has any delivery lost its samples.
+spec fn State.keeps_delivered_samples(self) -> Bool {
+  every id: Text {
+    if @deliveries.row(id) is some(delivery) {
+      every track in delivery.tracks {
+        every entry in track.entries { entry.is_stored_in(self) }
+      }
+    }
+  }
+}
+
 // Each recording's file is as long as its span, in its riddim's format.
 spec fn State.files_fit_spans(self) -> Bool {
   every id: Text {
@@ -354,7 +379,7 @@ spec fn State.takes_have_songs(self) -> Bool {
 
 // What a download relies on. `State.rules` shows that every change keeps each part of it.
 pub spec fn State.is_valid(self) -> Bool {
-  @has_every_sample() and @files_fit_spans() and @takes_have_songs()
+  @has_every_sample() and @files_fit_spans() and @takes_have_songs() and @keeps_delivered_samples()
 }
 
 pub proof fn new_state_is_valid() { claim State {}.is_valid() }
