@@ -6,12 +6,12 @@ import server/verbs { Verbs }
 import ./access { Engineer, Producer }
 import ./arrangement { Arrangement }
 import ./bundle
-import ./delivery { Delivery, tracks_of }
+import ./delivery { are_tracks_of, Delivery, tracks_of }
 import ./downloads
 import ./paging { Page, Paging }
 import ./samples { Format }
-import ./state { database, Name }
-import ./tracks { check_version, stale_version }
+import ./state { database, Name, State }
+import ./tracks { check_version, stale_version, was_allowed }
 
 const max_per_song = 100
 
@@ -49,6 +49,21 @@ fn DeliveryView.new(id: Str, delivery: Delivery) -> DeliveryView {
 
 fn create(engineer: Engineer, request: Request, id: Str, new: NewDelivery) -> Response {
   database.write(request, engineer.caller, (state, tx) => {
+    // It only adds a delivery of this song as it stands, in a version that the request allows.
+    claim every key: Text { state.takes.row(key) == (old state).takes.row(key) }
+    claim every key: Text {
+      if state.deliveries.row(key) != (old state).deliveries.row(key) {
+        (old state).deliveries.row(key) is none
+          and state.deliveries.row(key) is some(added)
+          and added.song == id
+          and was_allowed(added.version)
+          and last Arrangement.new(_, layer) returned heard
+          and layer == :song(id)
+          and (added.format, added.samples) == (heard.format, heard.length)
+          and are_tracks_of(added.tracks, old state, heard)
+      }
+    }
+
     song = error.found(state.songs.get(id))
     arrangement = Arrangement(state, :song(id))
     version = arrangement.version()
@@ -113,6 +128,11 @@ fn download(_: Producer, edit out: http.Stream, request: Request, id: Str) {
 
 fn delete(engineer: Engineer, request: Request, id: Str) -> Response {
   database.write(request, engineer.caller, (state, tx) => {
+    claim succeeds == ((old state).deliveries.row(id) is not none)
+    claim state.deliveries.row(id) is none
+    claim state.deliveries.differs_only_at((old state).deliveries, id)
+    claim identical(state, State { ..old state, deliveries: state.deliveries })
+
     _ = error.found(state.deliveries.get(id))
     state.deliveries.remove(id)
     tx.allow_when_full()

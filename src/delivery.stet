@@ -24,6 +24,19 @@ pub fn Delivery.track_names(self) -> List<Text> { @tracks.map(track => track.nam
 
 // The sources of a track, or of the part of it between `from` and `to`.
 pub fn Delivery.sources(self, track: Str, from: Position?, to: Position?) -> SourceList {
+  claim succeeds
+    == (@tracks.any(it => it.name == track) and (from else 0) < (to else @samples) <= @samples)
+  claim if succeeds {
+    result.version == @version and any kept in @tracks {
+      kept.name == track
+        and (every part in result.segments {
+          any entry in kept.entries { part.is_part_of(entry) }
+        })
+        and (not source_list.fills(kept.entries, 0, @samples)
+          or source_list.fills(result.segments, from else 0, to else @samples))
+    }
+  }
+
   whole = @tracks.first_where(it => it.name == track) else fail error.not_found()
   SourceList { version: @version, segments: cut_to(whole.entries, window_of(@samples, from, to)) }
 }
@@ -46,8 +59,27 @@ pub spec fn Delivery.draws_on(self, recording: Str) -> Bool {
 
 // Each whole track of an arrangement, in order of name.
 pub fn tracks_of(state: State, arrangement: Arrangement) -> List<Track> {
-  arrangement.track_names().map(name => {
-    segments = arrangement.segments(name, none, none)
-    Track { name, entries: segments.map(segment => Entry(state, arrangement, segment)) }
-  })
+  claim succeeds and are_tracks_of(result, state, arrangement)
+
+  arrangement.track_names().map(name => Track(state, arrangement, name))
+}
+
+fn Track.new(state: State, arrangement: Arrangement, name: Str) -> Track {
+  claim succeeds == arrangement.takes.any(chosen => chosen.track == name)
+  claim if succeeds { result.name == name and result.is_from(state, arrangement) }
+
+  segments = arrangement.segments(name, none, none)
+  Track { name, entries: segments.map(segment => Entry(state, arrangement, segment)) }
+}
+
+// No take's track is left out, and each has the right source for every sample of the song.
+pub spec fn are_tracks_of(tracks: [Track], state: State, arrangement: Arrangement) -> Bool {
+  (every chosen in arrangement.takes {
+    any track in tracks { track.name == chosen.track }
+  }) and every track in tracks { track.is_from(state, arrangement) }
+}
+
+spec fn Track.is_from(self, state: State, arrangement: Arrangement) -> Bool {
+  source_list.fills(@entries, 0, arrangement.length)
+    and every entry in @entries { entry.is_heard_in(state, arrangement, @name) }
 }

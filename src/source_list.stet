@@ -2,7 +2,7 @@
 import json { Json }
 import ./arrangement { Arrangement, Origin }
 import ./state { State }
-import ./timeline { Position, Segment, Span }
+import ./timeline { Position, Segment, Source, Span }
 
 pub data SourceList { version: Text, segments: List<Entry> }
 pub SourceList is Json
@@ -23,8 +23,24 @@ pub fn Entry.new(state: State, arrangement: Arrangement, segment: Segment) -> En
 
 // What a whole track's entries say of the samples in `window`.
 pub fn cut_to(entries: [Entry], window: Span) -> List<Entry> {
+  claim every part in result {
+    any entry in entries { part.is_part_of(entry) }
+  }
+
+  claim if reaches(entries, window.to) { fills(result, window.from, window.to) }
+
   var kept = List<Entry>()
-  for entry in entries {
+  for done, entry in entries {
+    invariant every part in kept {
+      any whole in entries { part.is_part_of(whole) }
+    }
+
+    invariant if reaches(entries, window.to) {
+      end = if done == 0 { 0 } else { entries[done - 1].to }
+      fills(kept, window.from, max(window.from, min(end, window.to)))
+        and (kept.size == 0) == (end <= window.from)
+    }
+
     (from, to) = (max(entry.from, window.from), min(entry.to, window.to))
     if from < to { kept.push(entry.part(from, to)) }
   }
@@ -47,4 +63,39 @@ pub spec fn Entry.is_stored_in(self, state: State) -> Bool {
   state.recordings.row(origin.recording_id) is some(stored)
     and stored.sha256 == origin.sha256
     and origin.offset + (@to - @from) <= stored.span.to - stored.span.from
+}
+
+// The entries run from `from` to `to`, in order, with no gap and no overlap.
+pub spec fn fills(entries: [Entry], from: Int, to: Int) -> Bool {
+  if entries.size == 0 { return from == to }
+  entries[0].from == from
+    and entries[entries.size - 1].to == to
+    and every i in 1..entries.size { entries[i - 1].to == entries[i].from }
+}
+
+// They run like that from 0 to at least `to`.
+pub spec fn reaches(entries: [Entry], to: Int) -> Bool {
+  entries.last() is some(final) and to <= final.to and fills(entries, 0, final.to)
+}
+
+// It says the same of each of its samples as `whole` does.
+pub spec fn Entry.is_part_of(self, whole: Entry) -> Bool {
+  if @from < whole.from or whole.to < @to { return false }
+  outer = whole.source else return @source is none
+  @source is some(inner)
+    and inner.offset - @from == outer.offset - whole.from
+    and Origin { ..inner, offset: outer.offset } == outer
+}
+
+// It names what should be heard on the track, at each of its samples.
+pub spec fn Entry.is_heard_in(self, state: State, arrangement: Arrangement, track: Str) -> Bool {
+  any source: Source? {
+    (every at in @from..@to { timeline.is_heard(source, arrangement.takes, track, at) })
+      and (source is none) == (@source is none)
+      and if source is some(heard) and @source is some(origin) {
+        arrangement.is_origin(state, origin, heard, @from)
+      } else {
+        true
+      }
+  }
 }

@@ -73,8 +73,12 @@ fn Piece.of_segment(state: State, arrangement: Arrangement, segment: Segment) ->
 
 // The samples that a list of sources names, with nothing before or after.
 pub fn TrackFile.of_sources(entries: [Entry], format: Format) -> TrackFile {
+  claim result.bytes() == entries.flat_map(entry => named_by(entry, format))
+
   var file = TrackFile { pieces: [], size: 0 }
-  for entry in entries {
+  for done, entry in entries {
+    invariant file.bytes() == entries[..done].flat_map(earlier => named_by(earlier, format))
+
     file.append(Piece.of_samples(entry.source, entry.to - entry.from, format))
   }
 
@@ -102,6 +106,8 @@ pub fn TrackFile.of_recording(id: Str, size: Size) -> TrackFile {
 }
 
 pub fn TrackFile.of_bytes(take bytes: List<u8>) -> TrackFile {
+  claim result.bytes() == exactly(old bytes)
+
   var file = TrackFile { pieces: [], size: 0 }
   file.append(Piece { size: bytes.size, content: :given(bytes) })
   file
@@ -244,6 +250,15 @@ spec fn Piece.bytes(self) -> [Byte] {
 }
 
 pub spec fn exactly(bytes: [u8]) -> [Byte] { bytes.map(byte => Byte.value(byte)) }
+
+// The samples that an entry in a list of sources stands for.
+spec fn named_by(entry: Entry, format: Format) -> [Byte] {
+  width = format.sample_size()
+  range_list(0, (entry.to - entry.from) * width).map(i => match entry.source {
+    some(origin) => Byte.stored(origin.recording_id, origin.offset * width + i)
+    none => Byte.value(0)
+  })
+}
 
 // `bytes` are the track from sample `from` on. Each is from the source that should be heard there.
 pub spec fn is_track(

@@ -77,12 +77,7 @@ fn backing_sources(
 }
 
 fn sources(request: Request, layer: Layer, track: Str, window: Window) -> SourceList {
-  // The request's conditions were tried on the version that it's given, and allow it.
-  claim if succeeds {
-    last Request.check_preconditions(_, current) returned verdict
-      and current?.tag == result.version
-      and verdict is not :precondition_failed
-  }
+  claim if succeeds { was_allowed(result.version) }
 
   listed = database.read(request, state => {
     arrangement = Arrangement(state, layer)
@@ -104,6 +99,8 @@ fn delivered_sources(
   track: Str,
   window: Window,
 ) -> SourceList {
+  claim if succeeds { was_allowed(result.version) }
+
   listed = database.read(request, state => {
     error.found(state.deliveries.get(id)).sources(track, window.from, window.to)
   })
@@ -117,6 +114,13 @@ pub fn check_version(request: Request, version: Str) {
   if request.check_preconditions(http.Version { tag: version }) is :precondition_failed {
     fail stale_version()
   }
+}
+
+// The request's conditions were tried on this version, and allow it.
+pub spec fn was_allowed(version: Str) -> Bool {
+  last Request.check_preconditions(_, current) returned verdict
+    and current?.tag == version
+    and verdict is not :precondition_failed
 }
 
 pub fn stale_version() -> error.Error { error.new(412, "Its takes have changed.", code: "changed") }
