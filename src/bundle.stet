@@ -4,11 +4,11 @@ import json
 import ./delivery { Delivery }
 import ./source_list { SourceList }
 import ./tar
-import ./track_file { TrackFile }
+import ./track_file { exactly, TrackFile }
 
 // Returns none if the tracks are too long for WAV. Bundles aren't stored, so changing this layout,
 // or a header's, would change those of earlier deliveries.
-pub fn lay_out(delivery: Delivery) -> TrackFile? {
+pub fn lay_out(delivery: Delivery) -> TrackFile? uses nothing {
   var archive = TrackFile.of_zeros(0)
   for track in delivery.tracks {
     wav = try TrackFile.of_sources(track.entries, delivery.format).as_wav(delivery.format)
@@ -27,6 +27,13 @@ pub fn lay_out(delivery: Delivery) -> TrackFile? {
 }
 
 fn add_file(edit archive: TrackFile, name: Str, file: TrackFile, modified: Moment) {
+  // The file goes in whole and unchanged, between its header and its padding.
+  claim archive.bytes()
+    == (old archive).bytes()
+      + exactly(tar.header(name, file.size, modified))
+      + file.bytes()
+      + exactly(repeated_byte(0, tar.padding(file.size)))
+
   archive.extend(TrackFile.of_bytes(tar.header(name, file.size, modified)))
   archive.extend(file)
   archive.extend(TrackFile.of_zeros(tar.padding(file.size)))

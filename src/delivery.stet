@@ -60,6 +60,11 @@ pub spec fn Delivery.draws_on(self, recording: Str) -> Bool {
 // Each whole track of an arrangement, in order of name.
 pub fn tracks_of(state: State, arrangement: Arrangement) -> List<Track> {
   claim succeeds and are_tracks_of(result, state, arrangement)
+  claim if succeeds and arrangement.has_samples_in(state) {
+    every track in result {
+      every entry in track.entries { entry.is_stored_in(state) }
+    }
+  }
 
   arrangement.track_names().map(name => Track(state, arrangement, name))
 }
@@ -67,6 +72,9 @@ pub fn tracks_of(state: State, arrangement: Arrangement) -> List<Track> {
 fn Track.new(state: State, arrangement: Arrangement, name: Str) -> Track {
   claim succeeds == arrangement.takes.any(chosen => chosen.track == name)
   claim if succeeds { result.name == name and result.is_from(state, arrangement) }
+  claim if succeeds and arrangement.has_samples_in(state) {
+    every entry in result.entries { entry.is_stored_in(state) }
+  }
 
   segments = arrangement.segments(name, none, none)
   Track { name, entries: segments.map(segment => Entry(state, arrangement, segment)) }

@@ -18,6 +18,14 @@ pub fn Entry.new(state: State, arrangement: Arrangement, segment: Segment) -> En
     arrangement.is_origin(state, shown, heard, result.from)
   }
 
+  claim if arrangement.has_samples_in(state) {
+    every track: Text {
+      if timeline.is_heard(segment.source, arrangement.takes, track, segment.span.to - 1) {
+        result.is_stored_in(state)
+      }
+    }
+  }
+
   Entry { from: segment.span.from, to: segment.span.to, source: arrangement.origin(state, segment) }
 }
 

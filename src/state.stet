@@ -308,6 +308,7 @@ pub State is saved_state.Stored {
         after.keeps_delivered_samples()
       }
 
+      proved require if before.is_valid() { has_sources }
       proved require after.edits_one_layer_of(before)
     }
   }
