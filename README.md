@@ -8,6 +8,7 @@ continuous file assembled from its chosen takes.
 - A **take** puts a recording, or a part of one, on a **track** of the backing or of one song. Where
   takes overlap, the highest **rank** is heard. A song's takes lie over all of the backing's.
 - A **punch-in** replaces part of one take with part of another recording.
+- A **delivery** is a song fixed as it stood. Its **bundle** has all of its tracks in one download.
 
 Positions count samples from 0, and a range runs from `from` up to but not including `to`. A stereo
 sample has both channels.
@@ -59,6 +60,12 @@ api /songs/$song/tracks/bass/audio; echo                 # b1b2b3b4b5b6
 api /songs/$song/tracks/vocal/audio | tr '\0' .; echo    # ..v1XXv3v4..
 api /songs/$song/tracks/vocal/sources; echo              # five segments, two of them silent
 api /recordings/$fix -X DELETE | field error             # in_use
+
+delivery=$(api /songs/$song/deliveries --json '{"name":"Master"}' | field id)
+api /takes/$take -X DELETE                               # The song loses its vocal.
+api /deliveries/$delivery/tracks/vocal/audio | tr '\0' .; echo    # still ..v1XXv3v4..
+api /deliveries/$delivery/bundle | tar tf -              # a .wav and a .sources.json for each track
+api /recordings/$fix -X DELETE | field error             # still in_use
 ```
 
 ## Routes
@@ -78,7 +85,7 @@ Below, LAYER is `/songs/:id`, or `/riddims/:id` for the backing alone. `?` marks
 | `POST /riddims` | `{name, format: {sample_rate, encoding, channels?}}`. The encoding is `s16le`, `s24le`, `s32le` or `f32le`, and there are 1 or 2 channels |
 | `GET /riddims`, `GET` or `DELETE /riddims/:id` | |
 | `POST /riddims/:id/songs` | `{name}` |
-| `GET /riddims/:id/songs`, `GET` or `DELETE /songs/:id` | |
+| `GET /riddims/:id/songs`, `GET` or `DELETE /songs/:id` | Deleting one that has a delivery gets 409 `in_use` |
 | `POST /riddims/:id/recordings?name=…&from=…` | The body is samples in the riddim's format, with no header. A multipart form, a `Content-Encoding` or a `Content-Range` gets 415 |
 | `GET /riddims/:id/recordings`, `GET` or `DELETE /recordings/:id` | Deleting one that's in use gets 409 |
 | `GET /recordings/:id/raw` | The file as it was uploaded |
@@ -91,6 +98,11 @@ Below, LAYER is `/songs/:id`, or `/riddims/:id` for the backing alone. `?` marks
 | `GET LAYER/tracks` | `{version, format, samples, tracks}` |
 | `GET LAYER/tracks/:track/audio` | The track. Add `from` or `to` for a range, and `container=wav` for a WAV file. A `Range` header works too |
 | `GET LAYER/tracks/:track/sources` | `{version, segments: [{from, to, source}]}`, for the same `from` and `to`. A source is null for silence, or `{take, punch_in, recording, sha256, offset}`, where `offset` counts samples into the recording |
+| `POST /songs/:id/deliveries` | Takes `{name}`, and returns `{id, song, name, delivered_at, version, format, samples, tracks}`. A song with no tracks gets 409 `empty`, and one with 100 deliveries 409 `too_many` |
+| `GET /songs/:id/deliveries`, `GET` or `DELETE /deliveries/:id` | The list is oldest first |
+| `GET /recordings/:id/deliveries` | The deliveries that draw on it, which are those whose sources name it |
+| `GET /deliveries/:id/tracks`, and each track's `/audio` and `/sources` | Just what the song's answered when it was delivered |
+| `GET /deliveries/:id/bundle` | `SONG NAME - DELIVERY NAME.tar`, which has `TRACK.wav` and `TRACK.sources.json` for each track, or 400 `too_long_for_wav`. A `Range` header works too |
 
 An upload also gets 415 `bad_type`, and nothing of it is kept, if it begins with a WAV or AIFF header:
 bytes 0 to 3 are `RIFF`, `RF64` or `BW64` and bytes 8 to 11 are `WAVE`, or bytes 0 to 3 are `FORM` and
@@ -99,14 +111,16 @@ comes before `not_whole_samples` and `past_the_end`. Other containers, such as F
 aren't recognized, and would be saved as samples. A WAV or AIFF file that was saved before there was
 this rule stays usable, header and all.
 
-Lists of members, riddims, songs, recordings and takes come as `{items, next}`, and take `limit` and
-`cursor`. Errors are `{error, message}`. To retry a write safely, send an `Idempotency-Key`. An upload
-needs none: the same file, name and position give the same recording.
+Lists of members, riddims, songs, recordings, takes and deliveries come as `{items, next}`, and take
+`limit` and `cursor`. Errors are `{error, message}`. To retry a write safely, send an
+`Idempotency-Key`. An upload needs none: the same file, name and position give the same recording.
 
 A song can be edited between two downloads. To be sure that a set of tracks belongs together, send
 its `version` with each as `If-Match: "VERSION"`, and you'll get 412 if it has changed. The version
 is also each download's ETag, so send it as `If-Range` when you resume one. A list of sources takes
 `If-Match` just as the audio does. An unknown track's 404 and a bad range's 400 come before the 412.
+A bundle's ETag is the version that was delivered. To deliver just the version that you heard, send
+`If-Match` with that request too. Its 412 comes after a 404 or a 400, and before either 409.
 
 ## How sure we are
 
@@ -131,7 +145,7 @@ ends with where its proof stops. The rules are numbered as in NOTES.md.
    that hand one's answer to the next and to the socket, the JSON, and the count of samples in a
    float WAV's `fact` chunk are only tested.
 4. No route leaves a take or a punch-in without a recording that has all of its samples. Deleting a
-   recording is refused as in use only if a take or a punch-in draws on it.
+   recording is refused as in use only if a take, a punch-in or a delivery draws on it.
 5. Adding a take changes no other, and puts it only in the song or the backing that was named. A
    request about one take or its punch-ins touches only that take, and never moves it. Deleting a
    song removes just its own takes, and all of them. No one change to the store edits the takes of
@@ -150,6 +164,14 @@ ends with where its proof stops. The rules are numbered as in NOTES.md.
 9. A list of sources is only returned if the server library's check of the request's conditions
    allowed the version that's in it. How that check reads `If-Match`, that the version is the one
    that its segments came from, and that a matching request is answered, are only tested.
+10. A delivery is saved with every track of its song and its backing, at the song's length, and with
+    the right source for each sample. No route then alters it, deletes its song, or leaves it without
+    a recording that its sources name. Deleting it changes nothing else. A range of its sources covers
+    just the samples that were asked for, and says of each what was saved, and its audio is the bytes
+    that those sources name. A bundle is laid out from the delivery alone, and each file goes in
+    whole. These too are proved a function at a time. That a delivery has the song's version and
+    gives the song's replies, that a valid one is accepted, which files a bundle has, and their tar
+    headers, are only tested.
 
 **Checked as it runs:**
 - Each 16 KiB block of a recording has to match the CRC-32C that was made at its upload before any of
@@ -167,5 +189,5 @@ power cuts; that a start clears away what it should, and logs what it keeps; del
 versions; who may read, and that no reply to a guest or a stranger depends on what the studio holds;
 and the limits. The tests compare the whole server with a model that paints each sample, in every
 format, and they race its routes, damage its files and restore older stores. The scripts in test/ run
-the built server on a five-minute song, on the most takes allowed and on an earlier version's data,
-and slow/largest.py on a 4 GiB recording in a 32 GiB track.
+the built server on a five-minute song, on the most takes and tracks allowed and on earlier versions'
+data, and slow/largest.py on a 4 GiB recording in a 32 GiB track, and on a 12 GiB bundle.
