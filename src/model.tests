@@ -387,7 +387,7 @@ fn play(sound: Sound, steps: [Step]) {
   })
 }
 
-test "every track is what the model paints" (sound: Sound, steps: [Step; 32]) with scenarios {
+test "every track is what the model paints" (sound: Sound, steps: [Step; 40]) with scenarios {
   set_time_limit(5m)
   play(sound, steps)
 }
