@@ -50,6 +50,7 @@
 - A song draws on a take even if it's buried under others. So a recording can't be deleted while any
   take or punch-in uses it, heard or not, even in the backing of a riddim that has no songs yet.
 - A delivery draws on just the recordings that its sources name, and not on one that was wholly buried.
+- Delivering also gets 412 if an `If-None-Match` names the song's version, as HTTP asks of a write.
 - Deliveries can share a name, and a version can be delivered more than once.
 - Other writes wait while a song is delivered. At the limit of 10,000 takes that's a third of a second,
   or two seconds if each has a track of its own, and the delivery then takes about 6 MB of memory.

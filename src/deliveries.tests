@@ -92,6 +92,8 @@ test "only a version that If-Match names is delivered" {
     expect deliver(behind, example.song, " ").status() == 400
     expect deliver(behind, example.song, "n".repeat(201)).status() == 400
     expect deliver(behind, "/songs/nothing").status() == 404
+    unless_same = example.tubby.with_header("if-none-match", example.tag())
+    expect deliver(unless_same, example.song).status() == 412
     expect example.count() == 0
 
     for (condition, is_met) in conditions_on_version {
