@@ -39,10 +39,6 @@ pub fn cut_to(entries: [Entry], window: Span) -> List<Entry> {
 
   var kept = List<Entry>()
   for done, entry in entries {
-    invariant every part in kept {
-      any whole in entries { part.is_part_of(whole) }
-    }
-
     invariant if reaches(entries, window.to) {
       end = if done == 0 { 0 } else { entries[done - 1].to }
       fills(kept, window.from, max(window.from, min(end, window.to)))

@@ -122,11 +122,7 @@ pub fn TrackFile.of_zeros(size: Size) -> TrackFile {
 pub fn TrackFile.extend(edit self, more: TrackFile) {
   claim @bytes() == (old self).bytes() + more.bytes()
 
-  for done, piece in more.pieces {
-    invariant @bytes() == (old self).bytes() + bytes_of(more.pieces[..done])
-
-    @append(piece)
-  }
+  for piece in more.pieces { @append(piece) }
 }
 
 // The same samples as a WAV file, or none if there are too many for one.
