@@ -1,5 +1,11 @@
 # Notes
 
+## Open questions
+- Should a clear-out say which recordings it had to keep? Its ticket has it delete the recordings that
+  the buried takes used, but another take, a punch-in or a delivery may still draw on one. Rule 4 wins:
+  the take goes, and that recording stays and is left out of the reply. No later clear-out comes back
+  for it unless it deletes another take that uses it, so once it's free it has to be deleted by hand.
+
 ## Rules that must always hold
 1. My recording stays exactly as I uploaded it.
 2. All tracks of a song come out with exactly the same number of samples.
@@ -14,6 +20,8 @@
 9. If I ask for a version, I get that version's sources or a refusal.
 10. Until I delete a delivery, its tracks, sources and bundle stay exactly as they were when I made
     it, whatever else is changed or deleted.
+11. After a clear-out, my song has the same tracks, and each has the same samples from the same sources
+    as before.
 
 ## Other rules that a user would notice
 - One server is one studio. Everyone who's been let in shares all of its riddims.
@@ -50,12 +58,17 @@
 - A song draws on a take even if it's buried under others. So a recording can't be deleted while any
   take or punch-in uses it, heard or not, even in the backing of a riddim that has no songs yet.
 - A delivery draws on just the recordings that its sources name, and not on one that was wholly buried.
-- Delivering also gets 412 if an `If-None-Match` names the song's version, as HTTP asks of a write.
+- Delivering or clearing out also gets 412 if an `If-None-Match` names the song's version, as HTTP asks
+  of a write.
 - Deliveries can share a name, and a version can be delivered more than once.
 - Other writes wait while a song is delivered. At the limit of 10,000 takes that's a third of a second,
   or two seconds if each has a track of its own, and the delivery then takes about 6 MB of memory.
 - A bundle's file name isn't shortened, so two long names can be more than a file system allows.
 - A song that has no tracks and 100 deliveries gets `empty`, and not `too_many`.
+- A clear-out deletes a whole recording, even if the buried take used only a part of it.
+- A clear-out's recordings are in the order that their uploads began, as in a riddim's list.
+- A clear-out still gets 200 if a file can't be removed. That's logged, and the next clear-out or start
+  tries again.
 - A song can only be deleted once it has no deliveries. That deletes its takes, and no recordings. A
   riddim can only be deleted once it has no songs and no recordings. Deleting still works when the
   disk is full.
