@@ -34,14 +34,12 @@ claim never uses files except [
   sample_files.remove_part,
   sample_files.forget,
   sample_files.discard,
+  sample_files.discard_deleted,
 ]
 
-// Only `discard` removes a file that arrived in full, and each of these claims when it may call it.
-claim never uses sample_files.discard except [
-  recordings.upload,
-  recordings.delete,
-  sample_files.prepare,
-]
+// `discard_deleted` only removes the files that the store marks deleted. Otherwise only `discard`
+// removes one that arrived in full, and each of these claims when it may call it.
+claim never uses sample_files.discard except [recordings.upload, recordings.delete]
 
 // Once it's serving, these are only reached through `discard`, which checks that the file is loose.
 claim never uses sample_files.remove_part except [sample_files.discard, sample_files.prepare]

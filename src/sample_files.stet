@@ -13,6 +13,7 @@ import file_changes
 import io
 import sha256 { Sha256 }
 import system
+import tasks
 import server/http
 import server/rules
 import server/saved_state
@@ -31,19 +32,14 @@ fn sums_path_of(id: Str) -> Path { "{sums_folder()}/{id}" }
 
 // Call this before serving, since it would take an upload that's under way for one that broke off.
 pub fn prepare() {
-  // Of the files that arrived in full, a start only removes those that someone deleted.
-  claim before discard(id) {
-    last saved_state.Database<State>.state returned state and state.deleted_files.has(id)
-  }
-
   io.make_folders(folder())
   io.make_folders(sums_folder())
+
+  // Of the files that arrived in full, a start only removes those that someone deleted.
+  discard_deleted()
   for id in database.state().loose_files.all().keys() {
-    if database.state().deleted_files.has(id) {
-      discard(id)
-    } else {
-      forget(id) catch e { Log.line("couldn't forget the upload {id}: {e}") }
-    }
+    if database.state().deleted_files.has(id) { continue }
+    forget(id) catch e { Log.line("couldn't forget the upload {id}: {e}") }
   }
 
   for name in io.list_names(folder()) {
@@ -204,6 +200,55 @@ pub fn discard(id: Str) {
   }) catch e {
     Log.line("couldn't discard the loose file {id}: {e}")
   }
+}
+
+// Removes the files of every recording that has been deleted. There can be thousands, so they share
+// their syncs and one change to the store. One that can't be removed is left to the next call.
+pub fn discard_deleted() {
+  claim never uses files except [remove_if_deleted, io.sync_parent, saved_state.Store]
+
+  var removed = List<Text>()
+  for id in database.state().deleted_files.all().keys() {
+    if tasks.is_canceled() { return }
+    remove_if_deleted(id) catch e {
+      Log.line("couldn't discard the loose file {id}: {e}")
+      continue
+    }
+
+    removed.push(id)
+  }
+
+  last = removed.last() else return
+  {
+    // A file that came back after a power cut would be kept for good, if its mark had gone.
+    io.sync_parent(path_of(last))
+    io.sync_parent(sums_path_of(last))
+    database.change(rules.no_caller(), (state, _) => {
+      for id in removed {
+        state.loose_files.remove(id)
+        state.deleted_files.remove(id)
+      }
+    })
+  } catch e {
+    Log.line("couldn't forget the deleted files: {e}")
+  }
+}
+
+// The removal isn't durable until both folders are synced.
+fn remove_if_deleted(id: Str) {
+  claim never uses files except [io.remove]
+  claim before io.remove(path, _) {
+    (last saved_state.Database<State>.state returned state
+        and state.loose_files.has(id)
+        and state.deleted_files.has(id))
+      and ((any path_of(named) returned made { named == id and made == path })
+        or (any sums_path_of(named) returned made { named == id and made == path }))
+  }
+
+  saved = database.state()
+  if not (saved.loose_files.has(id) and saved.deleted_files.has(id)) { return }
+  io.remove(path_of(id), durable: false)
+  io.remove(sums_path_of(id), durable: false)
 }
 
 fn remove_part(id: Str) {

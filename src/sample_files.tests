@@ -238,3 +238,35 @@ test "nothing is left of an upload that a crash cut short" {
     expect scenarios.stored_rows("loose_files").is_empty()
   })
 }
+
+fn deny(paths: [Text]) {
+  scenarios.main_host().edit_disk(disk => { disk.denied = copy paths })
+}
+
+test "a start removes what's left of deleted recordings, and goes on past one that it can't" {
+  with_server(() => {
+    session = Session()
+    kept = session.record(0, "kept")
+    ids = ["aa", "bb", "cc"].map(samples => session.record(0, samples))
+    paths: List<Text> = ids.map(id => "data/recordings/{id}")
+    deny(paths)
+    for id in ids {
+      expect session.engineer.delete("/recordings/{id}").status() == 204
+    }
+
+    expect recordings_files().size == 8
+
+    deny([paths[1]])
+    since = scenarios.checkpoint()
+    start([])
+    expect since.was_logged("couldn't discard the loose file {ids[1]}")
+    expect recordings_files().size == 4 and recordings_files().has(paths[1])
+
+    deny([])
+    simulate(() => start([]))
+    scenarios.power_loss()
+    start([])
+    expect recordings_files() == ["data/checksums/{kept}", "data/recordings/{kept}"]
+    for table in ["loose_files", "deleted_files"] { expect scenarios.stored_rows(table).is_empty() }
+  })
+}
