@@ -118,6 +118,23 @@ pub fn Arrangement.segments(self, track: Str, from: Position?, to: Position?) ->
   timeline.assemble(@takes, track, window_of(@length, from, to))
 }
 
+// The ids of the song's own takes that no track's sources name, oldest first.
+pub fn Arrangement.buried_takes(self) -> List<Text> {
+  var is_named = List.filled(@takes.size, false)
+  for track in @track_names() {
+    for segment in @segments(track, none, none) {
+      if segment.source is some(source) { is_named[source.take_index] = true }
+    }
+  }
+
+  var buried = List<Text>()
+  for i, chosen in @takes {
+    if chosen.song is not none and not is_named[i] { buried.push(@take_ids[i]) }
+  }
+
+  buried
+}
+
 // The part that's wanted of a track that has `length` samples.
 pub fn window_of(length: Position, from: Position?, to: Position?) -> Span {
   Span { from: 0, to: length }.part(from, to) else fail error.bad_request(

@@ -12,6 +12,7 @@ import server/members
 import server/saved_state
 import ./access { Role }
 import ./accounts
+import ./clear_out
 import ./deliveries
 import ./recordings
 import ./riddims
@@ -53,6 +54,7 @@ fn add_routes(edit router: http.Router<Text>) {
   takes.add_routes(edit router)
   tracks.add_routes(edit router)
   deliveries.add_routes(edit router)
+  clear_out.add_routes(edit router)
   router.health("/healthz", () => true)
 }
 

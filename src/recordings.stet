@@ -224,9 +224,7 @@ fn delete(engineer: Engineer, request: Request, id: Str) -> Response {
       fail error.conflict("A delivery still draws on this recording.", code: "in_use")
     }
 
-    state.recordings.remove(id)
-    state.loose_files.put(id, tx.now)
-    state.deleted_files.put(id, tx.now)
+    state.delete_recording(id, tx.now)
     tx.allow_when_full()
     http.empty(204)
   })

@@ -139,6 +139,13 @@ pub fn State.takes_in(self, layer: Layer) -> store.Iter<Text, Take, InMemory, st
   }
 }
 
+// Its file is left for sample_files.stet to remove, once the change is saved.
+pub fn State.delete_recording(edit self, id: Str, now: Moment) {
+  @recordings.remove(id)
+  @loose_files.put(id, now)
+  @deleted_files.put(id, now)
+}
+
 // Whether a recording of this riddim has every sample of the clip.
 fn State.supplies(self, riddim: Str, clip: Clip) -> Bool {
   @recordings.get(clip.recording) is some(recording)

@@ -69,12 +69,6 @@ fn studio() -> State {
   state
 }
 
-fn State.delete_recording(edit self, id: Str) {
-  @recordings.remove(id)
-  @loose_files.put(id, Moment.epoch())
-  @deleted_files.put(id, Moment.epoch())
-}
-
 // The name of the rule that this edit of `studio` breaks, if any.
 fn broken_by(make_edit: fn(edit State), role: Role = :engineer) -> Text? {
   before = studio()
@@ -109,7 +103,7 @@ test "a file is marked deleted just when its recording is" {
   expect broken_by(state => state.deleted_files.put(id, Moment.epoch())) == rule
 
   unmarked = broken_by(state => {
-    state.delete_recording("spare")
+    state.delete_recording("spare", Moment.epoch())
     state.deleted_files.remove("spare")
   })
 
@@ -147,9 +141,10 @@ test "a take lies within recordings of its riddim" {
 }
 
 test "only an unused recording is deleted" {
-  expect broken_by(state => state.delete_recording("spare")) is none
+  expect broken_by(state => state.delete_recording("spare", Moment.epoch())) is none
   id = each("used", "punched", "delivered")
-  expect broken_by(state => state.delete_recording(id)) == "only an unused recording is deleted"
+  expect broken_by(state => state.delete_recording(id, Moment.epoch()))
+    == "only an unused recording is deleted"
 }
 
 test "a take stays in its song or its backing" {
@@ -193,7 +188,7 @@ test "only an engineer changes anything" {
   broken = broken_by(
     state => match changed {
       0 => state.riddims.remove("answer")
-      1 => state.delete_recording("spare")
+      1 => state.delete_recording("spare", Moment.epoch())
       2 => state.songs.insert("new", Song { riddim: "stalag", name: "Bam Bam" })
       3 => state.deliveries.remove("master")
       else => state.takes.remove("lead")

@@ -50,6 +50,11 @@ pub data Take {
 // The id of the song that it was chosen for, or else of the riddim.
 pub fn Take.layer_id(self) -> Str { @song else @riddim }
 
+// The recordings that it and its punch-ins use.
+pub fn Take.recordings(self) -> List<Text> {
+  @punch_ins.map(punch_in => punch_in.clip.recording) + [@clip.recording]
+}
+
 // An index into a list of takes, and into that take's punch-ins if one of those is heard.
 pub data Source { take_index: Size, punch_in_index: Size? }
 

@@ -1,0 +1,225 @@
+import server/scenarios { Reply, TestClient }
+import ./deliveries { Example, refusal }
+import ./main { hire, recordings_files, with_server }
+import ./riddims { new_riddim }
+import ./songs { new_song }
+import ./tracks { conditions_on_version, drawn }
+
+with scenarios
+
+pub fn clear(client: TestClient, song: Str) -> Reply { client.post("{song}/clear-out", "") }
+
+// The ids of the takes and of the recordings that a clear-out says it deleted.
+pub fn deleted_by(reply: Reply) -> (List<Text>, List<Text>) {
+  expect reply.status() == 200
+  cleared = json.decode_strict<Cleared>(reply.body)
+  (cleared.takes, cleared.recordings)
+}
+
+// Puts a new upload on top of a track of the song, and returns the ids of its take and recording.
+fn Example.lay(self, track: Str, from: Int, samples: Str) -> (Text, Text) {
+  recording = @session.record(from, samples)
+  (@session.choose(@song, track, recording).text_at("id"), recording)
+}
+
+fn Example.bury_vocal(self) { _ = @lay("vocal", 1, "w1w2w3w4") }
+fn Example.clear(self) -> (List<Text>, List<Text>) { deleted_by(clear(@tubby, @song)) }
+fn Example.hear(self, track: Str) -> Text { drawn(@tubby.get("{@song}/tracks/{track}/audio")) }
+
+// What should go once the first vocal take is buried.
+fn Example.first_vocal(self) -> (List<Text>, List<Text>) { ([@vocal_take], [@vocal, @fix]) }
+
+fn Example.expect_first_vocal_gone(self) {
+  expect @tubby.get("/takes/{@vocal_take}").status() == 404
+  for id in [@vocal, @fix] {
+    expect @tubby.get("/recordings/{id}").status() == 404
+    expect not recordings_files().any(path => path.contains(id))
+  }
+}
+
+fn Example.expect_first_vocal_kept(self) {
+  expect @tubby.get("/takes/{@vocal_take}").text_at("punch_ins.0.id") == @punch_in
+  expect @tubby.get("/recordings/{@vocal}/raw").body == "v1v2v3v4"
+  expect @tubby.get("/recordings/{@fix}/raw").body == "XX"
+}
+
+test "a song with nothing buried, or with no takes, is left as it was" {
+  with_server(() => {
+    Example { tubby, song, .. } = Example()
+    for path in [song, "/songs/{new_song(tubby, new_riddim(tubby))}"] {
+      version = tubby.get("{path}/tracks").json_at("version")
+      reply = clear(tubby, path)
+      expect reply.status() == 200
+      expect reply.body == "\{\"version\":{version},\"takes\":[],\"recordings\":[]}"
+    }
+  })
+}
+
+test "a buried take goes with its punch-in, their recordings and their files" {
+  with_server(() => {
+    example = Example()
+    example.bury_vocal()
+    (tubby, song, before) = (example.tubby, example.song, example.tag())
+    sources = tubby.get("{song}/tracks/vocal/sources")
+    expect sources.int_at("segments.size") == 3
+
+    reply = clear(tubby, song)
+    expect deleted_by(reply) == example.first_vocal()
+    expect reply.json_at("version") != before
+    for has_restarted in [false, true] {
+      if has_restarted {
+        scenarios.power_loss()
+        scenarios.start([])
+      }
+
+      example.expect_first_vocal_gone()
+      expect example.tag() == reply.json_at("version")
+      expect tubby.get("{song}/tracks").int_at("samples") == 6
+      expect example.hear("vocal") == "..w1w2w3w4.."
+      expect tubby.get("{song}/tracks/vocal/sources").json_at("segments")
+        == sources.json_at("segments")
+    }
+
+    again = clear(tubby, song)
+    expect deleted_by(again) == ([], []) and again.json_at("version") == reply.json_at("version")
+  })
+}
+
+test "a take stays whole until its last sample is buried" {
+  with_server(() => {
+    example = Example()
+    _ = example.lay("vocal", 1, "w1w2")
+    _ = example.lay("vocal", 3, "w3")
+    expect example.clear() == ([], [])
+    expect example.hear("vocal") == "..w1w2w3v4.."
+    example.expect_first_vocal_kept()
+
+    _ = example.lay("vocal", 4, "w4")
+    expect example.clear() == example.first_vocal()
+    expect example.hear("vocal") == "..w1w2w3w4.."
+  })
+}
+
+test "a take that's only heard through a punch-in stays, and so does a recording that's unused" {
+  with_server(() => {
+    example = Example()
+    Example { tubby, session, .. } = example
+    expect session.punch_in(example.vocal_take, session.record(1, "P1P2P3P4")).status() == 201
+    _ = session.record(0, "u1")
+    expect example.clear() == ([], [])
+    expect example.hear("vocal") == "..P1P2P3P4.."
+
+    listed = tubby.get("{session.backing}/recordings")
+    for i, samples in ["b1b2b3b4b5b6", "v1v2v3v4", "XX", "P1P2P3P4", "u1"] {
+      expect tubby.get("/recordings/{listed.text_at("items.{i}.id")}/raw").body == samples
+    }
+  })
+}
+
+test "a backing's take stays, even if the song buries it" {
+  with_server(() => {
+    example = Example()
+    (lower_take, lower) = example.lay("bass", 0, "B1B2B3B4B5B6")
+    _ = example.lay("bass", 0, "C1C2C3C4C5C6")
+    expect example.clear() == ([lower_take], [lower])
+    expect example.hear("bass") == "C1C2C3C4C5C6"
+    expect drawn(example.tubby.get("{example.session.backing}/tracks/bass/audio")) == "b1b2b3b4b5b6"
+  })
+}
+
+test "only an engineer clears out, only the version that they heard, and only once for a key" {
+  with_server(() => {
+    example = Example()
+    (tubby, song, earlier) = (example.tubby, example.song, example.tag())
+    example.bury_vocal()
+    expect clear(hire("bunny", :producer), song).status() == 403
+    behind = tubby.with_header("if-match", earlier)
+    expect refusal(clear(behind, song)) == "412 changed"
+    expect clear(behind, "/songs/nothing").status() == 404
+    expect refusal(clear(tubby.with_header("if-none-match", example.tag()), song)) == "412 changed"
+    expect tubby.get("{song}/takes").int_at("items.size") == 2
+    example.expect_first_vocal_kept()
+
+    client = tubby.with_header("if-match", example.tag()).with_header("idempotency-key", "once")
+    first = clear(client, song)
+    expect deleted_by(first) == example.first_vocal() and first.json_at("version") == example.tag()
+    expect clear(client, song).body == first.body
+
+    // Nor does a repeat delete what has been buried since.
+    _ = example.lay("vocal", 1, "y1y2y3y4")
+    expect clear(client, song).body == first.body
+    expect tubby.get("{song}/takes").int_at("items.size") == 2
+  })
+}
+
+test "If-Match is read as it is for the audio, even if nothing is buried" {
+  with_server(() => {
+    example = Example()
+    for (condition, is_met) in conditions_on_version {
+      tags = condition.replace("NEW", example.tag().replace(`"`, ""))
+      expect clear(example.tubby.with_header("if-match", tags), example.song).status()
+        == if is_met { 200 } else { 412 }
+    }
+  })
+}
+
+test "a clear-out works on a full disk" {
+  with_server(() => {
+    example = Example()
+    example.bury_vocal()
+    client = each(example.tubby, example.tubby.with_header("idempotency-key", "once"))
+    scenarios.main_host().edit_disk(disk => { disk.free_bytes = 0 })
+    reply = clear(client, example.song)
+    expect deleted_by(reply) == example.first_vocal() and reply.json_at("version") == example.tag()
+    example.expect_first_vocal_gone()
+  })
+}
+
+test "a recording stays if anything else draws on it, though its buried take goes" {
+  with_server(() => {
+    example = Example()
+    Example { session, tubby, song, vocal, .. } = example
+    match each(0..5) {
+      0 => expect session.choose(song, "echo", vocal).status() == 201
+      1 => expect session.choose(session.song, "vocal", vocal).status() == 201
+      2 => expect session.choose(session.backing, "vocal", vocal).status() == 201
+      3 => expect session.punch_in(example.bass_take, vocal).status() == 201
+      else => {
+        // The other song's take is buried too, and isn't this song's to clear out.
+        expect session.choose(session.song, "vocal", vocal).status() == 201
+        expect session.choose(session.song, "vocal", session.record(1, "o1o2o3o4")).status() == 201
+      }
+    }
+
+    example.bury_vocal()
+    expect example.clear() == ([example.vocal_take], [example.fix])
+    expect tubby.get("/recordings/{vocal}/raw").body == "v1v2v3v4"
+  })
+}
+
+test "a delivery keeps the recordings that are heard in it, and stays as it was" {
+  with_server(() => {
+    example = Example()
+    Example { session, tubby, vocal_take, .. } = example
+    expect session.punch_in(vocal_take, session.record(2, "YY")).status() == 201
+    path = example.deliver()
+    bundle = tubby.get("{path}/bundle").bytes()
+    example.bury_vocal()
+    expect example.clear() == ([vocal_take], [example.fix])
+    expect drawn(tubby.get("{path}/tracks/vocal/audio")) == "..v1YYv3v4.."
+    expect tubby.get("{path}/bundle").bytes() == bundle
+  })
+}
+
+test "each id comes once and oldest first, whatever the tracks, the ranks and the order of use" {
+  with_server(() => {
+    example = Example()
+    Example { session, song, vocal, fix, .. } = example
+    late = session.record(2, "l1")
+    takes = [("zither", late, 2), ("zither", fix, 1), ("adlib", vocal, 1)].map(
+      ((track, id, rank)) => session.choose(song, track, id, [("rank", rank)]).text_at("id")
+    )
+    for track in ["adlib", "vocal", "zither"] { _ = example.lay(track, 1, "w1w2w3w4") }
+    expect example.clear() == ([example.vocal_take] + takes, [vocal, fix, late])
+  })
+}
