@@ -18,7 +18,18 @@ pub fn add_routes(edit router: http.Router<Text>) {
 data Cleared is Json { version: Text, takes: List<Text>, recordings: List<Text> }
 
 fn clear_out(engineer: Engineer, request: Request, id: Str) -> Response {
-  response = database.write(request, engineer.caller, (state, tx) => {
+  response = delete_buried(engineer, request, id) catch e {
+    // The store only opens its reserve once it has refused a write for lack of room.
+    if e.status != 507 or not e.had_no_effect() { fail e }
+    delete_buried(engineer, request, id)
+  }
+
+  sample_files.discard_deleted()
+  response
+}
+
+fn delete_buried(engineer: Engineer, request: Request, id: Str) -> Response {
+  database.write(request, engineer.caller, (state, tx) => {
     arrangement = Arrangement(state, :song(id))
     check_version(request, arrangement.version())
 
@@ -33,9 +44,6 @@ fn clear_out(engineer: Engineer, request: Request, id: Str) -> Response {
     version = Arrangement(state, :song(id)).version()
     http.json_of(200, Cleared { version, takes, recordings })
   })
-
-  sample_files.discard_deleted()
-  response
 }
 
 // Each comes once, oldest first.

@@ -223,3 +223,34 @@ test "each id comes once and oldest first, whatever the tracks, the ranks and th
     expect example.clear() == ([example.vocal_take] + takes, [vocal, fix, late])
   })
 }
+
+// A small change can fit in the room that's left in the store's journal. This one needs most of the
+// store's reserve.
+test "the largest clear-out works on a full disk, and its reply is kept for a repeat" {
+  set_time_limit(5m)
+  with_server(() => {
+    Example { session, tubby, .. } = Example()
+    recordings = List.filled_by(5_000, i => session.record(0, u16(i).le_bytes()))
+    takes = recordings.map(id => session.choose(session.song, "vocal", id).text_at("id"))
+    scenarios.main_host().edit_disk(disk => { disk.free_bytes = 0 })
+    client = tubby.with_header("idempotency-key", "once")
+    reply = clear(client, session.song)
+    expect deleted_by(reply) == (copy takes[..4_999], copy recordings[..4_999])
+    expect recordings_files().size == 2 * 4
+    expect clear(client, session.song).body == reply.body
+  })
+}
+
+test "a clear-out that can't be saved at all deletes nothing" {
+  with_server(() => {
+    example = Example()
+    example.bury_vocal()
+    scenarios.set_disk_fault(:full)  // Every write fails, even one that needs no new space.
+    expect refusal(clear(example.tubby, example.song)) == "507 full"
+    example.expect_first_vocal_kept()
+
+    scenarios.set_disk_fault(:ok)
+    scenarios.wait(1m)
+    expect example.clear() == example.first_vocal()
+  })
+}
