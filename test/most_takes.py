@@ -39,6 +39,10 @@ with Studio() as studio:
     for path in [song, delivery]:
         assert studio.open("GET", f"{path}/tracks/bass/sources").read() == files["bass.sources.json"]
 
+    began = time.monotonic()
+    assert studio.call("POST", f"{song}/clear-out")["takes"] == []
+    print(f"clearing out took {time.monotonic() - began:.2f} s")
+
     studio.call("DELETE", delivery)
     studio.call("DELETE", song)
     assert studio.call("GET", f"{backing}/tracks")["samples"] == LENGTH - 2

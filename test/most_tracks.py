@@ -29,3 +29,7 @@ with Studio() as studio:
     assert list(files) == [f"{track}.{ending}" for track in TRACKS for ending in ["wav", "sources.json"]]
     assert all(files[f"{track}.wav"][44:] == b"\0\0aa\0\0" for track in TRACKS[1:])
     studio.call("DELETE", delivery)
+
+    began = time.monotonic()
+    assert studio.call("POST", f"{song}/clear-out")["takes"] == []
+    print(f"clearing out took {time.monotonic() - began:.2f} s")
