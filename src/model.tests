@@ -6,8 +6,9 @@ import sha256
 import sim
 import server/scenarios { Reply }
 import ./bundle { unpack }
+import ./clear_out { clear, deleted_by }
 import ./deliveries { deliver }
-import ./main { with_server }
+import ./main { recordings_files, with_server }
 import ./songs { new_song }
 import ./takes { Session }
 
@@ -54,6 +55,7 @@ type Step =
   | erase(pick: Small)
   | deliver(is_first: Bool)
   | withdraw(pick: Small)
+  | clear_out(is_first: Bool)
   | power_cut
 
 data Tape { id: Text, from: Int, bytes: List<u8> }
@@ -62,14 +64,19 @@ data Tape { id: Text, from: Int, bytes: List<u8> }
 data Part { id: Text, tape: Tape, from: Int, to: Int }
 data Laid { place: Where, track: Instrument, rank: Int, base: Part, punch_ins: List<Part> = [] }
 
+fn Laid.plays(self, tape: Tape) -> Bool {
+  @base.tape.id == tape.id or @punch_ins.any(part => part.tape.id == tape.id)
+}
+
 // `source` is as the list of sources should give it.
 data Sample { bytes: List<u8>, source: Text }
 
 // A song or a backing at one moment, and the path that serves it. `tracks` are in order of name.
 data Painting { place: Where, path: Text, tracks: List<(Text, List<Sample>)> }
 
-fn Painting.draws_on(self, tape: Tape) -> Bool {
-  @tracks.any(((_, samples)) => samples.any(sample => sample.source.contains(tape.id)))
+// Whether its sources name this take or tape.
+fn Painting.names(self, id: Str) -> Bool {
+  @tracks.any(((_, samples)) => samples.any(sample => sample.source.contains(id)))
 }
 
 data Model {
@@ -111,13 +118,10 @@ fn Model.choose(edit self, place: Where, track: Instrument, rank: Int, base: Par
 
 // A tape is deleted if nothing draws on it, and otherwise stays as it was uploaded.
 fn Model.erase(edit self, tape: Tape) {
-  users = @takes.filter(laid => {
-    laid.base.tape.id == tape.id or laid.punch_ins.any(part => part.tape.id == tape.id)
-  })
-
+  users = @takes.filter(laid => laid.plays(tape))
   (tubby, path) = (@session.engineer, "/recordings/{tape.id}")
   expect fields_in(tubby.get("{path}/takes"), "items", "id") == users.map(laid => copy laid.base.id)
-  keepers = @delivered.filter(painting => painting.draws_on(tape))
+  keepers = @delivered.filter(painting => painting.names(tape.id))
   expect fields_in(tubby.get("{path}/deliveries"), "items", "id").map(id => "/deliveries/{id}")
     == keepers.map(painting => painting.path)
   if users.is_empty() and keepers.is_empty() {
@@ -128,6 +132,29 @@ fn Model.erase(edit self, tape: Tape) {
     expect tubby.delete(path).status() == 409
     @compare_file("{path}/raw", tape.bytes)
   }
+}
+
+// The song's takes that its sources don't name go, and so do their tapes if nothing else draws on
+// them.
+fn Model.clear_out(edit self, place: Where) {
+  before = @painting(place)
+  buried = @takes.filter(laid => laid.place == place and not before.names(laid.base.id))
+  @takes.retain(laid => not buried.has(laid))
+  freed = @tapes.filter(tape => {
+    buried.any(laid => laid.plays(tape))
+      and not @takes.any(laid => laid.plays(tape))
+      and not @delivered.any(painting => painting.names(tape.id))
+  })
+
+  @tapes.retain(tape => not freed.has(tape))
+  reply = clear(@session.engineer, before.path)
+  expect deleted_by(reply) == (buried.map(laid => laid.base.id), freed.map(tape => tape.id))
+  expect reply.text_at("version")
+    == @session.engineer.get("{before.path}/tracks").text_at("version")
+  expect recordings_files()
+      .filter_map(path => path.strip_prefix("data/recordings/").map(id => copy id))
+    == @tapes.map(tape => tape.id)
+  if not buried.is_empty() { @compare_tracks(before) }
 }
 
 fn Model.apply(edit self, step: Step) {
@@ -196,6 +223,7 @@ fn Model.apply(edit self, step: Step) {
       removed = @delivered.remove(pick % @delivered.size)
       expect @session.engineer.delete(removed.path).status() == 204
     }
+    :clear_out(is_first) => @clear_out(if is_first { :first_song } else { :second_song })
     :power_cut => {
       scenarios.power_loss()
       scenarios.start([])
@@ -387,7 +415,7 @@ fn play(sound: Sound, steps: [Step]) {
   })
 }
 
-test "every track is what the model paints" (sound: Sound, steps: [Step; 40]) with scenarios {
+test "every track is what the model paints" (sound: Sound, steps: [Step; 44]) with scenarios {
   set_time_limit(5m)
   play(sound, steps)
 }
@@ -412,4 +440,20 @@ test "a busy track is what the model paints, in every format" with scenarios {
     :start_song_again(is_first: false),
     :power_cut,
   ])
+}
+
+// Nor do they often bury a take, so these lay takes in one song, and then clear it out.
+test "a crowded song is cleared out as the model says" (
+  passes: [(Instrument, Small, Small, Small); 8],
+  steps: [Step; 10],
+) with scenarios {
+  set_time_limit(5m)
+  crowd: List<Step> = passes[..].map(
+    ((track, rank, from, extra)) => :lay(place: :first_song, track, rank, from: from / 2, extra)
+  )
+
+  play(
+    Sound { coding: :s16le, is_stereo: false, is_fast: false },
+    crowd + steps + [:clear_out(is_first: true)],
+  )
 }
