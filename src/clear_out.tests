@@ -1,7 +1,10 @@
+import tasks
 import server/scenarios { Reply, TestClient }
 import ./deliveries { Example, refusal }
 import ./main { hire, recordings_files, with_server }
+import ./recordings { begin_upload, send_more }
 import ./riddims { new_riddim }
+import ./sample_files { deny }
 import ./songs { new_song }
 import ./tracks { conditions_on_version, drawn }
 
@@ -252,5 +255,102 @@ test "a clear-out that can't be saved at all deletes nothing" {
     scenarios.set_disk_fault(:ok)
     scenarios.wait(1m)
     expect example.clear() == example.first_vocal()
+  })
+}
+
+test "whatever fails, a clear-out is all done or not at all, and a retry finishes it" {
+  with_server(() => {
+    example = Example()
+    (second_take, second) = example.lay("vocal", 2, "o1o2")
+    example.bury_vocal()
+    (tubby, song) = (example.tubby, example.song)
+    client = tubby.with_header("idempotency-key", "once")
+    first = simulate(() => clear(client, song))
+    scenarios.power_loss()
+    scenarios.start([])
+
+    is_done = tubby.get("/takes/{second_take}").status() == 404
+    expect is_done or first.end is not :status(200)
+    expect recordings_files().size == 2 * if is_done { 2 } else { 5 }
+    if is_done { example.expect_first_vocal_gone() } else { example.expect_first_vocal_kept() }
+    expect example.hear("vocal") == "..w1w2w3w4.."
+
+    expect deleted_by(clear(client, song))
+      == ([example.vocal_take, second_take], [example.vocal, example.fix, second])
+    example.expect_first_vocal_gone()
+  })
+}
+
+test "a file that can't be removed holds up no other, and goes at the next clear-out" {
+  with_server(() => {
+    example = Example()
+    example.bury_vocal()
+    (stuck, since) = ("data/recordings/{example.vocal}", scenarios.checkpoint())
+    deny([stuck])
+    expect example.clear() == example.first_vocal()
+    expect since.was_logged("couldn't discard the loose file {example.vocal}")
+    expect recordings_files().has(stuck)
+    expect not recordings_files().any(path => path.contains(example.fix))
+
+    deny([])
+    expect example.clear() == ([], [])
+    example.expect_first_vocal_gone()
+  })
+}
+
+test "a clear-out leaves an upload that's under way alone" {
+  with_server(() => {
+    example = Example()
+    example.bury_vocal()
+    begin_upload(example.session, 8)
+    expect send_more("half") == ""
+    expect example.clear() == example.first_vocal()
+    expect send_more("done").starts_with("HTTP/1.1 201")
+    id = example.tubby.get("{example.session.backing}/recordings").text_at("items.2.id")
+    expect example.tubby.get("/recordings/{id}/raw").body == "halfdone"
+  })
+}
+
+test "of two clear-outs at once, one deletes it all and the other nothing" {
+  with_server(() => {
+    example = Example()
+    example.bury_vocal()
+    results = simulate(only: [], () => tasks.map_index(2, _ => example.clear()))
+    expect results.has(example.first_vocal()) and results.has(([], []))
+    example.expect_first_vocal_gone()
+  })
+}
+
+test "a recording that's chosen during a clear-out is kept, or the take is refused" {
+  with_server(() => {
+    example = Example()
+    example.bury_vocal()
+    Example { session, tubby, song, vocal, fix, .. } = example
+    replies = simulate(only: [], () => tasks.map_index(2, i => {
+      if i == 0 { clear(tubby, song) } else { session.choose(session.song, "vocal", vocal) }
+    }))
+
+    if replies[1].status() == 201 {
+      expect deleted_by(replies[0]) == ([example.vocal_take], [fix])
+      expect drawn(tubby.get("{session.song}/tracks/vocal/audio")) == "..v1v2v3v4.."
+    } else {
+      expect refusal(replies[1]) == "400 unknown_recording"
+      expect deleted_by(replies[0]) == example.first_vocal()
+    }
+  })
+}
+
+test "a take that's ranked up during a clear-out is heard, or has already gone" {
+  with_server(() => {
+    example = Example()
+    example.bury_vocal()
+    pinned = example.tubby.with_header("if-match", example.tag())
+    statuses = simulate(only: [], () => tasks.map_index(2, i => {
+      if i == 0 { return clear(pinned, example.song).status() }
+      example.tubby.put("/takes/{example.vocal_take}/rank", `{"rank":3}`).status()
+    }))
+
+    outcome = (statuses, example.hear("vocal"))
+    expect outcome == ([200, 404], "..w1w2w3w4..") or outcome == ([412, 200], "..v1XXv3v4..")
   })
 }

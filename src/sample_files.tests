@@ -239,7 +239,7 @@ test "nothing is left of an upload that a crash cut short" {
   })
 }
 
-fn deny(paths: [Text]) {
+pub fn deny(paths: [Text]) {
   scenarios.main_host().edit_disk(disk => { disk.denied = copy paths })
 }
 
