@@ -6,7 +6,7 @@ import json { Json }
 import sha256 { Sha256 }
 import ./samples { Format }
 import ./state { Layer, State }
-import ./timeline { Clip, Position, Segment, Source, Span, Take }
+import ./timeline { Clip, is_on_top, Position, Segment, Source, Span, Take }
 
 // `take_ids` go with `takes`. `length` is the number of samples in every one of the tracks.
 pub type Arrangement {
@@ -63,7 +63,7 @@ pub fn Arrangement.new(state: State, layer: Layer) -> Arrangement {
   }
 }
 
-spec fn belongs(state: State, layer: Layer, chosen: Take) -> Bool {
+pub spec fn belongs(state: State, layer: Layer, chosen: Take) -> Bool {
   match layer {
     :backing(id) => chosen.song is none and chosen.riddim == id
     :song(id) =>
@@ -118,21 +118,65 @@ pub fn Arrangement.segments(self, track: Str, from: Position?, to: Position?) ->
   timeline.assemble(@takes, track, window_of(@length, from, to))
 }
 
-// The ids of the song's own takes that no track's sources name, oldest first.
-pub fn Arrangement.buried_takes(self) -> List<Text> {
-  var is_named = List.filled(@takes.size, false)
-  for track in @track_names() {
-    for segment in @segments(track, none, none) {
-      if segment.source is some(source) { is_named[source.take_index] = true }
+// The ids of the takes that the sources name, on any track.
+pub fn Arrangement.named_takes(self) -> Set<Text> {
+  claim succeeds and every id in result { @is_ever_on_top(id) }
+  claim succeeds and every chosen in @takes { @has_tops_of(result, chosen) }
+
+  tracks = @track_names()
+  var named = Set<Text>()
+  for done, track in tracks {
+    invariant every id in named { @is_ever_on_top(id) }
+    invariant every chosen in @takes {
+      if tracks[..done].has(chosen.track) { @has_tops_of(named, chosen) }
+    }
+
+    @add_takes_named_on(track, edit named)
+  }
+
+  named
+}
+
+fn Arrangement.add_takes_named_on(self, track: Str, edit named: Set<Text>) {
+  claim succeeds == @takes.any(chosen => chosen.track == track)
+  claim every id in old named { named.has(id) }
+  claim every id in named { (old named).has(id) or @is_ever_on_top(id) }
+  claim if succeeds {
+    every chosen in @takes {
+      if chosen.track == track { @has_tops_of(named, chosen) }
     }
   }
 
-  var buried = List<Text>()
-  for i, chosen in @takes {
-    if chosen.song is not none and not is_named[i] { buried.push(@take_ids[i]) }
-  }
+  segments = @segments(track, none, none)
+  for done, segment in segments {
+    invariant every id in old named { named.has(id) }
+    invariant every id in named { (old named).has(id) or @is_ever_on_top(id) }
+    invariant every at in 0..(if done == 0 { 0 } else { segments[done - 1].span.to }) {
+      timeline.is_heard(none, @takes, track, at) or @has_top(named, track, at)
+    }
 
-  buried
+    source = segment.source else continue
+    prove is_on_top(@takes, source.take_index, segment.span.from)
+    named.add(@take_ids[source.take_index])
+  }
+}
+
+pub spec fn Arrangement.is_ever_on_top(self, id: Text) -> Bool {
+  any i in 0..@takes.size {
+    @take_ids[i] == id
+      and any at in @takes[i].clip.span.from..@takes[i].clip.span.to { is_on_top(@takes, i, at) }
+  }
+}
+
+// At each sample of `chosen`, one of `ids` is on top of its track.
+pub spec fn Arrangement.has_tops_of(self, ids: Set<Text>, chosen: Take) -> Bool {
+  every at in chosen.clip.span.from..chosen.clip.span.to { @has_top(ids, chosen.track, at) }
+}
+
+pub spec fn Arrangement.has_top(self, ids: Set<Text>, track: Str, at: Int) -> Bool {
+  any i in 0..@takes.size {
+    ids.has(@take_ids[i]) and @takes[i].track == track and is_on_top(@takes, i, at)
+  }
 }
 
 // The part that's wanted of a track that has `length` samples.

@@ -3,10 +3,12 @@ import json { Json }
 import server/http { Request, Response }
 import server/verbs { Verbs }
 import ./access { Engineer }
-import ./arrangement { Arrangement }
+import ./arrangement { Arrangement, belongs }
+import ./recordings { is_drawn_on }
 import ./sample_files
 import ./state { database, State }
-import ./tracks { check_version }
+import ./timeline { outranks, plays }
+import ./tracks { check_version, was_allowed }
 
 pub fn add_routes(edit router: http.Router<Text>) {
   // It assembles every track, and a slow disk can take minutes to remove thousands of large files.
@@ -30,15 +32,42 @@ fn clear_out(engineer: Engineer, request: Request, id: Str) -> Response {
 
 fn delete_buried(engineer: Engineer, request: Request, id: Str) -> Response {
   database.write(request, engineer.caller, (state, tx) => {
-    arrangement = Arrangement(state, :song(id))
-    check_version(request, arrangement.version())
+    claim if succeeds { sounds_the_same(old state, state, id) }
 
-    takes = arrangement.buried_takes()
+    // It deletes no take but this song's own, and leaves none of those that's buried.
+    claim if succeeds {
+      every key: Text {
+        was = (old state).takes.row(key)
+        state.takes.row(key) == was or (state.takes.row(key) is none and was?.song == some(id))
+      }
+    }
+
+    claim if succeeds {
+      every key: Text {
+        if state.takes.row(key)?.song == some(id) { is_ever_on_top(old state, id, key) }
+      }
+    }
+
+    // A recording goes just if a take that has gone used it, and nothing draws on it any more.
+    claim if succeeds {
+      every key: Text {
+        is_freed = was_let_go(old state, state, key) and not is_drawn_on(state, key)
+        state.recordings.row(key) == if is_freed { none } else { (old state).recordings.row(key) }
+      }
+    }
+
+    // Nothing goes unless the request allows the song's version.
+    claim before delete_takes(_, _) {
+      last Arrangement.version returned current and was_allowed(current)
+    }
+
+    check_version(request, Arrangement(state, :song(id)).version())
+
+    takes = buried_takes(state, id)
     used = recordings_of(state, takes)
-    for take_id in takes { state.takes.remove(take_id) }
-
+    delete_takes(edit state, takes)
     recordings = used.filter(recording => is_free(state, recording))
-    for recording in recordings { state.delete_recording(recording, tx.now) }
+    delete_recordings(edit state, recordings, tx.now)
 
     tx.allow_when_full()
     version = Arrangement(state, :song(id)).version()
@@ -46,17 +75,162 @@ fn delete_buried(engineer: Engineer, request: Request, id: Str) -> Response {
   })
 }
 
+// The song's own takes that none of its sources name, oldest first.
+fn buried_takes(state: State, song: Str) -> List<Text> {
+  claim if succeeds {
+    every id in result { state.takes.row(id)?.song == some(song) }
+  }
+
+  claim if succeeds {
+    every id: Text {
+      if state.takes.row(id)?.song == some(song) and not result.has(id) {
+        is_ever_on_top(state, song, id)
+      }
+    }
+  }
+
+  claim if succeeds {
+    every id: Text, track: Text, at: Int {
+      if is_playing(state, song, id, track, at) {
+        any top: Text {
+          is_on_top(state, song, top, track, at) and not result.has(top)
+        }
+      }
+    }
+  }
+
+  arrangement = Arrangement(state, :song(song))
+  named = arrangement.named_takes()
+  Arrangement { take_ids, takes, .. } = arrangement
+  prove every i in 0..takes.size {
+    every at: Int {
+      if timeline.is_on_top(takes, i, at) {
+        is_on_top(state, song, take_ids[i], takes[i].track, at)
+      }
+    }
+  }
+
+  prove every id in named { is_ever_on_top(state, song, id) }
+  prove every id: Text, track: Text, at: Int {
+    if is_playing(state, song, id, track, at) { arrangement.has_top(named, track, at) }
+  }
+
+  state.takes_in(:song(song)).keys().filter(id => not named.has(id))
+}
+
 // Each comes once, oldest first.
 fn recordings_of(state: State, take_ids: [Text]) -> List<Text> {
-  used = take_ids.flat_map(id => {
-    (state.takes.get(id) else panic("it has just been found buried")).recordings()
-  })
+  claim every recording: Text {
+    result.has(recording) == is_used_by_any(state, take_ids, recording)
+  }
 
-  Set.of(used).keys().sorted()
+  var used = Set<Text>()
+  for done, id in take_ids {
+    invariant every recording: Text {
+      used.has(recording) == is_used_by_any(state, take_ids[..done], recording)
+    }
+
+    chosen = state.takes.get(id) else panic("it has just been found buried")
+    used.extend(chosen.recordings())
+  }
+
+  used.keys().sorted()
+}
+
+fn delete_takes(edit state: State, ids: [Text]) {
+  claim every key: Text {
+    state.takes.row(key) == if ids.has(key) { none } else { (old state).takes.row(key) }
+  }
+
+  for done, id in ids {
+    invariant every key: Text {
+      state.takes.row(key) == if ids[..done].has(key) { none } else { (old state).takes.row(key) }
+    }
+
+    state.takes.remove(id)
+  }
 }
 
 // A buried take can share its recording with any other take of the riddim, or with a delivery.
 fn is_free(state: State, recording: Str) -> Bool {
+  claim state.recordings.row(recording) is not none and result == not is_drawn_on(state, recording)
+
+  if not state.recordings.has(recording) { panic("a recording outlasts its takes") }
   state.takes.count_by(it => it.recording, recording) == 0
     and state.deliveries.count_by(it => it.recording, recording) == 0
+}
+
+fn delete_recordings(edit state: State, ids: [Text], now: Moment) {
+  claim are_deleted(old state, state, ids, now)
+
+  for done, id in ids {
+    invariant are_deleted(old state, state, ids[..done], now)
+
+    state.delete_recording(id, now)
+  }
+}
+
+// ## What the claims mean
+
+// Wherever a take played, one still does, so the song has the same tracks, length and silences. And
+// the take that's on top now was on top before, and is just as it was.
+spec fn sounds_the_same(before: State, after: State, song: Str) -> Bool {
+  every id: Text, track: Text, at: Int {
+    (not is_playing(before, song, id, track, at)
+        or any top: Text { is_on_top(after, song, top, track, at) })
+      and (not is_on_top(after, song, id, track, at)
+        or (is_on_top(before, song, id, track, at) and after.takes.row(id) == before.takes.row(id)))
+  }
+}
+
+// The take is the song's or its backing's, and covers sample `at` of the track.
+spec fn is_playing(state: State, song: Str, id: Text, track: Str, at: Int) -> Bool {
+  state.takes.row(id) is some(chosen)
+    and belongs(state, :song(song), chosen)
+    and plays(chosen, track, at)
+}
+
+spec fn is_on_top(state: State, song: Str, id: Text, track: Str, at: Int) -> Bool {
+  chosen = state.takes.row(id) else return false
+  is_playing(state, song, id, track, at) and every other: Text {
+    if state.takes.row(other) is some(rival) and is_playing(state, song, other, track, at) {
+      not outranks(rival, chosen)
+    }
+  }
+}
+
+spec fn is_ever_on_top(state: State, song: Str, id: Text) -> Bool {
+  chosen = state.takes.row(id) else return false
+  any at in chosen.clip.span.from..chosen.clip.span.to {
+    is_on_top(state, song, id, chosen.track, at)
+  }
+}
+
+spec fn is_used_by_any(state: State, take_ids: [Text], recording: Str) -> Bool {
+  any id in take_ids {
+    state.takes.row(id) is some(chosen) and chosen.draws_on(recording)
+  }
+}
+
+// A take that has been deleted used the recording.
+spec fn was_let_go(before: State, after: State, recording: Str) -> Bool {
+  any id: Text {
+    before.takes.row(id) is some(chosen)
+      and after.takes.row(id) is none
+      and chosen.draws_on(recording)
+  }
+}
+
+spec fn are_deleted(before: State, after: State, ids: [Text], now: Moment) -> Bool {
+  every key: Text {
+    if ids.has(key) {
+      after.recordings.row(key) is none
+        and after.loose_files.row(key) == now
+        and after.deleted_files.row(key) == now
+    } else {
+      after.recordings.row(key) == before.recordings.row(key)
+        and after.loose_files.row(key) == before.loose_files.row(key)
+        and after.deleted_files.row(key) == before.deleted_files.row(key)
+    }
+  }
 }

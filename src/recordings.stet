@@ -233,7 +233,7 @@ fn delete(engineer: Engineer, request: Request, id: Str) -> Response {
   response
 }
 
-spec fn is_drawn_on(state: State, recording: Str) -> Bool {
+pub spec fn is_drawn_on(state: State, recording: Str) -> Bool {
   any id: Text {
     state.takes.row(id) is some(chosen)
       and (chosen.clip.recording == recording

@@ -52,7 +52,13 @@ pub fn Take.layer_id(self) -> Str { @song else @riddim }
 
 // The recordings that it and its punch-ins use.
 pub fn Take.recordings(self) -> List<Text> {
+  claim every id: Text { result.has(id) == @draws_on(id) }
+
   @punch_ins.map(punch_in => punch_in.clip.recording) + [@clip.recording]
+}
+
+pub spec fn Take.draws_on(self, recording: Str) -> Bool {
+  @clip.recording == recording or @punch_ins.any(punch_in => punch_in.clip.recording == recording)
 }
 
 // An index into a list of takes, and into that take's punch-ins if one of those is heard.
@@ -167,14 +173,22 @@ pub spec fn is_heard(source: Source?, takes: [Take], track: Str, at: Int) -> Boo
   }
 }
 
+// That take covers sample `at`, and nothing on its track outranks it there.
+pub spec fn is_on_top(takes: [Take], index: Int, at: Int) -> Bool {
+  chosen = takes.get(index) else return false
+  covers(chosen.clip, at) and every other in takes {
+    not (plays(other, chosen.track, at) and outranks(other, chosen))
+  }
+}
+
 spec fn covers(clip: Clip, at: Int) -> Bool { clip.span.from <= at < clip.span.to }
 
-spec fn plays(chosen: Take, track: Str, at: Int) -> Bool {
+pub spec fn plays(chosen: Take, track: Str, at: Int) -> Bool {
   chosen.track == track and covers(chosen.clip, at)
 }
 
 // A song's takes lie over all of the backing. Otherwise the higher rank wins.
-spec fn outranks(a: Take, b: Take) -> Bool {
+pub spec fn outranks(a: Take, b: Take) -> Bool {
   if (a.song is none) == (b.song is none) { a.rank > b.rank } else { b.song is none }
 }
 
