@@ -57,7 +57,7 @@ fn delete_buried(engineer: Engineer, request: Request, id: Str) -> Response {
     }
 
     // Nothing goes unless the request allows the song's version.
-    claim before delete_takes(_, _) {
+    claim before State.delete_takes(_, _) {
       last Arrangement.version returned current and was_allowed(current)
     }
 
@@ -65,7 +65,7 @@ fn delete_buried(engineer: Engineer, request: Request, id: Str) -> Response {
 
     takes = buried_takes(state, id)
     used = recordings_of(state, takes)
-    delete_takes(edit state, takes)
+    state.delete_takes(takes)
     recordings = used.filter(recording => is_free(state, recording))
     delete_recordings(edit state, recordings, tx.now)
 
@@ -135,20 +135,6 @@ fn recordings_of(state: State, take_ids: [Text]) -> List<Text> {
   }
 
   used.keys().sorted()
-}
-
-fn delete_takes(edit state: State, ids: [Text]) {
-  claim every key: Text {
-    state.takes.row(key) == if ids.has(key) { none } else { (old state).takes.row(key) }
-  }
-
-  for done, id in ids {
-    invariant every key: Text {
-      state.takes.row(key) == if ids[..done].has(key) { none } else { (old state).takes.row(key) }
-    }
-
-    state.takes.remove(id)
-  }
 }
 
 // A buried take can share its recording with any other take of the riddim, or with a delivery.

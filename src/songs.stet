@@ -69,13 +69,5 @@ fn delete_takes_of(edit state: State, song: Str) {
     state.takes.row(key) == if was?.song == some(song) { none } else { was }
   }
 
-  take_ids = state.takes_in(:song(song)).keys()
-  for done, take_id in take_ids {
-    invariant every key: Text {
-      state.takes.row(key)
-        == if take_ids[..done].has(key) { none } else { (old state).takes.row(key) }
-    }
-
-    state.takes.remove(take_id)
-  }
+  state.delete_takes(state.takes_in(:song(song)).keys())
 }

@@ -139,6 +139,20 @@ pub fn State.takes_in(self, layer: Layer) -> store.Iter<Text, Take, InMemory, st
   }
 }
 
+pub fn State.delete_takes(edit self, ids: [Text]) {
+  claim every key: Text {
+    @takes.row(key) == if ids.has(key) { none } else { (old @takes).row(key) }
+  }
+
+  for done, id in ids {
+    invariant every key: Text {
+      @takes.row(key) == if ids[..done].has(key) { none } else { (old @takes).row(key) }
+    }
+
+    @takes.remove(id)
+  }
+}
+
 // Its file is left for sample_files.stet to remove, once the change is saved.
 pub fn State.delete_recording(edit self, id: Str, now: Moment) {
   @recordings.remove(id)
