@@ -69,6 +69,7 @@
 - A clear-out's recordings are in the order that their uploads began, as in a riddim's list.
 - A clear-out still gets 200 if a file can't be removed. That's logged, and the next clear-out or start
   tries again.
+- Other writes wait while a clear-out finds the buried takes, for about as long as for a delivery.
 - A song can only be deleted once it has no deliveries. That deletes its takes, and no recordings. A
   riddim can only be deleted once it has no songs and no recordings. Deleting still works when the
   disk is full.

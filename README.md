@@ -95,6 +95,7 @@ Below, LAYER is `/songs/:id`, or `/riddims/:id` for the backing alone. `?` marks
 | `PUT /takes/:id/rank` | `{rank}` |
 | `POST /takes/:id/punch-ins` | `{recording, from?, to?}` |
 | `DELETE /takes/:id/punch-ins/:punch_in` | |
+| `POST /songs/:id/clear-out` | Takes no body, and deletes the song's buried takes and their recordings (below). Returns `{version, takes, recordings}`: the song's version afterwards, and the ids of what it deleted, oldest first |
 | `GET LAYER/tracks` | `{version, format, samples, tracks}` |
 | `GET LAYER/tracks/:track/audio` | The track. Add `from` or `to` for a range, and `container=wav` for a WAV file. A `Range` header works too |
 | `GET LAYER/tracks/:track/sources` | `{version, segments: [{from, to, source}]}`, for the same `from` and `to`. A source is null for silence, or `{take, punch_in, recording, sha256, offset}`, where `offset` counts samples into the recording |
@@ -121,6 +122,12 @@ is also each download's ETag, so send it as `If-Range` when you resume one. A li
 `If-Match` just as the audio does. An unknown track's 404 and a bad range's 400 come before the 412.
 A bundle's ETag is the version that was delivered. To deliver just the version that you heard, send
 `If-Match` with that request too. Its 412 comes after a 404 or a 400, and before either 409.
+
+A clear-out deletes each of a song's own takes that none of its sources name, with its punch-ins. A
+take that's named, even for one sample, stays whole. The recordings that the deleted takes and
+punch-ins used go too, files and all, unless another take, a punch-in or a delivery still draws on
+them. Those stay, and aren't in the reply. It can't be undone, so send `If-Match` to clear out just
+the version that you heard. An unknown song's 404 comes before the 412. It works on a full disk.
 
 ## How sure we are
 
@@ -159,8 +166,8 @@ ends with where its proof stops. The rules are numbered as in NOTES.md.
 8. An upload's file has its final name before it's saved. A file with such a name is only removed
    after the store was seen to list it as belonging to no recording, and only by three things: its
    own upload, if that certainly wasn't saved; a request that has deleted that recording; and a
-   start, if the store marks it deleted. Only the change that deletes a recording marks it so. That
-   a .part file or a file of checksums never has a recording's path is only tested.
+   start or a clear-out, if the store marks it deleted. Only the change that deletes a recording marks
+   it so. That a .part file or a file of checksums never has a recording's path is only tested.
 9. A list of sources is only returned if the server library's check of the request's conditions
    allowed the version that's in it. How that check reads `If-Match`, that the version is the one
    that its segments came from, and that a matching request is answered, are only tested.
@@ -172,6 +179,12 @@ ends with where its proof stops. The rules are numbered as in NOTES.md.
     whole. These too are proved a function at a time. That a delivery has the song's version and
     gives the song's replies, that a valid one is accepted, which files a bundle has, and their tar
     headers, are only tested.
+11. After a clear-out, a take plays wherever one did before, and the take on top is one that was on
+    top before, unchanged. That's the same take, as long as no two share a rank (below). It deletes
+    only the song's own takes, and leaves none of them that's wholly buried. A recording goes if a
+    deleted take or its punch-in used it and nothing draws on it any more, and no other does. Nothing
+    is deleted unless the request's conditions allowed the song's version. That a valid request is
+    accepted, its reply, and that the files go, are only tested.
 
 **Checked as it runs:**
 - Each 16 KiB block of a recording has to match the CRC-32C that was made at its upload before any of
@@ -189,5 +202,6 @@ power cuts; that a start clears away what it should, and logs what it keeps; del
 versions; who may read, and that no reply to a guest or a stranger depends on what the studio holds;
 and the limits. The tests compare the whole server with a model that paints each sample, in every
 format, and they race its routes, damage its files and restore older stores. The scripts in test/ run
-the built server on a five-minute song, on the most takes and tracks allowed and on earlier versions'
-data, and slow/largest.py on a 4 GiB recording in a 32 GiB track, and on a 12 GiB bundle.
+the built server on a five-minute song, on the most takes and tracks allowed, on the largest clear-out
+and on earlier versions' data, and slow/largest.py on a 4 GiB recording in a 32 GiB track, and on a
+12 GiB bundle.
