@@ -149,8 +149,6 @@ fn Arrangement.add_takes_named_on(self, track: Str, edit named: Set<Text>) {
 
   segments = @segments(track, none, none)
   for done, segment in segments {
-    invariant every id in old named { named.has(id) }
-    invariant every id in named { (old named).has(id) or @is_ever_on_top(id) }
     invariant every at in 0..(if done == 0 { 0 } else { segments[done - 1].span.to }) {
       timeline.is_heard(none, @takes, track, at) or @has_top(named, track, at)
     }

@@ -149,11 +149,7 @@ fn is_free(state: State, recording: Str) -> Bool {
 fn delete_recordings(edit state: State, ids: [Text], now: Moment) {
   claim are_deleted(old state, state, ids, now)
 
-  for done, id in ids {
-    invariant are_deleted(old state, state, ids[..done], now)
-
-    state.delete_recording(id, now)
-  }
+  for id in ids { state.delete_recording(id, now) }
 }
 
 // ## What the claims mean

@@ -144,13 +144,7 @@ pub fn State.delete_takes(edit self, ids: [Text]) {
     @takes.row(key) == if ids.has(key) { none } else { (old @takes).row(key) }
   }
 
-  for done, id in ids {
-    invariant every key: Text {
-      @takes.row(key) == if ids[..done].has(key) { none } else { (old @takes).row(key) }
-    }
-
-    @takes.remove(id)
-  }
+  for id in ids { @takes.remove(id) }
 }
 
 // Its file is left for sample_files.stet to remove, once the change is saved.
