@@ -35,12 +35,22 @@ with Studio() as studio:
     start = SILENT_MIBS * MIB // SAMPLE
     recording = studio.record(backing, start, chunks())
     assert studio.record(backing, start, chunks()) == recording  # A repeat has the first one checked.
-    studio.choose(song, "bass", recording)
+    whole = studio.choose(song, "bass", recording)
     check_download(f"/recordings/{recording}/raw", 0)
     check_download(f"{song}/tracks/bass/audio", SILENT_MIBS)
     delivery = studio.deliver(song)
     check_download(f"{delivery}/tracks/bass/audio?from={start}", 0)
     assert studio.call("GET", f"{delivery}/bundle", status=400)["error"] == "too_long_for_wav"
+
+    # A clear-out frees the file, once its take is buried and no delivery draws on it.
+    studio.call("DELETE", delivery)
+    ending = {"from": TIMELINE_END - 1}
+    lower = studio.choose(song, "bass", recording, **ending)
+    studio.call("DELETE", f"/takes/{whole}")
+    studio.choose(song, "bass", studio.record(backing, ending["from"], bytes(SAMPLE)))
+    cleared = studio.call("POST", f"{song}/clear-out")
+    assert (cleared["takes"], cleared["recordings"]) == ([lower], [recording])
+    assert recording not in os.listdir("data/recordings")
 
     # A bundle of over 8 GiB, whose tracks are as long as WAV allows.
     backing, song = studio.new_song(sample_rate=48_000, encoding="s16le")
