@@ -131,60 +131,59 @@ the version that you heard. An unknown song's 404 comes before the 412. It works
 
 ## How sure we are
 
-**Proved,** for calls that return, and taking the store's word for its rows and indexes. Each item
-ends with where its proof stops. The rules are numbered as in NOTES.md.
+The rules are numbered as in NOTES.md. Each says what's **proved**, and then what's only tested. Three
+limits apply to all of them:
+- The proofs trust the store and the server library, and say nothing of a call that never returns.
+- They go a function at a time. The few lines that pass one's answer to the next, and that make a
+  reply's JSON and headers, are only tested. So is that a valid request is accepted, unless a rule
+  says otherwise.
+- They don't say which requests may delete a delivery or an unused recording. It's only tested that
+  a delivery goes just by its own DELETE, and a recording just by its own DELETE or a clear-out.
 
-1. No route alters a recording's entry. An upload only writes samples to a file that it has just
-   created, and syncs it before the entry is saved. A repeated upload is only acknowledged once the
-   earlier file has been read in full. No other code writes samples. Three things are only tested:
-   that the file gets the bytes of the request, that it isn't removed while they arrive, and that
-   checksums are saved in another place.
-2. Every whole track of a song has the same number of samples, which ends where the last take does,
-   and is in the riddim's format. A range has exactly the samples that were asked for, and is only
-   refused if it's empty, runs past the end, or is too long for a WAV file that was asked for. The
-   response's headers are only tested.
-3. Each byte of a track is read from the highest-ranked take that covers it, or from that take's
-   latest punch-in there, at the right place inside that recording's file. It's zero if no take
-   covers it. A WAV file is a header with the right format and sizes, those same bytes, and any
-   padding, and a `Range` is the right part of either. Writing passes on the bytes once each and in
-   order, if the file doesn't change meanwhile. Each entry in the list of sources names the right
-   take, punch-in, recording, sha256 and offset. These are proved a function at a time: the few lines
-   that hand one's answer to the next and to the socket, the JSON, and the count of samples in a
-   float WAV's `fact` chunk are only tested.
-4. No route leaves a take or a punch-in without a recording that has all of its samples. Deleting a
-   recording is refused as in use only if a take, a punch-in or a delivery draws on it.
-5. Adding a take changes no other, and puts it only in the song or the backing that was named. A
-   request about one take or its punch-ins touches only that take, and never moves it. Deleting a
-   song removes just its own takes, and all of them. No one change to the store edits the takes of
-   two songs, or of a song and a backing. A song is assembled from all of its own takes and its
-   backing's, and from no other song's. That a valid take, rank or punch-in is accepted, and the
-   defaults for what it leaves out, are only tested.
-6. This one isn't proved. A test finds every route, and calls it as a stranger and in each role.
-7. The file that an upload wrote is only saved if it doesn't begin with a WAV or AIFF header, however
-   the body was cut into chunks. Which bytes count as a header, the 415, and that other bodies are
-   accepted, are only tested.
-8. An upload's file has its final name before it's saved. A file with such a name is only removed
-   after the store was seen to list it as belonging to no recording, and only by three things: its
-   own upload, if that certainly wasn't saved; a request that has deleted that recording; and a
-   start or a clear-out, if the store marks it deleted. Only the change that deletes a recording marks
-   it so. That a .part file or a file of checksums never has a recording's path is only tested.
-9. A list of sources is only returned if the server library's check of the request's conditions
-   allowed the version that's in it. How that check reads `If-Match`, that the version is the one
-   that its segments came from, and that a matching request is answered, are only tested.
-10. A delivery is saved with every track of its song and its backing, at the song's length, and with
-    the right source for each sample. No route then alters it, deletes its song, or leaves it without
-    a recording that its sources name. Deleting it changes nothing else. A range of its sources covers
-    just the samples that were asked for, and says of each what was saved, and its audio is the bytes
-    that those sources name. A bundle is laid out from the delivery alone, and each file goes in
-    whole. These too are proved a function at a time. That a delivery has the song's version and
-    gives the song's replies, that a valid one is accepted, which files a bundle has, and their tar
-    headers, are only tested.
-11. After a clear-out, a take plays wherever one did before, and the take on top is one that was on
-    top before, unchanged. That's the same take, as long as no two share a rank (below). It deletes
-    only the song's own takes, and leaves none of them that's wholly buried. A recording goes if a
-    deleted take or its punch-in used it and nothing draws on it any more, and no other does. Nothing
-    is deleted unless the request's conditions allowed the song's version. That a valid request is
-    accepted, its reply, and that the files go, are only tested.
+1. **A recording stays as it was uploaded.** No request edits its details. Only an upload writes
+   samples, and only to a new file, which is on the disk before the recording is saved. A repeated
+   upload is only acknowledged once the earlier file has been read in full.
+   *Only tested:* that the file gets the bytes that you sent, that it isn't removed while they arrive,
+   and that checksums aren't written over it.
+2. **All tracks of a song have the same number of samples.** They end where the last take does, and
+   are in the riddim's format. A range has exactly the samples that you asked for. It's only refused
+   as a bad range if it's empty, runs past the end, or is too long for the WAV file that you asked for.
+3. **The highest-ranked take supplies every sample.** Each byte comes from the right place in that
+   take's recording, or in its latest punch-in there, and is zero where there's no take. The bytes are
+   sent once each and in order, as long as the file doesn't change meanwhile. A WAV file has the same
+   bytes, after a header with the right format and sizes, and a `Range` is the right part of either.
+   The list of sources names the right take, punch-in, recording, sha256 and offset.
+   *Only tested:* the count of samples in a float WAV's `fact` chunk.
+4. **A recording can't be deleted while a take, a punch-in or a delivery draws on it.** Deleting it is
+   refused as in use only then.
+5. **Choosing for one song changes no other song's takes, nor the backing's.** A new take goes just
+   where you asked, and changes no other. A request about a take or its punch-ins changes no other
+   take, and never moves that one. Deleting a song deletes all of its takes, and no others. A song is
+   assembled from all of its own takes and its backing's, and from no other song's.
+   *Only tested:* the defaults for a rank, `from` or `to` that you leave out.
+6. **Who may hear or change anything** isn't proved. A test finds every route, and calls it as a
+   stranger and in each role.
+7. **An upload that begins with a WAV or AIFF header isn't saved,** however it was cut into chunks.
+   *Only tested:* which bytes count as a header, and the 415.
+8. **A saved recording's file is only removed once that recording has been deleted.** A start or a
+   clear-out only removes a finished upload's file if the store says that its recording was deleted.
+   An upload only removes its own file, and only if that certainly wasn't saved.
+   *Only tested:* that removing a .part file or a file of checksums can't hit a recording's file.
+9. **You only get a list of sources if your `If-Match` allows the version that it names.**
+   *Only tested:* how `If-Match` is read, and that the segments are that version's.
+10. **A delivery never changes.** It's saved with every track of the song and its backing, at the
+    song's length, and with the right source for each sample. While it exists, so do its song and the
+    recordings that it names. Deleting it changes nothing else. Any range gives the sources that were
+    saved for those samples, and the audio that they name. A bundle is made from the delivery alone,
+    and each file goes in whole.
+    *Only tested:* that it has the song's version and gives the song's replies, which files a bundle
+    has, and their tar headers.
+11. **A clear-out leaves your song sounding the same.** At every sample the same take is on top,
+    unchanged, and silence stays silence. That relies on no two takes sharing a rank, which is checked
+    as it runs. All of the song's wholly buried takes go, and no take of another song or the backing
+    does. A recording goes if one of those takes or their punch-ins used it and nothing else draws on
+    it, and no other recording does. `If-Match` is checked before the takes go.
+    *Only tested:* that it's checked against this song's version, and that the files go.
 
 **Checked as it runs:**
 - Each 16 KiB block of a recording has to match the CRC-32C that was made at its upload before any of
