@@ -46,6 +46,12 @@ fn Example.expect_first_vocal_kept(self) {
   expect @tubby.get("/recordings/{@fix}/raw").body == "XX"
 }
 
+// All that a refused clear-out has to leave as it was.
+fn Example.holdings(self) -> List<Text> {
+  lists = ["{@song}/takes", "{@session.backing}/recordings"]
+  [@tag()] + lists.map(path => copy @tubby.get(path).body) + recordings_files()
+}
+
 test "a song with nothing buried, or with no takes, is left as it was" {
   with_server(() => {
     Example { tubby, song, .. } = Example()
@@ -152,6 +158,40 @@ test "only an engineer clears out, only the version that they heard, and only on
     _ = example.lay("vocal", 1, "y1y2y3y4")
     expect clear(client, song).body == first.body
     expect tubby.get("{song}/takes").int_at("items.size") == 2
+  })
+}
+
+// Sends a clear-out as it's written here. `rest` is any more headers, a blank line and any body.
+fn Example.clear_raw(self, query: Str, rest: Str) -> Reply {
+  headers = @tubby.headers.map(((name, value)) => "{name}: {value}\r\n").join("")
+  line = "POST {@song}/clear-out{query} HTTP/1.1"
+  replies = scenarios.write("clear", "{line}\r\nhost: 127.0.0.1\r\n{headers}{rest}", 2s)
+  scenarios.close("clear")
+  replies[0]
+}
+
+test "a clear-out that's sent a query or a body is refused, after the 404 and before the 412" {
+  with_server(() => {
+    example = Example()
+    example.bury_vocal()
+    (tubby, path, before) = (example.tubby, "{example.song}/clear-out", example.holdings())
+    for reply in [
+      tubby.post("{path}?track=bass", ""),
+      tubby.post("{path}?dry_run=1", ""),
+      tubby.post(path, `{"dry_run":true}`),
+      tubby.post(path, `{}`),
+      example.clear_raw("", "transfer-encoding: chunked\r\n\r\n1\r\nx\r\n0\r\n\r\n"),
+      tubby.with_header("if-match", `"other"`).post("{path}?track=bass", ""),
+    ] {
+      expect refusal(reply) == "400 bad_request"
+    }
+
+    expect tubby.post("/songs/nothing/clear-out?track=bass", "").status() == 404
+    expect hire("bunny", :producer).post("{path}?track=bass", "").status() == 403
+    expect example.holdings() == before
+
+    expect deleted_by(example.clear_raw("", "content-length: 0\r\n\r\n")) == example.first_vocal()
+    example.expect_first_vocal_gone()
   })
 }
 
