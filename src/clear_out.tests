@@ -195,6 +195,34 @@ test "a clear-out that's sent a query or a body is refused, after the 404 and be
   })
 }
 
+type Framing = no_body | sized | chunked
+
+test "only a bare request clears out" (fields: List<(Text, Text?)>, body: Text, framing: Framing) {
+  with_server(() => {
+    example = Example()
+    example.bury_vocal()
+    before = example.holdings()
+    query = fields.first_items(3).map(((name, value)) => {
+      "f{name.first_bytes(50).percent_encode()}"
+        + (value.map(text => "={text.first_bytes(50).percent_encode()}") else "")
+    })
+
+    chunk = if body.is_empty() { "" } else { "{body.size.hex(1)}\r\n{body}\r\n" }
+    rest = match framing {
+      :no_body => "\r\n"
+      :sized => "content-length: {body.size}\r\n\r\n{body}"
+      :chunked => "transfer-encoding: chunked\r\n\r\n{chunk}0\r\n\r\n"
+    }
+
+    reply = example.clear_raw("?{query.join("&")}", rest)
+    if fields.is_empty() and (framing is :no_body or body.is_empty()) {
+      expect deleted_by(reply) == example.first_vocal()
+    } else {
+      expect refusal(reply) == "400 bad_request" and example.holdings() == before
+    }
+  })
+}
+
 test "If-Match is read as it is for the audio, even if nothing is buried" {
   with_server(() => {
     example = Example()
