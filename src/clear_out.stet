@@ -1,4 +1,5 @@
 // The route that deletes a song's buried takes, and the recordings that this frees.
+import error
 import json { Json }
 import server/http { Request, Response }
 import server/verbs { Verbs }
@@ -12,25 +13,26 @@ import ./tracks { check_version, was_allowed }
 
 pub fn add_routes(edit router: http.Router<Text>) {
   // It assembles every track, and a slow disk can take minutes to remove thousands of large files.
-  router.with(http.Options { cpu: 30s, time_limit: forever }, group => {
-    group.write("POST /songs/:id/clear-out", clear_out)
-  })
+  // A body has to be let in to get its 400.
+  options = http.Options { cpu: 30s, time_limit: forever, max_body: 16 << 20 }
+  router.with(options, group => group.write("POST /songs/:id/clear-out", clear_out))
 }
 
 data Cleared is Json { version: Text, takes: List<Text>, recordings: List<Text> }
 
-fn clear_out(engineer: Engineer, request: Request, id: Str) -> Response {
-  response = delete_buried(engineer, request, id) catch e {
+fn clear_out(engineer: Engineer, request: Request, id: Str, body: http.Body) -> Response {
+  is_bare = body.bytes.is_empty() and (request.target().cut('?').1 else "").is_empty()
+  response = delete_buried(engineer, request, id, is_bare) catch e {
     // The store only opens its reserve once it has refused a write for lack of room.
     if e.status != 507 or not e.had_no_effect() { fail e }
-    delete_buried(engineer, request, id)
+    delete_buried(engineer, request, id, is_bare)
   }
 
   sample_files.discard_deleted()
   response
 }
 
-fn delete_buried(engineer: Engineer, request: Request, id: Str) -> Response {
+fn delete_buried(engineer: Engineer, request: Request, id: Str, is_bare: Bool) -> Response {
   database.write(request, engineer.caller, (state, tx) => {
     claim if succeeds { sounds_the_same(old state, state, id) }
 
@@ -56,12 +58,19 @@ fn delete_buried(engineer: Engineer, request: Request, id: Str) -> Response {
       }
     }
 
-    // Nothing goes unless the request allows the song's version.
+    // Nothing goes unless the request is bare, and allows the song's version.
     claim before State.delete_takes(_, _) {
-      last Arrangement.version returned current and was_allowed(current)
+      is_bare and last Arrangement.version returned current and was_allowed(current)
     }
 
-    check_version(request, Arrangement(state, :song(id)).version())
+    arrangement = Arrangement(state, :song(id))
+
+    // Whoever sends more expects it to spare something, and what's deleted can't be brought back.
+    if not is_bare {
+      fail error.bad_request("A clear-out takes no query and no body.")
+    }
+
+    check_version(request, arrangement.version())
 
     takes = buried_takes(state, id)
     used = recordings_of(state, takes)

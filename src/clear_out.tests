@@ -180,6 +180,7 @@ test "a clear-out that's sent a query or a body is refused, after the 404 and be
       tubby.post("{path}?dry_run=1", ""),
       tubby.post(path, `{"dry_run":true}`),
       tubby.post(path, `{}`),
+      tubby.call_with_bytes("POST", path, "x".repeat(100_000)),
       example.clear_raw("", "transfer-encoding: chunked\r\n\r\n1\r\nx\r\n0\r\n\r\n"),
       tubby.with_header("if-match", `"other"`).post("{path}?track=bass", ""),
     ] {
