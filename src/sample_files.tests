@@ -1,6 +1,7 @@
 // These tests change the files behind the server's back.
 import system { FakeDisk }
 import server/scenarios { read_file_bytes, remove_file, start, write_file }
+import ./deliveries { deliver, refusal }
 import ./main { recordings_files, with_server }
 import ./recordings { begin_upload, send_more }
 import ./takes { Session }
@@ -20,6 +21,11 @@ fn Stored.new(size: Size) -> Stored {
 
 fn Stored.file(self) -> Text { "data/recordings/{@id}" }
 fn Stored.sums_file(self) -> Text { "data/checksums/{@id}" }
+
+// Delivers the song, and returns a third way to fetch it.
+fn Stored.bundle(self) -> Text {
+  "/deliveries/{deliver(@session.engineer, @session.song).text_at("id")}/bundle"
+}
 
 fn Stored.overwrite(self, at: Size) {
   write_file(@file(), concat([@samples[..at], [255, 255], @samples[at + 2..]]))
@@ -82,6 +88,28 @@ test "a download breaks off at a damaged block, and the blocks around it can sti
 
     stored.expect_range(0, 8 * block_size)
     stored.expect_range(9 * block_size, 10 * block_size + 2)
+  })
+}
+
+// The server's library only logs some of a run of like failures, so this makes many.
+test "a recording that the disk can't read is reported as damaged each time, until it can" {
+  with_server(() => {
+    stored = Stored(400_000)
+    tubby = stored.session.engineer
+    for path in stored.downloads + [stored.bundle()] {
+      for _ in 0..20 {
+        since = scenarios.checkpoint()
+        Disk.read_at_yielding.answer_next(:failed(:other))
+        expect refusal(tubby.get(path)) == "500 damaged"
+        expect since.was_logged("recording {stored.id} is damaged")
+      }
+
+      expect tubby.get(path).bytes().contains(stored.samples)
+    }
+
+    Disk.read_at_yielding.answer_next(:failed(:other))
+    stored.expect_repeat_refused()
+    expect stored.session.record(0, stored.samples) == stored.id
   })
 }
 
