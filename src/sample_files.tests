@@ -1,6 +1,6 @@
 // These tests change the files behind the server's back.
 import system { FakeDisk }
-import server/scenarios { read_file_bytes, remove_file, start, write_file }
+import server/scenarios { Reply, read_file_bytes, remove_file, start, write_file }
 import ./deliveries { deliver, refusal }
 import ./main { recordings_files, with_server }
 import ./recordings { begin_upload, send_more }
@@ -110,6 +110,40 @@ test "a recording that the disk can't read is reported as damaged each time, unt
     Disk.read_at_yielding.answer_next(:failed(:other))
     stored.expect_repeat_refused()
     expect stored.session.record(0, stored.samples) == stored.id
+  })
+}
+
+// Lets `skipped` of the request's calls to the disk through, and gives the next an input/output
+// error. Returns none if it didn't make that many.
+pub fn with_bad_call(skipped: Int, request: fn() -> Reply) -> Reply? {
+  scenarios.main_host().edit_disk(disk => { disk.failing_calls = [skipped] })
+  reply = request()
+  unused = scenarios.main_host().edit_disk(disk => replace(edit disk.failing_calls, []))
+  if unused.is_empty() { reply } else { none }
+}
+
+test "whichever of a download's calls to the disk fails, that's damage, and the log says whose" {
+  with_server(() => {
+    stored = Stored(400_000)
+    delivery = stored.bundle().trim_suffix("/bundle")
+    others: List<Text> = ["{delivery}/bundle", "{delivery}/tracks/bass/audio?container=wav"]
+    for path in stored.downloads + others {
+      var skipped = 0, broken_off = 0
+      loop {
+        since = scenarios.checkpoint()
+        reply = with_bad_call(skipped, () => stored.session.engineer.get(path)) else break
+        if reply.end is :truncated {
+          broken_off += 1
+        } else {
+          expect refusal(reply) == "500 damaged"
+        }
+
+        expect since.was_logged("recording {stored.id} is damaged")
+        skipped += 1
+      }
+
+      expect 0 < broken_off < skipped
+    }
   })
 }
 
