@@ -129,7 +129,6 @@ fn check_earlier_copy(id: Str, size: Size) {
     if e.client_code() != "damaged" { fail e }
 
     // The library would turn a 500 into "it may have been done", since the upload has made changes.
-    Log.line("{e}")
     fail error.conflict(
       "The studio's copy of this file is damaged, so keep yours.",
       code: "damaged",

@@ -285,6 +285,7 @@ pub fn read(id: Str, at: Size, size: Size, add: fn([u8]) fails error.Error) {
     match e {
       error.Error(refusal) => fail refusal
       io.Error(trouble) => {
+        if trouble.reason is :other { fail damaged(id, "the disk can't read {trouble.path}") }
         if trouble.reason is not :missing { fail trouble.no_effect_error() }
         if database.state().recordings.has(id) { fail damaged(id, "a file is missing") }
         fail error.conflict("A recording was deleted while it was being read.", code: "changed")
@@ -294,8 +295,10 @@ pub fn read(id: Str, at: Size, size: Size, add: fn([u8]) fails error.Error) {
   }
 }
 
-fn damaged(id: Str, how: Literal) -> error.Error {
-  error.new(500, error.any_text("recording {id} is damaged: {how}"), code: "damaged")
+// This logs it, since the library only logs some of a run of like failures.
+fn damaged(id: Str, how: LogLine) -> error.Error {
+  Log.line("recording {id} is damaged: {how}")
+  error.new(500, "a recording is damaged", code: "damaged")
 }
 
 data Mismatch {}

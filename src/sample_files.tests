@@ -147,6 +147,35 @@ test "whichever of a download's calls to the disk fails, that's damage, and the 
   })
 }
 
+fn count_disk_calls(request: fn() -> Reply) -> Int {
+  plenty = 1_000_000
+  scenarios.main_host().edit_disk(disk => { disk.failing_calls = [plenty] })
+  expect request().status() < 300
+  plenty - scenarios.main_host().edit_disk(disk => replace(edit disk.failing_calls, []))[0]
+}
+
+// It ends with the calls that a download makes.
+test "a repeated upload is refused whichever read fails, and the log says of which file" {
+  with_server(() => {
+    stored = Stored(400_000)
+    Session { engineer, riddim, .. } = stored.session
+    reads = count_disk_calls(() => engineer.get(stored.downloads[0]))
+    calls = count_disk_calls(() => recordings.send(engineer, riddim, 0, stored.samples))
+    since = scenarios.checkpoint()
+    for skipped in calls - reads..calls {
+      expect with_bad_call(skipped, () => recordings.send(engineer, riddim, 0, stored.samples))
+          .map(reply => refusal(reply))
+        == "409 damaged"
+    }
+
+    lines = since.log_lines().filter(line => line.contains("recording {stored.id} is damaged"))
+    expect lines.size == reads
+    for path in [stored.file(), stored.sums_file()] {
+      expect lines.any(line => line.contains(path))
+    }
+  })
+}
+
 test "a range can begin and end on either side of a block's edge" {
   with_server(() => {
     stored = Stored(5 * block_size + 2)
