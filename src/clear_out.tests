@@ -235,6 +235,62 @@ test "If-Match is read as it is for the audio, even if nothing is buried" {
   })
 }
 
+// Changes a byte of a recording's file, and changes it back if it's called again.
+pub fn flip_byte(recording: Str, at: Size = 0) {
+  path = "data/recordings/{recording}"
+  var contents = scenarios.read_file_bytes(path) else panic("there's no such file")
+  contents[at] ^= 1
+  scenarios.write_file(path, contents)
+}
+
+fn Example.expect_refused_for(self, recording: Str) {
+  (before, since) = (@holdings(), scenarios.checkpoint())
+  expect refusal(clear(@tubby, @song)) == "409 damaged"
+  expect since.was_logged("recording {recording} is damaged") and @holdings() == before
+}
+
+test "a clear-out is refused until the take on top can be read" {
+  with_server(() => {
+    example = Example()
+    (_, top) = example.lay("vocal", 1, "w1w2w3w4")
+    scenarios.write_file("data/recordings/{top}", "w1")
+    example.expect_refused_for(top)
+    behind = example.tubby.with_header("if-match", `"other"`)
+    expect refusal(clear(behind, example.song)) == "412 changed"
+
+    scenarios.write_file("data/recordings/{top}", "w1w2w3w4")
+    expect example.clear() == example.first_vocal()
+    example.expect_first_vocal_gone()
+  })
+}
+
+test "a clear-out is refused if a punch-in on top is damaged" {
+  with_server(() => {
+    example = Example()
+    (top_take, _) = example.lay("vocal", 1, "w1w2w3w4")
+    retake = example.session.record(3, "YY")
+    expect example.session.punch_in(top_take, retake).status() == 201
+    flip_byte(retake)
+    example.expect_refused_for(retake)
+  })
+}
+
+test "damage that isn't heard in a buried take's place doesn't stop a clear-out" {
+  with_server(() => {
+    example = Example()
+    (_, top) = example.lay("vocal", 1, "w1w2w3w4")
+    (_, later) = example.lay("vocal", 5, "z1")
+    (_, harmony) = example.lay("harmony", 1, "h1h2h3h4")
+    bass = example.tubby.get("/takes/{example.bass_take}").text_at("recording")
+    for id in [later, harmony, bass, example.vocal] { flip_byte(id) }
+    expect example.clear() == example.first_vocal()
+    example.expect_first_vocal_gone()
+
+    flip_byte(top)
+    expect example.clear() == ([], [])
+  })
+}
+
 test "a clear-out works on a full disk" {
   with_server(() => {
     example = Example()
