@@ -6,8 +6,8 @@ import sha256
 import sim
 import server/scenarios { Reply }
 import ./bundle { unpack }
-import ./clear_out { clear, deleted_by }
-import ./deliveries { deliver }
+import ./clear_out { clear, deleted_by, flip_byte }
+import ./deliveries { deliver, refusal }
 import ./main { recordings_files, with_server }
 import ./songs { new_song }
 import ./takes { Session }
@@ -79,6 +79,14 @@ fn Painting.names(self, id: Str) -> Bool {
   @tracks.any(((_, samples)) => samples.any(sample => sample.source.contains(id)))
 }
 
+// The same, for just the samples where `laid` lies.
+fn Painting.names_over(self, laid: Laid, id: Str) -> Bool {
+  @tracks.any(((name, samples)) => {
+    name == laid.track.name
+      and samples[laid.base.from..laid.base.to].any(sample => sample.source.contains(id))
+  })
+}
+
 data Model {
   session: Session,
   sound: Sound,
@@ -135,10 +143,20 @@ fn Model.erase(edit self, tape: Tape) {
 }
 
 // The song's takes that its sources don't name go, and so do their tapes if nothing else draws on
-// them.
+// them. Damage to a tape stops that just if it's heard in the place of one of those takes.
 fn Model.clear_out(edit self, place: Where) {
   before = @painting(place)
   buried = @takes.filter(laid => laid.place == place and not before.names(laid.base.id))
+  needed = @tapes.filter(tape => buried.any(laid => before.names_over(laid, tape.id)))
+  for tape in needed {
+    flip_byte(tape.id)
+    expect refusal(clear(@session.engineer, before.path)) == "409 damaged"
+    flip_byte(tape.id)
+  }
+
+  spoiled = @tapes.filter(tape => not needed.has(tape))
+  for tape in spoiled { flip_byte(tape.id) }
+
   @takes.retain(laid => not buried.has(laid))
   freed = @tapes.filter(tape => {
     buried.any(laid => laid.plays(tape))
@@ -154,6 +172,8 @@ fn Model.clear_out(edit self, place: Where) {
   expect recordings_files()
       .filter_map(path => path.strip_prefix("data/recordings/").map(id => copy id))
     == @tapes.map(tape => tape.id)
+
+  for tape in spoiled.filter(tape => @tapes.has(tape)) { flip_byte(tape.id) }
   if not buried.is_empty() { @compare_tracks(before) }
 }
 
