@@ -6,6 +6,7 @@ import server/verbs { Verbs }
 import ./access { Engineer }
 import ./arrangement { Arrangement, belongs }
 import ./recordings { is_drawn_on }
+import ./replacements
 import ./sample_files
 import ./state { database, State }
 import ./timeline { outranks, plays }
@@ -22,17 +23,54 @@ data Cleared is Json { version: Text, takes: List<Text>, recordings: List<Text> 
 
 fn clear_out(engineer: Engineer, request: Request, id: Str, body: http.Body) -> Response {
   is_bare = body.bytes.is_empty() and (request.target().cut('?').1 else "").is_empty()
-  response = delete_buried(engineer, request, id, is_bare) catch e {
+  check = if is_bare { check_replacements(request, id) } else { none }
+  response = delete_buried(engineer, request, id, is_bare, check) catch e {
     // The store only opens its reserve once it has refused a write for lack of room.
     if e.status != 507 or not e.had_no_effect() { fail e }
-    delete_buried(engineer, request, id, is_bare)
+    delete_buried(engineer, request, id, is_bare, check)
   }
 
   sample_files.discard_deleted()
   response
 }
 
-fn delete_buried(engineer: Engineer, request: Request, id: Str, is_bare: Bool) -> Response {
+// How it went when one version's replacements were read.
+data Check { version: Text, failure: error.Error? }
+
+// Reads what the song plays in its buried takes' places, which can take minutes, so it's done
+// before the write. Every refusal is left to that, since a repeat has to get its first reply. This
+// returns none if there's no such song, or the request doesn't allow its version.
+fn check_replacements(request: Request, song: Str) -> Check? {
+  (version, files) = try database.read(request, state => {
+    arrangement = Arrangement(state, :song(song)) catch _ { return none }
+    version = arrangement.version()
+    check_version(request, version) catch _ { return none }
+    buried = buried_takes(state, song)
+      .map(id => state.takes.get(id) else panic("it has just been found buried"))
+    some((version, replacements.lay_out(state, arrangement, buried)))
+  })
+
+  replacements.read(files) catch e { return Check { version, failure: e } }
+  Check { version, failure: none }
+}
+
+fn insist_on(check: Check?, version: Str) {
+  if check is not some(made) or made.version != version {
+    fail error.conflict("Its takes changed while they were being checked.", code: "changed")
+  }
+
+  failure = made.failure else return
+  if failure.client_code() != "damaged" { fail failure }
+  fail error.conflict("What's heard in a buried take's place is damaged.", code: "damaged")
+}
+
+fn delete_buried(
+  engineer: Engineer,
+  request: Request,
+  id: Str,
+  is_bare: Bool,
+  check: Check?,
+) -> Response {
   database.write(request, engineer.caller, (state, tx) => {
     claim if succeeds { sounds_the_same(old state, state, id) }
 
@@ -70,9 +108,11 @@ fn delete_buried(engineer: Engineer, request: Request, id: Str, is_bare: Bool) -
       fail error.bad_request("A clear-out takes no query and no body.")
     }
 
-    check_version(request, arrangement.version())
+    earlier = arrangement.version()
+    check_version(request, earlier)
 
     takes = buried_takes(state, id)
+    if not takes.is_empty() { insist_on(check, earlier) }
     used = recordings_of(state, takes)
     state.delete_takes(takes)
     recordings = used.filter(recording => is_free(state, recording))

@@ -7,6 +7,7 @@ import ./riddims { new_riddim }
 import ./sample_files { deny }
 import ./songs { new_song }
 import ./tracks { conditions_on_version, drawn }
+import ./checksums
 
 with scenarios
 
@@ -288,6 +289,102 @@ test "damage that isn't heard in a buried take's place doesn't stop a clear-out"
 
     flip_byte(top)
     expect example.clear() == ([], [])
+  })
+}
+
+test "only the blocks that a download of a buried take's place would read are checked" {
+  with_server(() => {
+    example = Example()
+    (size, samples) = (checksums.block_size, checksums.block_size / 2)
+    (early_take, early) = example.lay("drums", samples, "d1")
+    (late_take, late) = example.lay("drums", 4 * samples - 1, "d2")
+    (_, top) = example.lay("drums", 0, "D".repeat(5 * size))
+    for block in [1, 3] {
+      flip_byte(top, block * size + 100)
+      example.expect_refused_for(top)
+      flip_byte(top, block * size + 100)
+    }
+
+    for block in [0, 2, 4] { flip_byte(top, block * size + 100) }
+    expect example.clear() == ([early_take, late_take], [early, late])
+  })
+}
+
+test "a clear-out is refused if the disk can't read what's on top" {
+  with_server(() => {
+    example = Example()
+    (_, top) = example.lay("vocal", 1, "w1w2w3w4")
+    Disk.read_at_yielding.answer_next(:failed(:other))
+    example.expect_refused_for(top)
+
+    deny(["data/recordings/{top}"])
+    expect clear(example.tubby, example.song).status() >= 500
+    example.expect_first_vocal_kept()
+    deny([])
+    expect example.clear() == example.first_vocal()
+  })
+}
+
+test "a repeat gets its first reply, whatever has been damaged or deleted since" {
+  with_server(() => {
+    example = Example()
+    example.bury_vocal()
+    client = example.tubby.with_header("idempotency-key", "once")
+    first = clear(client, example.song)
+    flip_byte(example.lay("vocal", 1, "y1y2y3y4").1)
+    expect clear(client, example.song).body == first.body
+    expect example.tubby.delete(example.song).status() == 204
+    expect clear(client, example.song).body == first.body
+  })
+}
+
+// Runs `meanwhile` while a clear-out is waiting to read this recording.
+fn Example.clear_during(self, recording: Str, meanwhile: fn()) -> Reply {
+  host = scenarios.main_host()
+  expect host.edit_disk(disk => disk.stall("data/recordings/{recording}"))
+  replies = tasks.map_index(2, i => {
+    if i == 0 { return some(clear(@tubby, @song)) }
+    scenarios.wait(1s)
+    meanwhile()
+    @expect_first_vocal_kept()
+    _ = host.edit_disk(disk => disk.stall(none))
+    none
+  })
+
+  replies[0] else panic("the first task clears out")
+}
+
+test "other writes go on while a clear-out reads" {
+  with_server(() => {
+    example = Example()
+    (session, (_, top)) = (example.session, example.lay("vocal", 1, "w1w2w3w4"))
+    reply = example.clear_during(top, () => {
+      expect session.choose(session.song, "vocal", session.record(0, "o1")).status() == 201
+    })
+
+    expect deleted_by(reply) == example.first_vocal()
+  })
+}
+
+test "no take goes on the strength of a check that an edit has overtaken" {
+  with_server(() => {
+    example = Example()
+    (top_take, top) = example.lay("vocal", 1, "w1w2w3w4")
+    bad = example.session.record(1, "y1y2y3y4")
+    flip_byte(bad)
+    is_punched_in = each(false, true)
+    reply = example.clear_during(top, () => {
+      edited = if is_punched_in {
+        example.session.punch_in(top_take, bad)
+      } else {
+        example.session.choose(example.song, "vocal", bad)
+      }
+
+      expect edited.status() == 201
+    })
+
+    expect refusal(reply) == "409 changed"
+    example.expect_refused_for(bad)
   })
 }
 

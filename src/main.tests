@@ -81,6 +81,7 @@ test "someone who hasn't been let in can't tell what the studio holds" with scen
     // An engineer would get a different answer to these in each world.
     for outsider in outsiders {
       _ = outsider.delete("/riddims/{empty}")
+      _ = outsider.post("{session.song}/clear-out", "")
       _ = Session { ..session, engineer: outsider }.choose(session.backing, "bass", spare)
     }
   })

@@ -2,12 +2,12 @@
 import error
 import json { Json }
 import settings
-import tasks
 import server/http { Created, Reply, Request, Response }
 import server/saved_state
 import server/verbs { Verbs }
 import ./access { Engineer, Producer }
 import ./downloads
+import ./output
 import ./paging { Page, Paging }
 import ./sample_files
 import ./samples { Format }
@@ -121,11 +121,7 @@ fn check_body_is_bare(request: Request) {
 // An engineer may wipe their own copy once an upload is acknowledged, so a repeat is refused unless
 // the recording could be downloaded in full.
 fn check_earlier_copy(id: Str, size: Size) {
-  sample_files.read(id, 0, size, _ => {
-    if not tasks.yield_now() {
-      fail error.stopped("it was stopped while checking a recording")
-    }
-  }) catch e {
+  sample_files.read(id, 0, size, _ => output.give_way()) catch e {
     if e.client_code() != "damaged" { fail e }
 
     // The library would turn a 500 into "it may have been done", since the upload has made changes.

@@ -285,7 +285,11 @@ pub fn read(id: Str, at: Size, size: Size, add: fn([u8]) fails error.Error) {
     match e {
       error.Error(refusal) => fail refusal
       io.Error(trouble) => {
-        if trouble.reason is :other { fail damaged(id, "the disk can't read {trouble.path}") }
+        // A call that's abandoned when its task is canceled can fail as a bad disk does.
+        if trouble.reason is :other and not tasks.is_canceled() {
+          fail damaged(id, "the disk can't read {trouble.path}")
+        }
+
         if trouble.reason is not :missing { fail trouble.no_effect_error() }
         if database.state().recordings.has(id) { fail damaged(id, "a file is missing") }
         fail error.conflict("A recording was deleted while it was being read.", code: "changed")
