@@ -10,6 +10,7 @@ import ./replacements
 import ./sample_files
 import ./state { database, State }
 import ./timeline { outranks, plays }
+import ./track_file { TrackFile }
 import ./tracks { check_version, was_allowed }
 
 pub fn add_routes(edit router: http.Router<Text>) {
@@ -41,20 +42,38 @@ data Check { version: Text, failure: error.Error? }
 // before the write. Every refusal is left to that, since a repeat has to get its first reply. This
 // returns none if there's no such song, or the request doesn't allow its version.
 fn check_replacements(request: Request, song: Str) -> Check? {
-  (version, files) = try database.read(request, state => {
-    arrangement = Arrangement(state, :song(song)) catch _ { return none }
-    version = arrangement.version()
-    check_version(request, version) catch _ { return none }
-    buried = buried_takes(state, song)
-      .map(id => state.takes.get(id) else panic("it has just been found buried"))
-    some((version, replacements.lay_out(state, arrangement, buried)))
-  })
+  claim if succeeds and result is some(check) and check.failure is none {
+    any lay_out_replacements(_, _, id) returned some(laid) {
+      id == song and check.version == laid.0 and replacements.read(laid.1) returned _
+    }
+  }
 
+  (version, files) = try database.read(request, state => lay_out_replacements(state, request, song))
   replacements.read(files) catch e { return Check { version, failure: e } }
   Check { version, failure: none }
 }
 
+// Returns the song's version too.
+fn lay_out_replacements(state: State, request: Request, song: Str) -> (Text, List<TrackFile>)? {
+  claim if succeeds and result is some((_, files)) {
+    Arrangement.new(state, :song(song)) returns heard and every id: Text {
+      if state.takes.row(id) is some(chosen) and chosen.song == some(song) {
+        is_ever_on_top(state, song, id) or replacements.are_heard_for(files, state, heard, chosen)
+      }
+    }
+  }
+
+  arrangement = Arrangement(state, :song(song)) catch _ { return none }
+  version = arrangement.version()
+  check_version(request, version) catch _ { return none }
+  buried = buried_takes(state, song)
+    .map(id => state.takes.get(id) else panic("it has just been found buried"))
+  (version, replacements.lay_out(state, arrangement, buried))
+}
+
 fn insist_on(check: Check?, version: Str) {
+  claim succeeds == has_passed(check, version)
+
   if check is not some(made) or made.version != version {
     fail error.conflict("Its takes changed while they were being checked.", code: "changed")
   }
@@ -99,6 +118,11 @@ fn delete_buried(
     // Nothing goes unless the request is bare, and allows the song's version.
     claim before State.delete_takes(_, _) {
       is_bare and last Arrangement.version returned current and was_allowed(current)
+    }
+
+    // Nor does any take, unless that version's replacements were read.
+    claim before State.delete_takes(_, ids) {
+      ids.is_empty() or (last Arrangement.version returned current and has_passed(check, current))
     }
 
     arrangement = Arrangement(state, :song(id))
@@ -202,6 +226,10 @@ fn delete_recordings(edit state: State, ids: [Text], now: Moment) {
 }
 
 // ## What the claims mean
+
+spec fn has_passed(check: Check?, version: Str) -> Bool {
+  check is some(made) and made.version == version and made.failure is none
+}
 
 // Wherever a take played, one still does, so the song has the same tracks, length and silences. And
 // the take that's on top now was on top before, and is just as it was.
