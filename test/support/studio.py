@@ -36,6 +36,11 @@ class Studio:
         self.server.wait()
         self.start()
 
+    def stop_and_restart(self):
+        self.server.terminate()
+        assert self.server.wait(30) == 0
+        self.start()
+
     def connect(self):
         return http.client.HTTPConnection("127.0.0.1", int(os.environ["PORT"]), timeout=120)
 
