@@ -20,6 +20,47 @@ pub data Delivery {
   tracks: Frozen<List<Track>>,  // It can take megabytes, so reads share it.
 }
 
+// A list that's read from the store can have room for twice its items, so a start would need far
+// more memory than the server had when it stopped. Going through this type gives that room back,
+// one row at a time.
+pub data SavedDelivery {
+  song: Text,
+  song_name: Name,
+  name: Name,
+  delivered_at: Moment,
+  version: Text,
+  format: Format,
+  samples: Position,
+  tracks: Frozen<List<Track>>,
+}
+
+pub Delivery is StandIn {
+  fn stand_in(self) -> SavedDelivery {
+    Delivery { song, song_name, name, delivered_at, version, format, samples, tracks } = self
+    SavedDelivery { song, song_name, name, delivered_at, version, format, samples, tracks }
+  }
+
+  fn from_stand_in(take saved: SavedDelivery) -> Delivery? {
+    claim result is some(read) and read.stand_in() == old saved
+
+    saved.tracks.edit_value(tracks => shrink(edit tracks))
+    SavedDelivery { song, song_name, name, delivered_at, version, format, samples, tracks } =
+      take saved
+    Delivery { song, song_name, name, delivered_at, version, format, samples, tracks }
+  }
+}
+
+fn shrink(edit tracks: List<Track>) {
+  claim identical(tracks, old tracks)
+
+  tracks.shrink_to_fit()
+  for i in 0..tracks.size {
+    invariant identical(tracks, old tracks)
+
+    tracks[i].entries.shrink_to_fit()
+  }
+}
+
 pub fn Delivery.track_names(self) -> List<Text> { @tracks.map(track => track.name) }
 
 // The sources of a track, or of the part of it between `from` and `to`.
