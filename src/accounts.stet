@@ -6,6 +6,7 @@ import server/members
 import server/verbs { Verbs }
 import ./access { Manager, Role }
 import ./paging { Page, Paging }
+import ./room
 import ./state { database }
 
 pub fn add_routes(edit router: http.Router<Text>) {
@@ -22,6 +23,7 @@ pub fn add_routes(edit router: http.Router<Text>) {
 
 // server/members limits the rate of these two itself.
 fn join(_: Anyone<NoLimit>, request: Request) -> Response {
+  room.check()
   members.sign_up_by_name(request, database)
 }
 

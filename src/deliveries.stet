@@ -9,6 +9,7 @@ import ./bundle
 import ./delivery { are_tracks_of, Delivery, tracks_of }
 import ./downloads
 import ./paging { Page, Paging }
+import ./room
 import ./samples { Format }
 import ./state { database, Name, State }
 import ./tracks { check_version, stale_version, was_allowed }
@@ -48,7 +49,7 @@ fn DeliveryView.new(id: Str, delivery: Delivery) -> DeliveryView {
 }
 
 fn create(engineer: Engineer, request: Request, id: Str, new: NewDelivery) -> Response {
-  database.write(request, engineer.caller, (state, tx) => {
+  room.add_large(request, engineer.caller, (state, tx) => {
     // It only adds a delivery of this song as it stands, in a version that the request allows.
     claim every key: Text { state.takes.row(key) == (old state).takes.row(key) }
     claim every key: Text {

@@ -9,6 +9,7 @@ import ./access { Engineer, Producer }
 import ./downloads
 import ./output
 import ./paging { Page, Paging }
+import ./room
 import ./sample_files
 import ./samples { Format }
 import ./state { database, Name, Recording, State }
@@ -86,6 +87,7 @@ fn upload(engineer: Engineer, edit out: http.Stream, request: Request, id: Str, 
   // Refuse these before reading gigabytes.
   _ = error.found(database.state().riddims.get(id))
   check_body_is_bare(request)
+  room.check()
 
   recording_id = sample_files.reserve(engineer.caller)
   file = sample_files.receive(recording_id, request, edit out) catch e {
@@ -141,6 +143,7 @@ fn save(
   id: Str,
   file: sample_files.Received,
 ) -> RecordingView {
+  room.check()  // The file may have taken the last of it.
   limit = settings.Given<TimelineLimit>.get()
   database.change(engineer.caller, (state, tx) => {
     span = span_of(file.size, error.found(state.riddims.get(riddim)).format, given.from, limit)

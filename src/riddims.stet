@@ -5,6 +5,7 @@ import server/http { Created, Reply, Request, Response }
 import server/verbs { Verbs }
 import ./access { Engineer, Producer }
 import ./paging { Page, Paging }
+import ./room
 import ./samples { Format }
 import ./state { database, Name, Riddim }
 
@@ -23,7 +24,7 @@ fn RiddimView.new(id: Str, riddim: Riddim) -> RiddimView {
 }
 
 fn create(engineer: Engineer, request: Request, new: NewRiddim) -> Response {
-  database.write(request, engineer.caller, (state, tx) => {
+  room.add(request, engineer.caller, (state, tx) => {
     id = tx.new_id()
     riddim = Riddim { name: new.name, format: new.format }
     state.riddims.insert(id, riddim)

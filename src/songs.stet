@@ -5,6 +5,7 @@ import server/http { Created, Reply, Request, Response }
 import server/verbs { Verbs }
 import ./access { Engineer, Producer }
 import ./paging { Page, Paging }
+import ./room
 import ./state { database, Name, Song, State }
 
 pub fn add_routes(edit router: http.Router<Text>) {
@@ -22,7 +23,7 @@ fn SongView.new(id: Str, song: Song) -> SongView {
 }
 
 fn create(engineer: Engineer, request: Request, id: Str, new: NewSong) -> Response {
-  database.write(request, engineer.caller, (state, tx) => {
+  room.add(request, engineer.caller, (state, tx) => {
     _ = error.found(state.riddims.get(id))
     (song_id, song) = (tx.new_id(), Song { riddim: id, name: new.name })
     state.songs.insert(song_id, song)

@@ -5,6 +5,7 @@ import server/http { Created, Reply, Request, Response }
 import server/verbs { Verbs }
 import ./access { Engineer, Producer }
 import ./paging { Page, Paging }
+import ./room
 import ./state { database, Layer, State, was_chosen_in }
 import ./timeline { Clip, Position, PunchIn, Rank, Span, Take, TrackName }
 
@@ -82,7 +83,7 @@ fn add_to_song(engineer: Engineer, request: Request, id: Str, new: NewTake) -> R
 }
 
 fn add(engineer: Engineer, request: Request, layer: Layer, new: NewTake) -> Response {
-  database.write(request, engineer.caller, (state, tx) => {
+  room.add(request, engineer.caller, (state, tx) => {
     // No take that was there changes, and the new one goes where it was asked for.
     claim every key: Text {
       if state.takes.row(key) != (old state).takes.row(key) {
@@ -214,7 +215,7 @@ fn delete(engineer: Engineer, request: Request, id: Str) -> Response {
 data NewPunchIn is Json { recording: Text, from: Position?, to: Position? }
 
 fn add_punch_in(engineer: Engineer, request: Request, id: Str, new: NewPunchIn) -> Response {
-  database.write(request, engineer.caller, (state, tx) => {
+  room.add(request, engineer.caller, (state, tx) => {
     claim state.takes.differs_only_at((old state).takes, id)
 
     // The new punch-in goes last, so it's the one that's heard.
