@@ -1,8 +1,10 @@
-import server/scenarios { anonymous, Reply }
+import server/scenarios { becomes_true, power_loss, Reply, send_sigterm, start }
+import ./clear_out { clear, deleted_by }
 import ./deliveries { deliver, Example, refusal }
-import ./main { logged_in, sign_up, with_server }
+import ./main { logged_in, recordings_files, sign_up, with_server }
 import ./riddims { two_byte_samples }
 import ./recordings
+import ./tracks { drawn }
 
 with scenarios
 
@@ -37,5 +39,92 @@ test "when memory is short, each addition is refused, and a repeat gets its firs
     expect deliver(tubby, "/songs/nothing").status() == 404
     runtime.simulate_memory_shortage(false)
     for reply in example.additions() { expect reply.status() < 300 }
+  })
+}
+
+fn fill_disk() {
+  scenarios.main_host().edit_disk(disk => { disk.free_bytes = 0 })
+}
+
+fn Example.bury_vocal(self) {
+  expect @session.choose(@song, "vocal", @session.record(1, "w1w2w3w4")).status() == 201
+}
+
+// Gives the other song this many tracks, and returns the paths of its deliveries.
+fn Example.deliver_other_song(self, tracks: Size, times: Size) -> List<Text> {
+  recording = @session.record(0, "o1")
+  for i in 0..tracks {
+    expect @session.choose(@session.song, "t{i}", recording).status() == 201
+  }
+
+  List.filled_by(times, _ => "/deliveries/{deliver(@tubby, @session.song).text_at("id")}")
+}
+
+// Each upload has a position of its own, so that none repeats another.
+fn Example.upload(self, edit count: Int, size: Size) -> Reply {
+  count += 1
+  recordings.send(@tubby, @session.riddim, count, List.filled(size, u8(1)))
+}
+
+fn was_added(reply: Reply) -> Bool {
+  expect reply.status() == 201 or refusal(reply) == "507 full"
+  reply.status() == 201
+}
+
+// Adds smaller and smaller things, until each is refused.
+fn Example.use_up_room(self, edit count: Int) {
+  for size in [96_000, 9_600] {
+    while was_added(@upload(edit count, size)) {}
+  }
+
+  bass = @tubby.get("/takes/{@bass_take}").text_at("recording")
+  loop {
+    count += 1
+    if not was_added(@session.choose(@session.song, "more{count}", bass)) { break }
+  }
+}
+
+fn Example.expect_login_and_clear_out(self) {
+  expect logged_in("tubby").get(@song).status() == 200
+  expect deleted_by(clear(@tubby, @song)) == ([@vocal_take], [@vocal, @fix])
+  expect not recordings_files().any(path => path.contains(@vocal) or path.contains(@fix))
+  expect drawn(@tubby.get("{@song}/tracks/vocal/audio")) == "..w1w2w3w4.."
+}
+
+test "after a power cut on a full disk, one can log in, clear out and delete" {
+  set_time_limit(120s)
+  with_server(() => {
+    example = Example()
+    example.bury_vocal()
+    deliveries = example.deliver_other_song(tracks: 200, times: 60)
+    fill_disk()
+    power_loss()
+    start([])
+    example.expect_login_and_clear_out()
+    expect example.tubby.delete(deliveries[59]).status() == 204
+  })
+}
+
+test "work after a restart can't use up the room for deleting, and uploads then resume" {
+  set_time_limit(5m)
+  with_server(() => {
+    example = Example()
+    example.bury_vocal()
+    var count = 0
+    spare = List.filled_by(20, _ => example.upload(edit count, 9_600_000).text_at("id"))
+    fill_disk()
+    is_clean = each(false, true)
+    for _ in 0..if is_clean { 3 } else { 1 } {
+      if is_clean { send_sigterm() } else { power_loss() }
+      start([])
+      example.use_up_room(edit count)
+    }
+
+    example.expect_login_and_clear_out()
+    for id in spare {
+      expect example.tubby.delete("/recordings/{id}").status() == 204
+    }
+
+    expect becomes_true(15m, () => example.upload(edit count, 4).status() == 201)
   })
 }
