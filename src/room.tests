@@ -1,3 +1,4 @@
+import tasks
 import server/scenarios { becomes_true, power_loss, Reply, send_sigterm, start }
 import ./clear_out { clear, deleted_by }
 import ./deliveries { deliver, Example, refusal }
@@ -127,4 +128,66 @@ test "work after a restart can't use up the room for deleting, and uploads then 
 
     expect becomes_true(15m, () => example.upload(edit count, 4).status() == 201)
   })
+}
+
+type Mishap =
+  | disk_fills  // by some other program
+  | room_is_used_up
+  | burst_of_deliveries
+  | delivery_is_deleted
+  | power_cut
+  | crash
+  | clean_restart
+  | minutes_pass
+
+fn outlast(mishaps: [Mishap]) {
+  with_server(() => {
+    example = Example()
+    Example { tubby, session, .. } = example
+    example.bury_vocal()
+    var deliveries = example.deliver_other_song(tracks: 20, times: 10), count = 0
+    scenarios.main_host().edit_disk(disk => { disk.free_bytes = 2_500_000 })
+    for mishap in mishaps {
+      match mishap {
+        :disk_fills => fill_disk()
+        :room_is_used_up => example.use_up_room(edit count)
+        :burst_of_deliveries => for reply in tasks.map_index(8, _ => deliver(tubby, session.song)) {
+          if was_added(reply) { deliveries.push("/deliveries/{reply.text_at("id")}") }
+        }
+        :delivery_is_deleted => expect tubby.delete(deliveries.remove(0)).status() == 204
+        :power_cut => power_loss()
+        :crash => scenarios.kill()
+        :clean_restart => send_sigterm()
+        :minutes_pass => scenarios.wait(2m)
+      }
+
+      if mishap is :power_cut | :crash | :clean_restart { start([]) }
+    }
+
+    example.expect_login_and_clear_out()
+    for path in deliveries {
+      expect tubby.get("{path}/tracks/t0/audio").body.starts_with("o1")
+      expect tubby.delete(path).status() == 204
+    }
+  })
+}
+
+test "however the disk fills and the server stops, one can log in, hear and make room" (
+  mishaps: [Mishap; 8],
+) {
+  set_time_limit(5m)
+  outlast(mishaps)
+}
+
+test "that holds when the disk is filled before and after each of several restarts" {
+  set_time_limit(120s)
+  round: List<Mishap> = [
+    :disk_fills,
+    each(:power_cut, :crash, :clean_restart),
+    :disk_fills,
+    :delivery_is_deleted,
+    :minutes_pass,
+  ]
+
+  outlast(round.repeat(5))
 }
