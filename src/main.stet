@@ -14,6 +14,7 @@ import ./access { Role }
 import ./accounts
 import ./clear_out
 import ./deliveries
+import ./held_space
 import ./recordings
 import ./riddims
 import ./sample_files
@@ -29,6 +30,8 @@ claim never uses files except [
   saved_state.Database.open,
   saved_state.Database.attend,
   io.make_folders,
+  held_space.give_up,
+  held_space.hold,
   sample_files.receive,
   sample_files.save_checksums,
   sample_files.remove_unfinished_checksums,
@@ -55,6 +58,7 @@ fn add_routes(edit router: http.Router<Text>) {
   tracks.add_routes(edit router)
   deliveries.add_routes(edit router)
   clear_out.add_routes(edit router)
+  router.background(() => held_space.keep_topped_up())
   router.health("/healthz", () => true)
 }
 
@@ -71,9 +75,11 @@ fn main() {
 
   // Check the settings first, since opening the data may upgrade it, and that can't be undone.
   http_config.validate(host)
+  held_space.give_up()
   with saved_state.Store = database.open(), settings.Given = settings.give(timeline_limit) {
     members.add_admin_from_env("MANAGER_NAME", "MANAGER_PASSWORD", database, Role.manager.level)
     sample_files.prepare()
+    held_space.take_back()
     cores.each(config.core_count(port), _ => {
       http.serve(
         host,

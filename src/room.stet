@@ -5,13 +5,17 @@ import server/config
 import server/http { Request, Response }
 import server/saved_state
 import server/slots
+import ./held_space
 import ./state { database, State }
 
 // What checking a password takes. The library only sets it aside under a limit of 112 MB or more.
 const login_memory = 8 << 20
 
 // Fails with 507 unless there's room to add a row.
-pub fn check() { check_memory(0) }
+pub fn check(spare_memory: Int = 0) {
+  check_memory(spare_memory)
+  check_disk()
+}
 
 // It's `database.write`, for a change that adds a small row.
 pub inline fn add(
@@ -49,7 +53,7 @@ inline fn write_unless(
 }
 
 fn shortage(spare_memory: Int) -> error.Error? {
-  check_memory(spare_memory) catch e { return e }
+  check(spare_memory) catch e { return e }
   none
 }
 
@@ -58,5 +62,19 @@ fn shortage(spare_memory: Int) -> error.Error? {
 fn check_memory(spare: Int) {
   if not config.has_memory_for_growth(login_memory + spare) {
     fail error.new_with_cause(507, "memory is short: raise STET_MEMORY", :no_memory, code: "memory")
+  }
+}
+
+fn check_disk() {
+  has_room = held_space.top_up() catch e {
+    if e.reason is not :full {
+      fail error.unavailable(error.any_text("couldn't hold back space: {e}"))
+    }
+
+    false
+  }
+
+  if not has_room {
+    fail error.new_with_cause(507, "the disk is nearly full", :full, code: "full")
   }
 }

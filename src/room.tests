@@ -27,25 +27,30 @@ fn Example.additions(self) -> List<Reply> {
   replies
 }
 
-test "when memory is short, each addition is refused, and a repeat gets its first reply" {
+test "when room is short, each addition is refused, and a repeat gets its first reply" {
   with_server(() => {
     example = Example()
     Example { tubby, song, .. } = example
     client = tubby.with_header("idempotency-key", "once")
     first = deliver(client, song)
 
-    runtime.simulate_memory_shortage(true)
-    for reply in example.additions() { expect refusal(reply) == "507 memory" }
+    lacking = each("memory", "full")
+    if lacking == "memory" { runtime.simulate_memory_shortage(true) } else { leave_free(1 << 20) }
+    for reply in example.additions() { expect refusal(reply) == "507 {lacking}" }
     expect deliver(client, song).body == first.body
     expect deliver(tubby, "/songs/nothing").status() == 404
+
     runtime.simulate_memory_shortage(false)
+    leave_free(10 << 20)
     for reply in example.additions() { expect reply.status() < 300 }
   })
 }
 
-fn fill_disk() {
-  scenarios.main_host().edit_disk(disk => { disk.free_bytes = 0 })
+fn leave_free(bytes: Size) {
+  scenarios.main_host().edit_disk(disk => { disk.free_bytes = bytes })
 }
+
+fn fill_disk() { leave_free(0) }
 
 fn Example.bury_vocal(self) {
   expect @session.choose(@song, "vocal", @session.record(1, "w1w2w3w4")).status() == 201
@@ -146,7 +151,7 @@ fn outlast(mishaps: [Mishap]) {
     Example { tubby, session, .. } = example
     example.bury_vocal()
     var deliveries = example.deliver_other_song(tracks: 20, times: 10), count = 0
-    scenarios.main_host().edit_disk(disk => { disk.free_bytes = 2_500_000 })
+    leave_free(2_500_000)
     for mishap in mishaps {
       match mishap {
         :disk_fills => fill_disk()
@@ -190,4 +195,68 @@ test "that holds when the disk is filled before and after each of several restar
   ]
 
   outlast(round.repeat(5))
+}
+
+test "an upload that would take the last of the disk is refused, and leaves no file" {
+  with_server(() => {
+    example = Example()
+    var count = 0
+    files = recordings_files()
+    leave_free(3_000_000)
+    expect refusal(example.upload(edit count, 2_000_000)) == "507 full"
+    expect recordings_files() == files
+    expect example.upload(edit count, 200_000).status() == 201
+  })
+}
+
+// The journal here outgrows the fixed part of what's held back.
+test "what's held back keeps up with large deliveries that arrive together" {
+  set_time_limit(5m)
+  with_server(() => {
+    example = Example()
+    Example { tubby, session, .. } = example
+    example.bury_vocal()
+    recording = session.record(1, "o1")
+    for i in 0..2_000 {
+      expect session.choose(session.song, "{i}".pad_start(64, 't'), recording).status() == 201
+    }
+
+    leave_free(70_000_000)
+    made = tasks.map_index(100, _ => was_added(deliver(tubby, session.song)))
+    expect made.has(true) and made.has(false)
+    fill_disk()
+    power_loss()
+    start([])
+    fill_disk()
+    example.expect_login_and_clear_out()
+  })
+}
+
+test "whatever fails during a start on a full disk, the next one can make room" {
+  with_server(() => {
+    example = Example()
+    example.bury_vocal()
+    fill_disk()
+    power_loss()
+    simulate(() => start([]))
+    start([])
+    example.expect_login_and_clear_out()
+  })
+}
+
+test "space is held back on a disk that can't reserve it" {
+  with_server(() => {
+    example = Example()
+    example.bury_vocal()
+    send_sigterm()
+    for _ in 0..2 { Disk.reserve.answer_next(:failed(:unsupported)) }
+    start([])
+    expect scenarios.read_file_bytes("data/held_space") is some(held)
+      and held.any(byte => byte != 0)
+    fill_disk()
+    power_loss()
+    start([])
+    fill_disk()
+    example.expect_login_and_clear_out()
+  })
 }

@@ -154,25 +154,24 @@ fn count_disk_calls(request: fn() -> Reply) -> Int {
   plenty - scenarios.main_host().edit_disk(disk => replace(edit disk.failing_calls, []))[0]
 }
 
-// It ends with the calls that a download makes.
+// It ends with the calls that a download makes. The store makes one write more or less before
+// those, so this starts at the second of them, and goes on until it's past the last.
 test "a repeated upload is refused whichever read fails, and the log says of which file" {
   with_server(() => {
     stored = Stored(400_000)
     Session { engineer, riddim, .. } = stored.session
     reads = count_disk_calls(() => engineer.get(stored.downloads[0]))
     calls = count_disk_calls(() => recordings.send(engineer, riddim, 0, stored.samples))
-    since = scenarios.checkpoint()
-    for skipped in calls - reads..calls {
-      expect with_bad_call(skipped, () => recordings.send(engineer, riddim, 0, stored.samples))
-          .map(reply => refusal(reply))
-        == "409 damaged"
+    start_of_test = scenarios.checkpoint()
+    for skipped in calls - reads + 1..=calls {
+      since = scenarios.checkpoint()
+      reply = with_bad_call(skipped, () => recordings.send(engineer, riddim, 0, stored.samples))
+        else break
+      expect refusal(reply) == "409 damaged"
+        and since.was_logged("recording {stored.id} is damaged")
     }
 
-    lines = since.log_lines().filter(line => line.contains("recording {stored.id} is damaged"))
-    expect lines.size == reads
-    for path in [stored.file(), stored.sums_file()] {
-      expect lines.any(line => line.contains(path))
-    }
+    for path in [stored.file(), stored.sums_file()] { expect start_of_test.was_logged(path) }
   })
 }
 
