@@ -42,6 +42,13 @@ with Studio() as studio:
     check_download(f"{delivery}/tracks/bass/audio?from={start}", 0)
     assert studio.call("GET", f"{delivery}/bundle", status=400)["error"] == "too_long_for_wav"
 
+    # A clear-out reads all of it, and just once, however many takes lie under it.
+    on_top = studio.call("PUT", f"/takes/{whole}/rank", {"rank": 1_000})["rank"]
+    buried = [studio.choose(song, "bass", recording, rank=rank) for rank in range(1, on_top)]
+    began = time.monotonic()
+    assert studio.call("POST", f"{song}/clear-out")["takes"] == buried
+    print(f"clearing out took {time.monotonic() - began:.0f} s")
+
     # A clear-out frees the file, once its take is buried and no delivery draws on it.
     studio.call("DELETE", delivery)
     ending = {"from": TIMELINE_END - 1}
