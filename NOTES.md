@@ -1,10 +1,7 @@
 # Notes
 
 ## Open questions
-- Should a clear-out say which recordings it had to keep? Its ticket has it delete the recordings that
-  the buried takes used, but another take, a punch-in or a delivery may still draw on one. Rule 4 wins:
-  the take goes, and that recording stays and is left out of the reply. No later clear-out comes back
-  for it unless it deletes another take that uses it, so once it's free it has to be deleted by hand.
+None.
 
 ## Rules that must always hold
 1. My recording stays exactly as I uploaded it.
@@ -22,6 +19,11 @@
     it, whatever else is changed or deleted.
 11. After a clear-out, my song has the same tracks, and each has the same samples from the same sources
     as before.
+12. A clear-out keeps a recording that's still drawn on, and doesn't list it.
+13. A clear-out never deletes a take unless the samples that are heard in its place can be read
+    undamaged.
+14. If the server accepted my work, then after a restart with the same settings I can still log in,
+    hear it and make room.
 
 ## Other rules that a user would notice
 - One server is one studio. Everyone who's been let in shares all of its riddims.
@@ -29,8 +31,16 @@
   password can't be changed.
 - Lowering someone's role cuts off their downloads and uploads within about 30 seconds, even those
   that the new role allows. An upload that's cut off gets 504, and isn't saved.
+- A token lasts 30 days, and an account keeps 20. A further login ends the one that has gone unused
+  for longest, and cuts off any upload that it's making (504).
+- An unknown query field is ignored, except by a clear-out. So `?start=5` gives the whole track, and a
+  raw recording ignores `from`, `to` and `container`.
+- Of the writes, only delivering and clearing out obey `If-Match`. The others go ahead whatever it
+  says, even a DELETE.
 - A riddim's format never changes, and covers all of its tracks. Nothing is converted or mixed.
 - An upload has to be one or more whole samples. Only its first 12 bytes are looked into.
+- An upload's `Content-Digest`, `Content-MD5` and audio content type aren't compared with its body or
+  its riddim. A big-endian WAV file (`RIFX`) or one of this server's bundles is saved as samples.
 - An upload gets its 415 without waiting for the rest of its body. A client that sends on for over a
   minute without reading the reply may see the connection close instead.
 - A recording can only be used on its own riddim, and at the position where it was uploaded.
@@ -66,10 +76,20 @@
 - A bundle's file name isn't shortened, so two long names can be more than a file system allows.
 - A song that has no tracks and 100 deliveries gets `empty`, and not `too_many`.
 - A clear-out deletes a whole recording, even if the buried take used only a part of it.
+- A recording that a clear-out kept has to be deleted by hand once it's free, unless a later clear-out
+  deletes another take that uses it.
+- Uploading a buried take's file again gives the same recording, so the next clear-out deletes it
+  unless it has been chosen by then.
+- A clear-out can break off a download that began before the take was buried.
+- A clear-out whose body is over 16 MiB gets 413, and not 400 or 404. It deletes nothing.
 - A clear-out's recordings are in the order that their uploads began, as in a riddim's list.
 - A clear-out still gets 200 if a file can't be removed. That's logged, and the next clear-out or start
   tries again.
-- Other writes wait while a clear-out finds the buried takes, for about as long as for a delivery.
+- Other writes wait while a clear-out finds the buried takes, for about as long as for a delivery, but
+  not while it reads samples.
+- When room is short, a write's other refusals come before its 507, and a repeat with an
+  `Idempotency-Key` still gets its first reply. But joining gets the 507 first, and an upload gets it
+  before its body is looked at, even if it's a repeat.
 - A song can only be deleted once it has no deliveries. That deletes its takes, and no recordings. A
   riddim can only be deleted once it has no songs and no recordings. Deleting still works when the
   disk is full.

@@ -32,13 +32,50 @@ it, upload it again with its riddim, name and position. Once you have, or if nob
 DATA/recordings/ID and any DATA/checksums/ID by hand. One that was left by a version from before there
 were .part files may be incomplete.
 
-Downloads are checked against DATA/checksums. If a file has been damaged, they get 500 `damaged` or
-break off, and the log names the recording. Uploading it again gets 409 `damaged`, and doesn't mend
-it, so copy a backup or the engineer's original to DATA/recordings/ID. Checksums need no backup: each
-start makes any that are missing, which means reading those recordings, and comparing each with its
-sha256. So the first start on data from before there were checksums reads all of it. If it's the
-checksums that are damaged, remove their file and restart.
+Downloads are checked against DATA/checksums. If a file has been damaged, or the disk gives an
+input/output error for it or its checksums, they get 500 `damaged` or break off, and the log names the
+recording each time. Uploading it again gets 409 `damaged`, and doesn't mend it, so copy a backup or
+the engineer's original to DATA/recordings/ID. Checksums need no backup: each start makes any that are
+missing, which means reading those recordings, and comparing each with its sha256. So the first start
+on data from before there were checksums reads all of it. If it's the checksums that are damaged,
+remove their file and restart.
 
+### Disk space
+The server holds back **32 MiB plus the size of the store's journal**, in DATA/held_space, so that it
+can start on a full disk. The journal is the larger of DATA/state.0 and DATA/state.1, and a delivery
+adds about 160 bytes to it for each take that's heard. What's held only shrinks at a start, and needs
+no backup. The store keeps another 1.3 MB in DATA/state.room.
+
+Unless all of that is held and 2 MiB more is free, an addition gets 507 `full`. That's a new account,
+riddim, song, recording, take, punch-in or delivery. Logging in, downloading, clearing out and deleting
+go on, and additions resume as soon as enough has been deleted. These limits remain:
+- It's deleting recordings that frees space at once. A deleted take or delivery stays in the journal
+  until that's rewritten, which on a full disk may have to wait for a restart.
+- On a disk with no byte free, there's room for about 3,000 small deletions or logins, or one of the
+  largest clear-outs. After that they get 507 too, until you restart. So delete large recordings first.
+- Each start on a full disk lets go of half a megabyte. If something else takes that every time, and
+  nothing is ever freed, then after some twenty starts you may have to free space by hand.
+- An earlier version held nothing back, and this one has to rewrite its store before it first starts.
+  If the disk is too full for that it exits, having changed nothing. Free the amount above, and start
+  it again. The earlier version can't open the store afterwards, so take a backup first.
+
+### Memory
+Set the memory limit with `STET_MEMORY`, as in `STET_MEMORY=1G`. Otherwise it's the container's limit,
+or all of the machine's memory. Everything but the samples is kept in memory, and takes about as much
+after a restart as before. A delivery gets 507 `memory` once nearly 60% of the limit is in use, and any
+other addition at nearly 70%. Then delete some deliveries, or restart with a higher limit.
+
+A delivery takes about 400 bytes for each take or punch-in that's heard in it, or up to 650 if each has
+a track of its own. So roughly this many fit:
+
+| Takes heard in each | `256M` | `1G` |
+|-|-:|-:|
+| 66 | 5,000 | 23,000 |
+| 520 | 650 | 2,900 |
+| 2,080 | 160 | 740 |
+| 5,000 | 60 | 290 |
+
+### An example
 This session uses text for samples, two letters to each, so that you can read the result:
 
 ```sh
@@ -95,7 +132,7 @@ Below, LAYER is `/songs/:id`, or `/riddims/:id` for the backing alone. `?` marks
 | `PUT /takes/:id/rank` | `{rank}` |
 | `POST /takes/:id/punch-ins` | `{recording, from?, to?}` |
 | `DELETE /takes/:id/punch-ins/:punch_in` | |
-| `POST /songs/:id/clear-out` | Takes no body, and deletes the song's buried takes and their recordings (below). Returns `{version, takes, recordings}`: the song's version afterwards, and the ids of what it deleted, oldest first |
+| `POST /songs/:id/clear-out` | Takes no body and no query, and deletes the song's buried takes and their recordings (below). Returns `{version, takes, recordings}`: the song's version afterwards, and the ids of what it deleted, oldest first |
 | `GET LAYER/tracks` | `{version, format, samples, tracks}` |
 | `GET LAYER/tracks/:track/audio` | The track. Add `from` or `to` for a range, and `container=wav` for a WAV file. A `Range` header works too |
 | `GET LAYER/tracks/:track/sources` | `{version, segments: [{from, to, source}]}`, for the same `from` and `to`. A source is null for silence, or `{take, punch_in, recording, sha256, offset}`, where `offset` counts samples into the recording |
@@ -127,7 +164,16 @@ A clear-out deletes each of a song's own takes that none of its sources name, wi
 take that's named, even for one sample, stays whole. The recordings that the deleted takes and
 punch-ins used go too, files and all, unless another take, a punch-in or a delivery still draws on
 them. Those stay, and aren't in the reply. It can't be undone, so send `If-Match` to clear out just
-the version that you heard. An unknown song's 404 comes before the 412. It works on a full disk.
+the version that you heard. It works on a full disk.
+
+It first reads the samples that the song plays wherever a buried take lies, on that take's track, which
+can take as long as downloading them. Damage anywhere else doesn't stop it, even in what it deletes.
+Its refusals come in this order, and delete nothing:
+1. 404 for an unknown song.
+2. 400 `bad_request` for any query field, or a body of one byte or more.
+3. 412 `changed` if `If-Match` doesn't name the song's version.
+4. 409 `changed` if the song or its backing was edited while those samples were read. Send it again.
+5. 409 `damaged` if a download of them would find damage. The log names the recording.
 
 ## How sure we are
 
@@ -183,13 +229,25 @@ limits apply to all of them:
     as it runs. All of the song's wholly buried takes go, and no take of another song or the backing
     does. A recording goes if one of those takes or their punch-ins used it and nothing else draws on
     it, and no other recording does. `If-Match` is checked before the takes go.
-    *Only tested:* that it's checked against this song's version, and that the files go.
+    *Only tested:* that it's checked against this song's version, that a query or a body stops it, and
+    that the files go.
+12. **A clear-out keeps a recording that's still drawn on.** That's part of rules 4 and 11.
+    *Only tested:* that the reply leaves it out.
+13. **No take is cleared out unless what's heard in its place was read without a failure.** Wherever a
+    buried take lies, its track is laid out as a download would be, and all of that is read. Takes only
+    go if that succeeded, for the version that the song then has.
+    *Only tested:* that the versions that are compared are this song's, that an edit changes the
+    version, that damage elsewhere doesn't stop it, and the 409s. A file can still go bad after it's read.
+14. **That you can log in, hear your work and make room after a restart** isn't proved, and has the
+    limits under "Disk space". It's proved that the step that shrinks a delivery as it's loaded changes
+    none of its values. Tests draw orders of a filling disk, more work, crashes and power cuts, on a
+    simulated disk. Scripts fill the built server's memory, and restart it.
 
 **Checked as it runs:**
 - Each 16 KiB block of a recording has to match the CRC-32C that was made at its upload before any of
   it is sent, raw or in a track. That catches accidents, and not someone who rewrites the checksums
-  too. Nothing scans the disk, so damage is only found when someone downloads that block, or uploads
-  the recording again.
+  too. Nothing scans the disk, so damage is only found when someone downloads that block, uploads the
+  recording again, or clears out a take under it.
 - The stored sha256 is only compared with the file when missing checksums are made again, and not at
   a download. A client can compare it with a raw download.
 - Only an engineer's or a manager's change is saved.
@@ -197,10 +255,11 @@ limits apply to all of them:
 - A download that isn't the length that it declared is broken off.
 
 **Only tested,** besides what's named above: working out checksums; that files outlast crashes and
-power cuts; that a start clears away what it should, and logs what it keeps; deleting on a full disk;
-versions; who may read, and that no reply to a guest or a stranger depends on what the studio holds;
-and the limits. The tests compare the whole server with a model that paints each sample, in every
-format, and they race its routes, damage its files and restore older stores. The scripts in test/ run
-the built server on a five-minute song, on the most takes and tracks allowed, on the largest clear-out
-and on earlier versions' data, and slow/largest.py on a 4 GiB recording in a 32 GiB track, and on a
-12 GiB bundle.
+power cuts; that a start clears away what it should, and logs what it keeps; that a failed read counts
+as damage; deleting on a full disk; versions; who may read, and that no reply to a guest or a stranger
+depends on what the studio holds; and the limits. The tests compare the whole server with a model that
+paints each sample, in every format, and they race its routes, damage its files and restore older
+stores. The scripts in test/ run the built server on a five-minute song, on the most takes and tracks
+allowed, on the largest clear-out and on earlier versions' data, and slow/largest.py on a 4 GiB
+recording in a 32 GiB track, and on a 12 GiB bundle. slow/full_memory.py fills memory with songs of
+drawn shapes.

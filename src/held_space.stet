@@ -14,7 +14,7 @@ const mib = 1 << 20
 // It covers those 21 MB, and what the journal can grow by between two calls of `top_up`.
 const margin = 32 * mib
 
-// What a start leaves free, since the journal grows in steps of this much.
+// What a start leaves free, which is enough for the journal's next step of growth.
 const left_at_start = 512 << 10
 
 // What's left free after that, so that additions stop well before logins and deletions do.
