@@ -54,11 +54,7 @@ fn shrink(edit tracks: List<Track>) {
   claim identical(tracks, old tracks)
 
   tracks.shrink_to_fit()
-  for i in 0..tracks.size {
-    invariant identical(tracks, old tracks)
-
-    tracks[i].entries.shrink_to_fit()
-  }
+  for i in 0..tracks.size { tracks[i].entries.shrink_to_fit() }
 }
 
 pub fn Delivery.track_names(self) -> List<Text> { @tracks.map(track => track.name) }
