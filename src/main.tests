@@ -130,6 +130,13 @@ pub fn recordings_files() -> List<Text> {
     .sorted()
 }
 
+// This first removes the space that's held back, since searching it would leave a simulation time
+// for few runs.
+pub fn count_files_with(text: Str) -> Int {
+  scenarios.remove_file("data/held_space")
+  scenarios.count_files_containing(text)
+}
+
 // This runs many times, with a crash, a power loss or a failing disk at each write in turn.
 test "whatever fails, an acknowledged upload is kept and a retry doesn't save it twice"
     with scenarios {
@@ -150,7 +157,7 @@ test "whatever fails, an acknowledged upload is kept and a retry doesn't save it
     saved: List<Text> = ["data/checksums/{id}", "data/recordings/{id}"]
     left = recordings_files().filter(path => not saved.has(path))
     expect recordings_files() == (saved + left).sorted()
-    expect scenarios.count_files_containing("riff") == 1 + left.size
+    expect count_files_with("riff") == 1 + left.size
 
     // Only a try that got no clear answer may leave a file. It's whole, and the log names it.
     is_unclear = first.end is not :status(_) or first.contains(`"error":"unsure"`)
@@ -180,7 +187,7 @@ test "whatever fails during a clear-out, a take that's left still has its sample
     scenarios.power_loss()
     scenarios.start([])
     if tubby.get("/recordings/{recording}").status() == 404 {
-      expect scenarios.count_files_containing("riff") == 0
+      expect count_files_with("riff") == 0
       expect scenarios.read_file_bytes("data/checksums/{recording}") is none
     } else {
       expect tubby.get("/recordings/{recording}/raw").bytes() == "riff".bytes

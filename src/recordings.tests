@@ -1,6 +1,6 @@
 import tasks
 import server/scenarios { kill, start, TestClient }
-import ./main { hire, recordings_files, with_server, with_short_timeline }
+import ./main { count_files_with, hire, recordings_files, with_server, with_short_timeline }
 import ./riddims { new_riddim }
 import ./takes { Session }
 
@@ -279,7 +279,7 @@ test "when a file is uploaded twice at once, it's kept once" {
     riddim = new_riddim(tubby)
     ids = simulate(only: [], () => tasks.map_index(2, _ => record(tubby, riddim, 0, "keeper")))
     expect ids[0] == ids[1] and tubby.get("/recordings/{ids[0]}/raw").body == "keeper"
-    expect scenarios.count_files_containing("keeper") == 1
+    expect count_files_with("keeper") == 1
   })
 }
 
