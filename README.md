@@ -6,7 +6,8 @@ continuous file assembled from its chosen takes.
 - A **riddim** has a timeline and a sample format. Its **songs** share its **backing**.
 - A **recording** is a raw sample file, uploaded with its position on a riddim's timeline.
 - A **take** puts a recording, or a part of one, on a **track** of the backing or of one song. Where
-  takes overlap, the highest **rank** is heard. A song's takes lie over all of the backing's.
+  takes overlap, the highest **rank** is heard. A song's takes lie over all of the backing's, whatever
+  their ranks.
 - A **punch-in** replaces part of one take with part of another recording.
 - A **delivery** is a song fixed as it stood. Its **bundle** has all of its tracks in one download.
 
@@ -38,7 +39,9 @@ recording each time. Uploading it again gets 409 `damaged`, and doesn't mend it,
 the engineer's original to DATA/recordings/ID. Checksums need no backup: each start makes any that are
 missing, which means reading those recordings, and comparing each with its sha256. So the first start
 on data from before there were checksums reads all of it. If it's the checksums that are damaged,
-remove their file and restart.
+remove their file and restart. A recording that has no checksums isn't sent at all. A damaged one is
+refused a block of 16 KiB at a time, so ranges that keep clear of the damage can usually still be
+fetched. One that nobody fetches can stay damaged until its last good backup has gone.
 
 ### Disk space
 The server holds back **32 MiB plus the size of the store's journal**, in DATA/held_space, so that it
@@ -134,7 +137,7 @@ Below, LAYER is `/songs/:id`, or `/riddims/:id` for the backing alone. `?` marks
 | `DELETE /takes/:id/punch-ins/:punch_in` | |
 | `POST /songs/:id/clear-out` | Takes no body and no query, and deletes the song's buried takes and their recordings (below). Returns `{version, takes, recordings}`: the song's version afterwards, and the ids of what it deleted, oldest first |
 | `GET LAYER/tracks` | `{version, format, samples, tracks}` |
-| `GET LAYER/tracks/:track/audio` | The track. Add `from` or `to` for a range, and `container=wav` for a WAV file. A `Range` header works too |
+| `GET LAYER/tracks/:track/audio` | The track. Add `from` or `to` for a range, and `container=wav` for a WAV file. A `Range` header works too. A range that's empty or runs past the song's end gets 400, and isn't trimmed or padded |
 | `GET LAYER/tracks/:track/sources` | `{version, segments: [{from, to, source}]}`, for the same `from` and `to`. A source is null for silence, or `{take, punch_in, recording, sha256, offset}`, where `offset` counts samples into the recording |
 | `POST /songs/:id/deliveries` | Takes `{name}`, and returns `{id, song, name, delivered_at, version, format, samples, tracks}`. A song with no tracks gets 409 `empty`, and one with 100 deliveries 409 `too_many` |
 | `GET /songs/:id/deliveries`, `GET` or `DELETE /deliveries/:id` | The list is oldest first |
@@ -170,7 +173,8 @@ It first reads the samples that the song plays wherever a buried take lies, on t
 can take as long as downloading them. Damage anywhere else doesn't stop it, even in what it deletes.
 Its refusals come in this order, and delete nothing:
 1. 404 for an unknown song.
-2. 400 `bad_request` for any query field, or a body of one byte or more.
+2. 400 `bad_request` for any query field, or a body of one byte or more. A body of over 16 MiB gets 413
+   instead, even for an unknown song.
 3. 412 `changed` if `If-Match` doesn't name the song's version.
 4. 409 `changed` if the song or its backing was edited while those samples were read. Send it again.
 5. 409 `damaged` if a download of them would find damage. The log names the recording.
@@ -186,59 +190,57 @@ limits apply to all of them:
 - They don't say which requests may delete a delivery or an unused recording. It's only tested that
   a delivery goes just by its own DELETE, and a recording just by its own DELETE or a clear-out.
 
-1. **A recording stays as it was uploaded.** No request edits its details. Only an upload writes
-   samples, and only to a new file, which is on the disk before the recording is saved. A repeated
-   upload is only acknowledged once the earlier file has been read in full.
+1. **A recording stays as it was uploaded, until it's deleted.** No request edits its details. Only
+   an upload writes samples, and only to a new file, which is on the disk before the recording is
+   saved. A repeated upload is only acknowledged once the earlier file has been read in full. A start
+   or a clear-out only removes a finished upload's file if the store says that its recording was
+   deleted. An upload only removes its own file, and only if that certainly wasn't saved.
    *Only tested:* that the file gets the bytes that you sent, that it isn't removed while they arrive,
-   and that checksums aren't written over it.
-2. **All tracks of a song have the same number of samples.** They end where the last take does, and
+   that checksums aren't written over it, and that removing a .part file or a file of checksums can't
+   hit it.
+2. **An upload that begins with a WAV or AIFF header isn't saved,** however it was cut into chunks.
+   *Only tested:* which bytes count as a header, and the 415.
+3. **A recording can't be deleted while a take, a punch-in or a delivery draws on it,** by a DELETE
+   or by a clear-out. Deleting it is refused as in use only then.
+   *Only tested:* that a clear-out's reply leaves it out.
+4. **All tracks of a song have the same number of samples.** They end where the last take does, and
    are in the riddim's format. A range has exactly the samples that you asked for. It's only refused
    as a bad range if it's empty, runs past the end, or is too long for the WAV file that you asked for.
-3. **The highest-ranked take supplies every sample.** Each byte comes from the right place in that
+5. **The highest-ranked take supplies every sample.** Each byte comes from the right place in that
    take's recording, or in its latest punch-in there, and is zero where there's no take. The bytes are
    sent once each and in order, as long as the file doesn't change meanwhile. A WAV file has the same
    bytes, after a header with the right format and sizes, and a `Range` is the right part of either.
    The list of sources names the right take, punch-in, recording, sha256 and offset.
    *Only tested:* the count of samples in a float WAV's `fact` chunk.
-4. **A recording can't be deleted while a take, a punch-in or a delivery draws on it.** Deleting it is
-   refused as in use only then.
-5. **Choosing for one song changes no other song's takes, nor the backing's.** A new take goes just
+6. **Choosing for one song changes no other song's takes, nor the backing's.** A new take goes just
    where you asked, and changes no other. A request about a take or its punch-ins changes no other
    take, and never moves that one. Deleting a song deletes all of its takes, and no others. A song is
    assembled from all of its own takes and its backing's, and from no other song's.
    *Only tested:* the defaults for a rank, `from` or `to` that you leave out.
-6. **Who may hear or change anything** isn't proved. A test finds every route, and calls it as a
-   stranger and in each role.
-7. **An upload that begins with a WAV or AIFF header isn't saved,** however it was cut into chunks.
-   *Only tested:* which bytes count as a header, and the 415.
-8. **A saved recording's file is only removed once that recording has been deleted.** A start or a
-   clear-out only removes a finished upload's file if the store says that its recording was deleted.
-   An upload only removes its own file, and only if that certainly wasn't saved.
-   *Only tested:* that removing a .part file or a file of checksums can't hit a recording's file.
-9. **You only get a list of sources if your `If-Match` allows the version that it names.**
+7. **You only get a list of sources if your `If-Match` allows the version that it names.**
    *Only tested:* how `If-Match` is read, and that the segments are that version's.
-10. **A delivery never changes.** It's saved with every track of the song and its backing, at the
-    song's length, and with the right source for each sample. While it exists, so do its song and the
-    recordings that it names. Deleting it changes nothing else. Any range gives the sources that were
-    saved for those samples, and the audio that they name. A bundle is made from the delivery alone,
-    and each file goes in whole.
-    *Only tested:* that it has the song's version and gives the song's replies, which files a bundle
-    has, and their tar headers.
-11. **A clear-out leaves your song sounding the same.** At every sample the same take is on top,
-    unchanged, and silence stays silence. That relies on no two takes sharing a rank, which is checked
-    as it runs. All of the song's wholly buried takes go, and no take of another song or the backing
-    does. A recording goes if one of those takes or their punch-ins used it and nothing else draws on
-    it, and no other recording does. `If-Match` is checked before the takes go.
-    *Only tested:* that it's checked against this song's version, that a query or a body stops it, and
-    that the files go.
-12. **A clear-out keeps a recording that's still drawn on.** That's part of rules 4 and 11.
-    *Only tested:* that the reply leaves it out.
-13. **No take is cleared out unless what's heard in its place was read without a failure.** Wherever a
+8. **A delivery never changes.** It's saved with every track of the song and its backing, at the
+   song's length, and with the right source for each sample. While it exists, so do its song and the
+   recordings that it names. Deleting it changes nothing else. Any range gives the sources that were
+   saved for those samples, and the audio that they name. A bundle is made from the delivery alone,
+   and each file goes in whole.
+   *Only tested:* that it has the song's version and gives the song's replies, which files a bundle
+   has, and their tar headers.
+9. **A clear-out leaves your song sounding the same.** At every sample the same take is on top,
+   unchanged, and silence stays silence. That relies on no two takes sharing a rank, which is checked
+   as it runs. All of the song's wholly buried takes go, and no take of another song or the backing
+   does. A recording goes if one of those takes or their punch-ins used it and nothing else draws on
+   it, and no other recording does. `If-Match` is checked before the takes go.
+   *Only tested:* that it's checked against this song's version, that a query or a body stops it, and
+   that the files go.
+10. **No take is cleared out unless what's heard in its place was read without a failure.** Wherever a
     buried take lies, its track is laid out as a download would be, and all of that is read. Takes only
     go if that succeeded, for the version that the song then has.
     *Only tested:* that the versions that are compared are this song's, that an edit changes the
     version, that damage elsewhere doesn't stop it, and the 409s. A file can still go bad after it's read.
-14. **That you can log in, hear your work and make room after a restart** isn't proved, and has the
+11. **Who may hear or change anything** isn't proved. A test finds every route, and calls it as a
+    stranger and in each role.
+12. **That you can log in, hear your work and make room after a restart** isn't proved, and has the
     limits under "Disk space". It's proved that the step that shrinks a delivery as it's loaded changes
     none of its values. Tests draw orders of a filling disk, more work, crashes and power cuts, on a
     simulated disk. Scripts fill the built server's memory, and restart it.
