@@ -1,7 +1,8 @@
 import tasks
 import server/scenarios { anonymous, as_user }
-import ./main { give_role, hire, sign_up, logged_in, with_server }
-import ./riddims { new_riddim, sleng_teng }
+import ./helpers/people { give_role, hire, logged_in, sign_up }
+import ./helpers/requests { new_riddim, sleng_teng }
+import ./main { with_server }
 
 with scenarios
 

@@ -1,32 +1,11 @@
 import time
 import server/scenarios
-import ./deliveries { deliver, Example, refusal }
+import ./helpers/replies { drawn, refusal, unpack }
+import ./helpers/requests { deliver }
+import ./deliveries { Example }
 import ./main { with_server }
-import ./tracks { drawn }
 
 with scenarios
-
-pub data Packed { name: Text, seconds: Int, bytes: List<u8> }
-
-fn number_in(field: [u8]) -> Int {
-  Int(field.cut(0).0.parse_digits(8) else panic("it isn't octal"))
-}
-
-// The files in an archive, which has to hold nothing else.
-pub fn unpack(archive: [u8]) -> List<Packed> {
-  var files = List<Packed>(), at = 0
-  while archive[at] != 0 {
-    (header, body) = (archive[at..][..512], archive[at + 512..])
-    size = number_in(header[124..136])
-    name = header.cut(0).0.utf8_lossy()
-    files.push(Packed { name, seconds: number_in(header[136..148]), bytes: body[..size] })
-    expect body[size..size.round_up(512)].all(byte => byte == 0)
-    at += 512 + size.round_up(512)
-  }
-
-  expect archive[at..] == List.filled(1024, u8(0))
-  files
-}
 
 test "a bundle holds each track's WAV file and then its sources, dated as it was delivered" {
   with_server(() => {

@@ -1,24 +1,15 @@
 import tasks
 import server/scenarios { Reply, TestClient }
-import ./deliveries { Example, refusal }
-import ./main { hire, recordings_files, with_server }
+import ./helpers/people { hire }
+import ./helpers/replies { deleted_by, drawn, refusal }
+import ./helpers/requests { clear, conditions_on_version, new_riddim, new_song }
+import ./deliveries { Example }
+import ./main { recordings_files, with_server }
 import ./recordings { begin_upload, send_more }
-import ./riddims { new_riddim }
 import ./sample_files { deny }
-import ./songs { new_song }
-import ./tracks { conditions_on_version, drawn }
 import ./checksums
 
 with scenarios
-
-pub fn clear(client: TestClient, song: Str) -> Reply { client.post("{song}/clear-out", "") }
-
-// The ids of the takes and of the recordings that a clear-out says it deleted.
-pub fn deleted_by(reply: Reply) -> (List<Text>, List<Text>) {
-  expect reply.status() == 200
-  cleared = json.decode_strict<Cleared>(reply.body)
-  (cleared.takes, cleared.recordings)
-}
 
 // Puts a new upload on top of a track of the song, and returns the ids of its take and recording.
 fn Example.lay(self, track: Str, from: Int, samples: Str) -> (Text, Text) {

@@ -1,19 +1,13 @@
 import codec
 import tasks
 import server/scenarios { TestClient }
-import ./main { hire, with_server }
-import ./riddims { new_riddim }
-import ./songs { new_song }
+import ./helpers/people { hire }
+import ./helpers/replies { drawn, refusal }
+import ./helpers/requests { conditions_on_version, deliver, new_riddim, new_song }
+import ./main { with_server }
 import ./takes { Session }
-import ./tracks { conditions_on_version, drawn }
 
 with scenarios
-
-pub fn deliver(client: TestClient, song: Str, name: Str = "Master") -> scenarios.Reply {
-  client.post("{song}/deliveries", json.object().put("name", name).finish())
-}
-
-pub fn refusal(reply: scenarios.Reply) -> Text { "{reply.status()} {reply.text_at("error")}" }
 
 // The song in README.md's example, with the ids of its takes and of its vocal's recordings.
 pub data Example {

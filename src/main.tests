@@ -4,10 +4,8 @@ import server/access_test { Customer }
 import server/request_search
 import server/scenarios { Reply, TestClient, anonymous, as_user }
 import server/two_worlds
-import ./deliveries { deliver }
-import ./recordings { record }
-import ./riddims { new_riddim }
-import ./songs { new_song }
+import ./helpers/people { hire, logged_in }
+import ./helpers/requests { deliver, new_riddim, new_song, record }
 import ./takes { Session }
 
 const boss_name = "MANAGER_NAME=boss"
@@ -19,26 +17,6 @@ pub fn with_server(scenario: fn()) {
 
 pub fn with_short_timeline(scenario: fn()) {
   scenarios.run(main, settings: [boss_name, boss_password, "TIMELINE_SAMPLES=100000"], scenario)
-}
-
-pub fn sign_up(name: Str) -> Reply {
-  anonymous().post("/join", "name={name}&password={name}+password", :form)
-}
-
-pub fn logged_in(name: Str) -> TestClient {
-  as_user(name)
-    .with_login(anonymous().post("/login", "name={name}&password={name}+password", :form))
-}
-
-pub fn give_role(manager: TestClient, member_id: Str, role: Role) -> Reply {
-  manager.put("/members/{member_id}/role", "\{\"role\":\"{role.name}\"}")
-}
-
-// Someone joins, and the manager gives them a role.
-pub fn hire(name: Str, role: Role) -> TestClient {
-  joined = sign_up(name)
-  expect give_role(logged_in("boss"), joined.text_at("id"), role).status() == 204
-  as_user(name).with_login(joined)
 }
 
 // This finds the routes by itself, so it covers any that are added. The ids name nothing, since a

@@ -5,11 +5,10 @@ import json
 import sha256
 import sim
 import server/scenarios { Reply }
-import ./bundle { unpack }
-import ./clear_out { clear, deleted_by, flip_byte }
-import ./deliveries { deliver, refusal }
+import ./helpers/replies { deleted_by, refusal, unpack }
+import ./helpers/requests { clear, deliver, new_song }
+import ./clear_out { flip_byte }
 import ./main { recordings_files, with_server }
-import ./songs { new_song }
 import ./takes { Session }
 
 type Small = Int where 0 <= it <= 5

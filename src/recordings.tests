@@ -1,21 +1,11 @@
 import tasks
 import server/scenarios { kill, start, TestClient }
-import ./main { count_files_with, hire, recordings_files, with_server, with_short_timeline }
-import ./riddims { new_riddim }
+import ./helpers/people { hire }
+import ./helpers/requests { new_riddim, record, send_samples }
+import ./main { count_files_with, recordings_files, with_server, with_short_timeline }
 import ./takes { Session }
 
 with scenarios
-
-// Uploads 16-bit samples, two characters to each, and returns the recording's id.
-pub fn record(engineer: TestClient, riddim: Str, from: Int, samples: [u8]) -> Text {
-  reply = send(engineer, riddim, from, samples)
-  expect reply.status() == 201
-  reply.text_at("id")
-}
-
-pub fn send(engineer: TestClient, riddim: Str, from: Int, samples: [u8]) -> scenarios.Reply {
-  engineer.call_with_bytes("POST", "/riddims/{riddim}/recordings?name=raw&from={from}", samples)
-}
 
 // Begins an upload of `size` bytes at 0, on the connection "upload". `send_more` sends its body.
 pub fn begin_upload(session: Session, size: Size) {
@@ -65,13 +55,13 @@ test "an upload has to be whole samples that fit on a riddim's timeline" {
     tubby = hire("tubby", :engineer)
     riddim = new_riddim(tubby)
     last = timeline.timeline_end - 1
-    expect send(tubby, riddim, 0, "").text_at("error") == "not_whole_samples"
-    expect send(tubby, riddim, 0, "abc").text_at("error") == "not_whole_samples"
-    expect send(tubby, riddim, last, "aabb").text_at("error") == "past_the_end"
-    expect send(tubby, riddim, -1, "aa").status() == 400
-    expect send(tubby, "nothing", 0, "aa").status() == 404
+    expect send_samples(tubby, riddim, 0, "").text_at("error") == "not_whole_samples"
+    expect send_samples(tubby, riddim, 0, "abc").text_at("error") == "not_whole_samples"
+    expect send_samples(tubby, riddim, last, "aabb").text_at("error") == "past_the_end"
+    expect send_samples(tubby, riddim, -1, "aa").status() == 400
+    expect send_samples(tubby, "nothing", 0, "aa").status() == 404
     expect tubby.get("/riddims/{riddim}/recordings").int_at("items.size") == 0
-    expect send(tubby, riddim, last, "aa").status() == 201
+    expect send_samples(tubby, riddim, last, "aa").status() == 201
   })
 }
 
@@ -81,7 +71,7 @@ test "a form, as curl -F sends, isn't taken for samples" {
     riddim = new_riddim(tubby)
     form = "--b\r\nContent-Disposition: form-data; name=\"f\"\r\n\r\naabb\r\n--b--\r\n"
     sender = tubby.with_header("content-type", "multipart/form-data; boundary=b")
-    expect send(sender, riddim, 0, form).status() == 415
+    expect send_samples(sender, riddim, 0, form).status() == 415
     expect tubby.get("/riddims/{riddim}/recordings").int_at("items.size") == 0
   })
 }
@@ -119,7 +109,7 @@ test "an upload is saved just when its headers say that the body is the whole fi
             .with_header("content-type", media_type)
             .with_header("content-encoding", coding)
             .with_header("content-range", range)
-          reply = send(sender, riddim, saved, "riff")
+          reply = send_samples(sender, riddim, saved, "riff")
           expect reply.status() == if is_bare and is_plain and is_whole { 201 } else { 415 }
           if reply.status() == 201 {
             expect tubby.get("/recordings/{reply.text_at("id")}/raw").body == "riff"
@@ -144,7 +134,7 @@ test "a track that was downloaded as WAV can't be uploaded as samples" {
     // In this format, 52 bytes aren't whole samples either.
     stereo = new_riddim(tubby, `{"sample_rate":48000,"encoding":"s24le","channels":2}`)
     for riddim in [session.riddim, stereo] {
-      reply = send(tubby, riddim, 0, wav)
+      reply = send_samples(tubby, riddim, 0, wav)
       expect reply.status() == 415 and reply.text_at("error") == "bad_type"
       expect reply.text_at("message").contains("raw samples with no header")
     }
@@ -175,7 +165,7 @@ test "an upload is refused just if it begins with a WAV or AIFF header" {
     }
 
     for body in bodies {
-      reply = send(session.engineer, session.riddim, 0, body)
+      reply = send_samples(session.engineer, session.riddim, 0, body)
       expect reply.status() == if file_headers.has(body) { 415 } else { 201 }
       if reply.status() == 201 {
         expect reply.int_at("to") == body.size / 2
@@ -195,7 +185,7 @@ test "a header is refused in every format, ahead of the file's size and its posi
         riddim = new_riddim(tubby, json.encode(Format { sample_rate: 48_000, encoding, channels }))
         for header in file_headers {
           for (from, rest) in [(0, ""), (0, "x"), (timeline.timeline_end - 1, "aabbccddeeff")] {
-            reply = send(tubby, riddim, from, header + rest)
+            reply = send_samples(tubby, riddim, from, header + rest)
             expect reply.status() == 415 and reply.text_at("error") == "bad_type"
           }
         }
@@ -228,8 +218,8 @@ test "an operator can shorten the timeline" {
   with_short_timeline(() => {
     tubby = hire("tubby", :engineer)
     riddim = new_riddim(tubby)
-    expect send(tubby, riddim, 99_999, "aa").status() == 201
-    expect send(tubby, riddim, 99_999, "aabb").text_at("error") == "past_the_end"
+    expect send_samples(tubby, riddim, 99_999, "aa").status() == 201
+    expect send_samples(tubby, riddim, 99_999, "aabb").text_at("error") == "past_the_end"
   })
 }
 
@@ -247,7 +237,7 @@ test "only the files of saved recordings stay on the disk" {
   with_server(() => {
     tubby = hire("tubby", :engineer)
     riddim = new_riddim(tubby)
-    expect send(tubby, riddim, 0, "refused").status() == 400
+    expect send_samples(tubby, riddim, 0, "refused").status() == 400
     expect tubby.delete("/recordings/{record(tubby, riddim, 0, "outtakes")}").status() == 204
     expect record(tubby, riddim, 0, "keeper") == record(tubby, riddim, 0, "keeper")
 
@@ -288,8 +278,8 @@ test "an upload to a full disk is refused" {
     tubby = hire("tubby", :engineer)
     riddim = new_riddim(tubby)
     scenarios.set_disk_fault(:full)
-    expect send(tubby, riddim, 0, "aa").status() == 507
+    expect send_samples(tubby, riddim, 0, "aa").status() == 507
     scenarios.set_disk_fault(:ok)
-    expect send(tubby, riddim, 0, "aa").status() == 201
+    expect send_samples(tubby, riddim, 0, "aa").status() == 201
   })
 }

@@ -1,15 +1,9 @@
 import server/scenarios { TestClient }
-import ./main { hire, with_server }
+import ./helpers/people { hire }
+import ./helpers/requests { new_riddim, sleng_teng }
+import ./main { with_server }
 
 with scenarios
-
-pub const sleng_teng = `{"name":"Sleng Teng","format":{"sample_rate":48000,"encoding":"s24le"}}`
-
-pub const two_byte_samples = `{"sample_rate":48000,"encoding":"s16le"}`
-
-pub fn new_riddim(engineer: TestClient, format: Str = two_byte_samples) -> Text {
-  engineer.post("/riddims", `{"name":"Stalag","format":` + format + "}").text_at("id")
-}
 
 test "a riddim is mono unless it says otherwise" {
   with_server(() => {

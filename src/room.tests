@@ -1,11 +1,10 @@
 import tasks
 import server/scenarios { becomes_true, power_loss, Reply, send_sigterm, start }
-import ./clear_out { clear, deleted_by }
-import ./deliveries { deliver, Example, refusal }
-import ./main { logged_in, recordings_files, sign_up, with_server }
-import ./riddims { two_byte_samples }
-import ./recordings
-import ./tracks { drawn }
+import ./helpers/people { logged_in, sign_up }
+import ./helpers/replies { deleted_by, drawn, refusal }
+import ./helpers/requests { clear, deliver, send_samples, two_byte_samples }
+import ./deliveries { Example }
+import ./main { recordings_files, with_server }
 
 with scenarios
 
@@ -15,7 +14,7 @@ fn Example.additions(self) -> List<Reply> {
     sign_up("newcomer"),
     @tubby.post("/riddims", "\{\"name\":\"Sleng Teng\",\"format\":{two_byte_samples}}"),
     @tubby.post("{@session.backing}/songs", `{"name":"Dub"}`),
-    recordings.send(@tubby, @session.riddim, 0, "aabb"),
+    send_samples(@tubby, @session.riddim, 0, "aabb"),
     @session.choose(@session.backing, "echo", @fix),
     @session.choose(@song, "echo", @fix),
     @session.punch_in(@bass_take, @fix),
@@ -69,7 +68,7 @@ fn Example.deliver_other_song(self, tracks: Size, times: Size) -> List<Text> {
 // Each upload has a position of its own, so that none repeats another.
 fn Example.upload(self, edit count: Int, size: Size) -> Reply {
   count += 1
-  recordings.send(@tubby, @session.riddim, count, List.filled(size, u8(1)))
+  send_samples(@tubby, @session.riddim, count, List.filled(size, u8(1)))
 }
 
 fn was_added(reply: Reply) -> Bool {

@@ -1,7 +1,8 @@
 // These tests change the files behind the server's back.
 import system { FakeDisk }
 import server/scenarios { Reply, read_file_bytes, remove_file, start, write_file }
-import ./deliveries { deliver, refusal }
+import ./helpers/replies { refusal }
+import ./helpers/requests { deliver, send_samples }
 import ./main { recordings_files, with_server }
 import ./recordings { begin_upload, send_more }
 import ./takes { Session }
@@ -33,7 +34,7 @@ fn Stored.overwrite(self, at: Size) {
 
 fn Stored.expect_repeat_refused(self) {
   since = scenarios.checkpoint()
-  reply = recordings.send(@session.engineer, @session.riddim, 0, @samples)
+  reply = send_samples(@session.engineer, @session.riddim, 0, @samples)
   expect reply.status() == 409 and reply.text_at("error") == "damaged"
   expect since.was_logged("recording {@id} is damaged")
 }
@@ -161,12 +162,12 @@ test "a repeated upload is refused whichever read fails, and the log says of whi
     stored = Stored(400_000)
     Session { engineer, riddim, .. } = stored.session
     reads = count_disk_calls(() => engineer.get(stored.downloads[0]))
-    calls = count_disk_calls(() => recordings.send(engineer, riddim, 0, stored.samples))
+    calls = count_disk_calls(() => send_samples(engineer, riddim, 0, stored.samples))
     start_of_test = scenarios.checkpoint()
     for skipped in calls - reads + 1..=calls {
       since = scenarios.checkpoint()
-      reply = with_bad_call(skipped, () => recordings.send(engineer, riddim, 0, stored.samples))
-        else break
+      reply =
+        with_bad_call(skipped, () => send_samples(engineer, riddim, 0, stored.samples)) else break
       expect refusal(reply) == "409 damaged"
         and since.was_logged("recording {stored.id} is damaged")
     }
@@ -291,7 +292,7 @@ test "whichever store is restored, the files that stay are the acknowledged ones
 
     later = session.record(0, "later riff")
     expect session.record(0, "later riff") == later
-    expect recordings.send(session.engineer, session.riddim, 0, "refused").status() == 400
+    expect send_samples(session.engineer, session.riddim, 0, "refused").status() == 400
     expect session.engineer.delete("/recordings/{outtake}").status() == 204
     begin_upload(session, 8)
     expect send_more("half") == ""

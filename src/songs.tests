@@ -1,13 +1,9 @@
 import server/scenarios { TestClient }
-import ./main { hire, with_server }
-import ./recordings { record }
-import ./riddims { new_riddim }
+import ./helpers/people { hire }
+import ./helpers/requests { new_riddim, new_song, record }
+import ./main { with_server }
 
 with scenarios
-
-pub fn new_song(engineer: TestClient, riddim: Str) -> Text {
-  engineer.post("/riddims/{riddim}/songs", `{"name":"Ring the Alarm"}`).text_at("id")
-}
 
 test "a riddim lists its own songs" {
   with_server(() => {

@@ -1,9 +1,8 @@
 import tasks
 import server/scenarios { TestClient }
-import ./main { hire, with_server }
-import ./recordings { record }
-import ./riddims { new_riddim, two_byte_samples }
-import ./songs { new_song }
+import ./helpers/people { hire }
+import ./helpers/requests { new_riddim, new_song, record, two_byte_samples }
+import ./main { with_server }
 
 with scenarios
 

@@ -1,8 +1,8 @@
 import tasks
 import server/scenarios
-import ./deliveries { deliver }
+import ./helpers/replies { drawn }
+import ./helpers/requests { conditions_on_version, deliver, new_song }
 import ./main { with_server }
-import ./songs { new_song }
 import ./takes { Session }
 
 with scenarios
@@ -84,9 +84,6 @@ test "a song's version follows its own takes and its backing's, and no other son
     expect session.tracks(session.song).body == before
   })
 }
-
-// The audio as text, with a dot for each zero byte.
-pub fn drawn(reply: scenarios.Reply) -> Text { reply.bytes().replace([0], ".").utf8_lossy() }
 
 // A bass track of "..aaxxcc..dd....", which the drums make two samples longer than its takes.
 fn Session.lay_bass(self) -> Text {
@@ -188,19 +185,6 @@ test "a backing's sources go by its own version, and not by a song's" {
     expect refused.status() == 412 and refused.text_at("error") == "changed"
   })
 }
-
-// Each row is an If-Match, and whether it lets the current version through.
-pub const conditions_on_version: List<(Text, Bool)> = [
-  (`"NEW"`, true),
-  (`"OLD", "NEW"`, true),
-  (`"NEW","OLD"`, true),
-  ("*", true),
-  (`"OLD"`, false),
-  (`"OLD", "other"`, false),
-  (`W/"NEW"`, false),
-  (`"NEWER"`, false),
-  (`""`, false),
-]
 
 // This finds the routes by itself, so it covers any other view of a track that's added.
 test "every view of a track is of a version that was asked for, or is refused" {
