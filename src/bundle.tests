@@ -1,8 +1,8 @@
 import time
 import server/scenarios
+import ./helpers/example { Example }
 import ./helpers/replies { drawn, refusal, unpack }
 import ./helpers/requests { deliver }
-import ./deliveries { Example }
 import ./main { with_server }
 
 with scenarios

@@ -1,12 +1,12 @@
 import tasks
 import server/scenarios { Reply, TestClient }
+import ./helpers/disk { deny, flip_byte, recordings_files }
+import ./helpers/example { Example }
 import ./helpers/people { hire }
 import ./helpers/replies { deleted_by, drawn, refusal }
 import ./helpers/requests { clear, conditions_on_version, new_riddim, new_song }
-import ./deliveries { Example }
-import ./main { recordings_files, with_server }
-import ./recordings { begin_upload, send_more }
-import ./sample_files { deny }
+import ./helpers/session { begin_upload, send_more }
+import ./main { with_server }
 import ./checksums
 
 with scenarios
@@ -225,14 +225,6 @@ test "If-Match is read as it is for the audio, even if nothing is buried" {
         == if is_met { 200 } else { 412 }
     }
   })
-}
-
-// Changes a byte of a recording's file, and changes it back if it's called again.
-pub fn flip_byte(recording: Str, at: Size = 0) {
-  path = "data/recordings/{recording}"
-  var contents = scenarios.read_file_bytes(path) else panic("there's no such file")
-  contents[at] ^= 1
-  scenarios.write_file(path, contents)
 }
 
 fn Example.expect_refused_for(self, recording: Str) {

@@ -1,12 +1,14 @@
 // Tests of the whole server, on a simulated network, disk and clock. Each module of routes has its
-// own tests too, which use the helpers here.
+// own tests too. They start the server with `with_server`, and all else that they share is in
+// src/helpers.
 import server/access_test { Customer }
 import server/request_search
 import server/scenarios { Reply, TestClient, anonymous, as_user }
 import server/two_worlds
+import ./helpers/disk { count_files_with, recordings_files }
 import ./helpers/people { hire, logged_in }
 import ./helpers/requests { deliver, new_riddim, new_song, record }
-import ./takes { Session }
+import ./helpers/session { Session }
 
 const boss_name = "MANAGER_NAME=boss"
 const boss_password = "MANAGER_PASSWORD=boss password"
@@ -98,21 +100,6 @@ test "no sequence of requests breaks a rule" (seed: request_search.Seed) with sc
 fn upload_once(session: Session) -> Reply {
   session.engineer.with_header("idempotency-key", "upload")
     .call_with_bytes("POST", "{session.backing}/recordings?name=bass&from=1", "riff")
-}
-
-// Every file in the two folders that recordings are kept in, including hidden ones.
-pub fn recordings_files() -> List<Text> {
-  scenarios.main_host()
-    .edit_disk(disk => disk.files.keys())
-    .filter(path => path.contains("/checksums/") or path.contains("/recordings/"))
-    .sorted()
-}
-
-// This first removes the space that's held back, since searching it would leave a simulation time
-// for few runs.
-pub fn count_files_with(text: Str) -> Int {
-  scenarios.remove_file("data/held_space")
-  scenarios.count_files_containing(text)
 }
 
 // This runs many times, with a crash, a power loss or a failing disk at each write in turn.

@@ -5,11 +5,11 @@ import json
 import sha256
 import sim
 import server/scenarios { Reply }
+import ./helpers/disk { flip_byte, recordings_files }
 import ./helpers/replies { deleted_by, refusal, unpack }
 import ./helpers/requests { clear, deliver, new_song }
-import ./clear_out { flip_byte }
-import ./main { recordings_files, with_server }
-import ./takes { Session }
+import ./helpers/session { Session }
+import ./main { with_server }
 
 type Small = Int where 0 <= it <= 5
 type Where = backing | first_song | second_song

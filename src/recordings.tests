@@ -1,23 +1,12 @@
 import tasks
 import server/scenarios { kill, start, TestClient }
+import ./helpers/disk { count_files_with, recordings_files }
 import ./helpers/people { hire }
 import ./helpers/requests { new_riddim, record, send_samples }
-import ./main { count_files_with, recordings_files, with_server, with_short_timeline }
-import ./takes { Session }
+import ./helpers/session { begin_upload, send_more, Session }
+import ./main { with_server, with_short_timeline }
 
 with scenarios
-
-// Begins an upload of `size` bytes at 0, on the connection "upload". `send_more` sends its body.
-pub fn begin_upload(session: Session, size: Size) {
-  headers = session.engineer.headers.map(((name, value)) => "{name}: {value}\r\n").join("")
-  line = "POST {session.backing}/recordings?name=raw&from=0 HTTP/1.1"
-  expect send_more("{line}\r\nhost: 127.0.0.1\r\n{headers}content-length: {size}\r\n\r\n") == ""
-}
-
-// Returns all that the server sends in reply, from the status line on.
-pub fn send_more(bytes: [u8]) -> Text {
-  scenarios.write_bytes("upload", bytes, 200ms).bytes().utf8_lossy()
-}
 
 test "a recording comes back byte for byte, even after a crash" {
   with_server(() => {

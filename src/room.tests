@@ -1,10 +1,11 @@
 import tasks
 import server/scenarios { becomes_true, power_loss, Reply, send_sigterm, start }
+import ./helpers/disk { fill_disk, leave_free, recordings_files }
+import ./helpers/example { Example }
 import ./helpers/people { logged_in, sign_up }
 import ./helpers/replies { deleted_by, drawn, refusal }
 import ./helpers/requests { clear, deliver, send_samples, two_byte_samples }
-import ./deliveries { Example }
-import ./main { recordings_files, with_server }
+import ./main { with_server }
 
 with scenarios
 
@@ -44,12 +45,6 @@ test "when room is short, each addition is refused, and a repeat gets its first 
     for reply in example.additions() { expect reply.status() < 300 }
   })
 }
-
-fn leave_free(bytes: Size) {
-  scenarios.main_host().edit_disk(disk => { disk.free_bytes = bytes })
-}
-
-fn fill_disk() { leave_free(0) }
 
 fn Example.bury_vocal(self) {
   expect @session.choose(@song, "vocal", @session.record(1, "w1w2w3w4")).status() == 201

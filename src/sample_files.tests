@@ -1,11 +1,11 @@
 // These tests change the files behind the server's back.
 import system { FakeDisk }
 import server/scenarios { Reply, read_file_bytes, remove_file, start, write_file }
+import ./helpers/disk { deny, recordings_files }
 import ./helpers/replies { refusal }
 import ./helpers/requests { deliver, send_samples }
-import ./main { recordings_files, with_server }
-import ./recordings { begin_upload, send_more }
-import ./takes { Session }
+import ./helpers/session { begin_upload, send_more, Session }
+import ./main { with_server }
 
 with scenarios
 
@@ -116,7 +116,7 @@ test "a recording that the disk can't read is reported as damaged each time, unt
 
 // Lets `skipped` of the request's calls to the disk through, and gives the next an input/output
 // error. Returns none if it didn't make that many.
-pub fn with_bad_call(skipped: Int, request: fn() -> Reply) -> Reply? {
+fn with_bad_call(skipped: Int, request: fn() -> Reply) -> Reply? {
   scenarios.main_host().edit_disk(disk => { disk.failing_calls = [skipped] })
   reply = request()
   unused = scenarios.main_host().edit_disk(disk => replace(edit disk.failing_calls, []))
@@ -328,10 +328,6 @@ test "nothing is left of an upload that a crash cut short" {
     expect recordings_files() == kept and scenarios.count_files_containing("riff") == 0
     expect scenarios.stored_rows("loose_files").is_empty()
   })
-}
-
-pub fn deny(paths: [Text]) {
-  scenarios.main_host().edit_disk(disk => { disk.denied = copy paths })
 }
 
 test "a start removes what's left of deleted recordings, and goes on past one that it can't" {

@@ -1,52 +1,10 @@
 import tasks
 import server/scenarios { TestClient }
-import ./helpers/people { hire }
-import ./helpers/requests { new_riddim, new_song, record, two_byte_samples }
+import ./helpers/requests { new_riddim, record }
+import ./helpers/session { Session }
 import ./main { with_server }
 
 with scenarios
-
-// An engineer, and a riddim with one song. `backing` and `song` are paths.
-pub data Session { engineer: TestClient, riddim: Text, backing: Text, song: Text }
-
-pub fn Session.new(format: Str = two_byte_samples) -> Session {
-  engineer = hire("tubby", :engineer)
-  riddim = new_riddim(engineer, format)
-  Session {
-    engineer,
-    riddim,
-    backing: "/riddims/{riddim}",
-    song: "/songs/{new_song(engineer, riddim)}",
-  }
-}
-
-pub fn Session.record(self, from: Int, samples: [u8]) -> Text {
-  record(@engineer, @riddim, from, samples)
-}
-
-// `numbers` are the optional fields: rank, from and to.
-pub fn Session.choose(
-  self,
-  layer: Str,
-  track: Str,
-  recording: Str,
-  numbers: [(Str, Int)] = [],
-) -> scenarios.Reply {
-  var body = json.object().put("track", track).put("recording", recording)
-  for (name, number) in numbers { body = body.put(name, number) }
-  @engineer.post("{layer}/takes", body.finish())
-}
-
-pub fn Session.punch_in(
-  self,
-  take_id: Str,
-  recording: Str,
-  numbers: [(Str, Int)] = [],
-) -> scenarios.Reply {
-  var body = json.object().put("recording", recording)
-  for (name, number) in numbers { body = body.put(name, number) }
-  @engineer.post("/takes/{take_id}/punch-ins", body.finish())
-}
 
 test "a take is all of its recording, or a part of it" {
   with_server(() => {

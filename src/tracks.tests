@@ -2,8 +2,8 @@ import tasks
 import server/scenarios
 import ./helpers/replies { drawn }
 import ./helpers/requests { conditions_on_version, deliver, new_song }
+import ./helpers/session { Session }
 import ./main { with_server }
-import ./takes { Session }
 
 with scenarios
 
