@@ -1,28 +1,15 @@
 import tasks
 import server/scenarios { Reply, TestClient }
-import ./helpers/disk { deny, flip_byte, recordings_files }
+import ./helpers/disk { deny, fill_disk, flip_byte, recordings_files }
 import ./helpers/example { Example }
 import ./helpers/people { hire }
 import ./helpers/replies { deleted_by, drawn, refusal }
-import ./helpers/requests { clear, conditions_on_version, new_riddim, new_song }
+import ./helpers/requests { clear, conditions_on_version, new_riddim, new_song, raw_post }
 import ./helpers/session { begin_upload, send_more }
 import ./main { with_server }
 import ./checksums
 
 with scenarios
-
-// Puts a new upload on top of a track of the song, and returns the ids of its take and recording.
-fn Example.lay(self, track: Str, from: Int, samples: Str) -> (Text, Text) {
-  recording = @session.record(from, samples)
-  (@session.choose(@song, track, recording).text_at("id"), recording)
-}
-
-fn Example.bury_vocal(self) { _ = @lay("vocal", 1, "w1w2w3w4") }
-fn Example.clear(self) -> (List<Text>, List<Text>) { deleted_by(clear(@tubby, @song)) }
-fn Example.hear(self, track: Str) -> Text { drawn(@tubby.get("{@song}/tracks/{track}/audio")) }
-
-// What should go once the first vocal take is buried.
-fn Example.first_vocal(self) -> (List<Text>, List<Text>) { ([@vocal_take], [@vocal, @fix]) }
 
 fn Example.expect_first_vocal_gone(self) {
   expect @tubby.get("/takes/{@vocal_take}").status() == 404
@@ -89,13 +76,13 @@ test "a buried take goes with its punch-in, their recordings and their files" {
 test "a take stays whole until its last sample is buried" {
   with_server(() => {
     example = Example()
-    _ = example.lay("vocal", 1, "w1w2")
-    _ = example.lay("vocal", 3, "w3")
+    _ = example.overdub("vocal", 1, "w1w2")
+    _ = example.overdub("vocal", 3, "w3")
     expect example.clear() == ([], [])
     expect example.hear("vocal") == "..w1w2w3v4.."
     example.expect_first_vocal_kept()
 
-    _ = example.lay("vocal", 4, "w4")
+    _ = example.overdub("vocal", 4, "w4")
     expect example.clear() == example.first_vocal()
     expect example.hear("vocal") == "..w1w2w3w4.."
   })
@@ -120,8 +107,8 @@ test "a take that's only heard through a punch-in stays, and so does a recording
 test "a backing's take stays, even if the song buries it" {
   with_server(() => {
     example = Example()
-    (lower_take, lower) = example.lay("bass", 0, "B1B2B3B4B5B6")
-    _ = example.lay("bass", 0, "C1C2C3C4C5C6")
+    (lower_take, lower) = example.overdub("bass", 0, "B1B2B3B4B5B6")
+    _ = example.overdub("bass", 0, "C1C2C3C4C5C6")
     expect example.clear() == ([lower_take], [lower])
     expect example.hear("bass") == "C1C2C3C4C5C6"
     expect drawn(example.tubby.get("{example.session.backing}/tracks/bass/audio")) == "b1b2b3b4b5b6"
@@ -147,7 +134,7 @@ test "only an engineer clears out, only the version that they heard, and only on
     expect clear(client, song).body == first.body
 
     // Nor does a repeat delete what has been buried since.
-    _ = example.lay("vocal", 1, "y1y2y3y4")
+    _ = example.overdub("vocal", 1, "y1y2y3y4")
     expect clear(client, song).body == first.body
     expect tubby.get("{song}/takes").int_at("items.size") == 2
   })
@@ -155,9 +142,7 @@ test "only an engineer clears out, only the version that they heard, and only on
 
 // Sends a clear-out as it's written here. `rest` is any more headers, a blank line and any body.
 fn Example.clear_raw(self, query: Str, rest: Str) -> Reply {
-  headers = @tubby.headers.map(((name, value)) => "{name}: {value}\r\n").join("")
-  line = "POST {@song}/clear-out{query} HTTP/1.1"
-  replies = scenarios.write("clear", "{line}\r\nhost: 127.0.0.1\r\n{headers}{rest}", 2s)
+  replies = scenarios.write("clear", raw_post(@tubby, "{@song}/clear-out{query}") + rest, 2s)
   scenarios.close("clear")
   replies[0]
 }
@@ -236,7 +221,7 @@ fn Example.expect_refused_for(self, recording: Str) {
 test "a clear-out is refused until the take on top can be read" {
   with_server(() => {
     example = Example()
-    (_, top) = example.lay("vocal", 1, "w1w2w3w4")
+    (_, top) = example.overdub("vocal", 1, "w1w2w3w4")
     scenarios.write_file("data/recordings/{top}", "w1")
     example.expect_refused_for(top)
     behind = example.tubby.with_header("if-match", `"other"`)
@@ -251,7 +236,7 @@ test "a clear-out is refused until the take on top can be read" {
 test "a clear-out is refused if a punch-in on top is damaged" {
   with_server(() => {
     example = Example()
-    (top_take, _) = example.lay("vocal", 1, "w1w2w3w4")
+    (top_take, _) = example.overdub("vocal", 1, "w1w2w3w4")
     retake = example.session.record(3, "YY")
     expect example.session.punch_in(top_take, retake).status() == 201
     flip_byte(retake)
@@ -262,9 +247,9 @@ test "a clear-out is refused if a punch-in on top is damaged" {
 test "damage that isn't heard in a buried take's place doesn't stop a clear-out" {
   with_server(() => {
     example = Example()
-    (_, top) = example.lay("vocal", 1, "w1w2w3w4")
-    (_, later) = example.lay("vocal", 5, "z1")
-    (_, harmony) = example.lay("harmony", 1, "h1h2h3h4")
+    (_, top) = example.overdub("vocal", 1, "w1w2w3w4")
+    (_, later) = example.overdub("vocal", 5, "z1")
+    (_, harmony) = example.overdub("harmony", 1, "h1h2h3h4")
     bass = example.tubby.get("/takes/{example.bass_take}").text_at("recording")
     for id in [later, harmony, bass, example.vocal] { flip_byte(id) }
     expect example.clear() == example.first_vocal()
@@ -279,9 +264,9 @@ test "only the blocks that a download of a buried take's place would read are ch
   with_server(() => {
     example = Example()
     (size, samples) = (checksums.block_size, checksums.block_size / 2)
-    (early_take, early) = example.lay("drums", samples, "d1")
-    (late_take, late) = example.lay("drums", 4 * samples - 1, "d2")
-    (_, top) = example.lay("drums", 0, "D".repeat(5 * size))
+    (early_take, early) = example.overdub("drums", samples, "d1")
+    (late_take, late) = example.overdub("drums", 4 * samples - 1, "d2")
+    (_, top) = example.overdub("drums", 0, "D".repeat(5 * size))
     for block in [1, 3] {
       flip_byte(top, block * size + 100)
       example.expect_refused_for(top)
@@ -296,7 +281,7 @@ test "only the blocks that a download of a buried take's place would read are ch
 test "a clear-out is refused if the disk can't read what's on top" {
   with_server(() => {
     example = Example()
-    (_, top) = example.lay("vocal", 1, "w1w2w3w4")
+    (_, top) = example.overdub("vocal", 1, "w1w2w3w4")
     Disk.read_at_yielding.answer_next(:failed(:other))
     example.expect_refused_for(top)
 
@@ -314,7 +299,7 @@ test "a repeat gets its first reply, whatever has been damaged or deleted since"
     example.bury_vocal()
     client = example.tubby.with_header("idempotency-key", "once")
     first = clear(client, example.song)
-    flip_byte(example.lay("vocal", 1, "y1y2y3y4").1)
+    flip_byte(example.overdub("vocal", 1, "y1y2y3y4").1)
     expect clear(client, example.song).body == first.body
     expect example.tubby.delete(example.song).status() == 204
     expect clear(client, example.song).body == first.body
@@ -340,7 +325,7 @@ fn Example.clear_during(self, recording: Str, meanwhile: fn()) -> Reply {
 test "other writes go on while a clear-out reads" {
   with_server(() => {
     example = Example()
-    (session, (_, top)) = (example.session, example.lay("vocal", 1, "w1w2w3w4"))
+    (session, (_, top)) = (example.session, example.overdub("vocal", 1, "w1w2w3w4"))
     reply = example.clear_during(top, () => {
       expect session.choose(session.song, "vocal", session.record(0, "o1")).status() == 201
     })
@@ -352,7 +337,7 @@ test "other writes go on while a clear-out reads" {
 test "no take goes on the strength of a check that an edit has overtaken" {
   with_server(() => {
     example = Example()
-    (top_take, top) = example.lay("vocal", 1, "w1w2w3w4")
+    (top_take, top) = example.overdub("vocal", 1, "w1w2w3w4")
     bad = example.session.record(1, "y1y2y3y4")
     flip_byte(bad)
     is_punched_in = each(false, true)
@@ -376,7 +361,7 @@ test "a clear-out works on a full disk" {
     example = Example()
     example.bury_vocal()
     client = each(example.tubby, example.tubby.with_header("idempotency-key", "once"))
-    scenarios.main_host().edit_disk(disk => { disk.free_bytes = 0 })
+    fill_disk()
     reply = clear(client, example.song)
     expect deleted_by(reply) == example.first_vocal() and reply.json_at("version") == example.tag()
     example.expect_first_vocal_gone()
@@ -427,7 +412,7 @@ test "each id comes once and oldest first, whatever the tracks, the ranks and th
     takes = [("zither", late, 2), ("zither", fix, 1), ("adlib", vocal, 1)].map(
       ((track, id, rank)) => session.choose(song, track, id, [("rank", rank)]).text_at("id")
     )
-    for track in ["adlib", "vocal", "zither"] { _ = example.lay(track, 1, "w1w2w3w4") }
+    for track in ["adlib", "vocal", "zither"] { _ = example.overdub(track, 1, "w1w2w3w4") }
     expect example.clear() == ([example.vocal_take] + takes, [vocal, fix, late])
   })
 }
@@ -440,7 +425,7 @@ test "the largest clear-out works on a full disk, and its reply is kept for a re
     Example { session, tubby, .. } = Example()
     recordings = List.filled_by(5_000, i => session.record(0, u16(i).le_bytes()))
     takes = recordings.map(id => session.choose(session.song, "vocal", id).text_at("id"))
-    scenarios.main_host().edit_disk(disk => { disk.free_bytes = 0 })
+    fill_disk()
     client = tubby.with_header("idempotency-key", "once")
     reply = clear(client, session.song)
     expect deleted_by(reply) == (copy takes[..4_999], copy recordings[..4_999])
@@ -466,7 +451,7 @@ test "a clear-out that can't be saved at all deletes nothing" {
 test "whatever fails, a clear-out is all done or not at all, and a retry finishes it" {
   with_server(() => {
     example = Example()
-    (second_take, second) = example.lay("vocal", 2, "o1o2")
+    (second_take, second) = example.overdub("vocal", 2, "o1o2")
     example.bury_vocal()
     (tubby, song) = (example.tubby, example.song)
     client = tubby.with_header("idempotency-key", "once")

@@ -5,7 +5,7 @@ import server/access_test { Customer }
 import server/request_search
 import server/scenarios { Reply, TestClient, anonymous, as_user }
 import server/two_worlds
-import ./helpers/disk { count_files_with, recordings_files }
+import ./helpers/disk { count_files_with, fill_disk, recordings_files }
 import ./helpers/people { hire, logged_in }
 import ./helpers/requests { deliver, new_riddim, new_song, record }
 import ./helpers/session { Session }
@@ -70,14 +70,7 @@ test "someone who hasn't been let in can't tell what the studio holds" with scen
 // Has a little of everything, so that each route has something to work on.
 fn set_up_customer(name: Str) -> Customer {
   engineer = hire(name, :engineer)
-  riddim = new_riddim(engineer)
-  session = Session {
-    engineer,
-    riddim,
-    backing: "/riddims/{riddim}",
-    song: "/songs/{new_song(engineer, riddim)}",
-  }
-
+  session = Session.of(engineer)
   for layer in [session.backing, session.song] {
     chosen = session.choose(layer, "bass", session.record(0, "aabbcc")).text_at("id")
     expect session.punch_in(chosen, session.record(1, "xx")).status() == 201
@@ -184,10 +177,7 @@ test "everything can be deleted once the disk is full" with scenarios {
     // Each gets its turn at being the first to meet the full disk.
     full_at = each(0..7)
     for i, path in paths {
-      if i == full_at {
-        scenarios.main_host().edit_disk(disk => { disk.free_bytes = 0 })
-      }
-
+      if i == full_at { fill_disk() }
       expect session.engineer.delete(path).status() == 204
     }
   })

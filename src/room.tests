@@ -3,8 +3,8 @@ import server/scenarios { becomes_true, power_loss, Reply, send_sigterm, start }
 import ./helpers/disk { fill_disk, leave_free, recordings_files }
 import ./helpers/example { Example }
 import ./helpers/people { logged_in, sign_up }
-import ./helpers/replies { deleted_by, drawn, refusal }
-import ./helpers/requests { clear, deliver, send_samples, two_byte_samples }
+import ./helpers/replies { refusal }
+import ./helpers/requests { deliver, send_samples, two_byte_samples }
 import ./main { with_server }
 
 with scenarios
@@ -46,10 +46,6 @@ test "when room is short, each addition is refused, and a repeat gets its first 
   })
 }
 
-fn Example.bury_vocal(self) {
-  expect @session.choose(@song, "vocal", @session.record(1, "w1w2w3w4")).status() == 201
-}
-
 // Gives the other song this many tracks, and returns the paths of its deliveries.
 fn Example.deliver_other_song(self, tracks: Size, times: Size) -> List<Text> {
   recording = @session.record(0, "o1")
@@ -86,9 +82,9 @@ fn Example.use_up_room(self, edit count: Int) {
 
 fn Example.expect_login_and_clear_out(self) {
   expect logged_in("tubby").get(@song).status() == 200
-  expect deleted_by(clear(@tubby, @song)) == ([@vocal_take], [@vocal, @fix])
+  expect @clear() == @first_vocal()
   expect not recordings_files().any(path => path.contains(@vocal) or path.contains(@fix))
-  expect drawn(@tubby.get("{@song}/tracks/vocal/audio")) == "..w1w2w3w4.."
+  expect @hear("vocal") == "..w1w2w3w4.."
 }
 
 test "after a power cut on a full disk, one can log in, clear out and delete" {

@@ -1,7 +1,7 @@
 // These tests change the files behind the server's back.
 import system { FakeDisk }
 import server/scenarios { Reply, read_file_bytes, remove_file, start, write_file }
-import ./helpers/disk { deny, recordings_files }
+import ./helpers/disk { deny, flip_byte, recordings_files }
 import ./helpers/replies { refusal }
 import ./helpers/requests { deliver, send_samples }
 import ./helpers/session { begin_upload, send_more, Session }
@@ -26,10 +26,6 @@ fn Stored.sums_file(self) -> Text { "data/checksums/{@id}" }
 // Delivers the song, and returns a third way to fetch it.
 fn Stored.bundle(self) -> Text {
   "/deliveries/{deliver(@session.engineer, @session.song).text_at("id")}/bundle"
-}
-
-fn Stored.overwrite(self, at: Size) {
-  write_file(@file(), concat([@samples[..at], [255, 255], @samples[at + 2..]]))
 }
 
 fn Stored.expect_repeat_refused(self) {
@@ -57,8 +53,8 @@ test "a recording that's damaged on the disk isn't sent until its file is put ba
   with_server(() => {
     (stored, since) = (Stored(2 * block_size), scenarios.checkpoint())
     match each(0..5) {
-      0 => stored.overwrite(0)
-      1 => stored.overwrite(2 * block_size - 2)
+      0 => flip_byte(stored.id)
+      1 => flip_byte(stored.id, 2 * block_size - 2)
       2 => write_file(stored.file(), stored.samples[..2])
       3 => write_file(stored.file(), stored.samples[..block_size])
       else => remove_file(stored.file())
@@ -83,7 +79,7 @@ test "an upload that repeats a damaged recording is refused, and leaves no file"
 test "a download breaks off at a damaged block, and the blocks around it can still be fetched" {
   with_server(() => {
     stored = Stored(10 * block_size + 2)
-    stored.overwrite(8 * block_size + 100)
+    flip_byte(stored.id, 8 * block_size + 100)
     for path in stored.downloads { expect stored.session.engineer.get(path).end is :truncated }
     stored.expect_repeat_refused()
 
@@ -192,7 +188,7 @@ test "missing checksums are made again at the next start, but never from a damag
   with_server(() => {
     stored = Stored(block_size + 2)
     remove_file(stored.sums_file())
-    stored.overwrite(0)
+    flip_byte(stored.id)
     start([])
     stored.expect_refused()
 

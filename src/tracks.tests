@@ -7,11 +7,6 @@ import ./main { with_server }
 
 with scenarios
 
-// Records a take and puts it on top of a track. Returns the take's id.
-fn Session.lay(self, layer: Str, track: Str, from: Int, samples: [u8]) -> Text {
-  @choose(layer, track, @record(from, samples)).text_at("id")
-}
-
 fn Session.tracks(self, layer: Str) -> scenarios.Reply { @engineer.get("{layer}/tracks") }
 
 test "a song has its backing's tracks and its own, and ends with the last take of either" {
@@ -70,7 +65,7 @@ test "a song's version follows its own takes and its backing's, and no other son
     session = Session()
     var seen = Set.of([session.tracks(session.song).text_at("version")])
     for layer in [session.song, session.backing] {
-      id = session.lay(layer, "bass", 0, "aa")
+      (id, _) = session.lay(layer, "bass", 0, "aa")
       seen.add(session.tracks(session.song).text_at("version"))
       expect session.engineer.put("/takes/{id}/rank", `{"rank":5}`).status() == 200
       seen.add(session.tracks(session.song).text_at("version"))
@@ -88,7 +83,7 @@ test "a song's version follows its own takes and its backing's, and no other son
 // A bass track of "..aaxxcc..dd....", which the drums make two samples longer than its takes.
 fn Session.lay_bass(self) -> Text {
   _ = @lay(@backing, "drums", 7, "zz")
-  chosen = @lay(@backing, "bass", 1, "aabbcc")
+  (chosen, _) = @lay(@backing, "bass", 1, "aabbcc")
   expect @punch_in(chosen, @record(1, "wwxxyy"), [("from", 2), ("to", 3)]).status() == 201
   _ = @lay(@song, "bass", 5, "dd")
   "{@song}/tracks/bass/audio"
@@ -145,7 +140,7 @@ test "the sources are refused to someone who names an earlier version" {
   with_server(() => {
     session = Session()
     (tubby, vocal) = (session.engineer, "{session.song}/tracks/vocal/sources")
-    chosen = session.lay(session.song, "vocal", 0, "v1v2v3v4")
+    (chosen, _) = session.lay(session.song, "vocal", 0, "v1v2v3v4")
     first = session.tracks(session.song).json_at("version")
     expect session.punch_in(chosen, session.record(1, "XX")).status() == 201
     second = session.tracks(session.song).json_at("version")
@@ -279,7 +274,8 @@ test "a track that's too long for a WAV file can still be fetched in parts" {
 test "even the last punch-in that a take can have changes the version" {
   with_server(() => {
     session = Session()
-    (chosen, retake) = (session.lay(session.song, "bass", 0, "aa"), session.record(0, "xx"))
+    (chosen, _) = session.lay(session.song, "bass", 0, "aa")
+    retake = session.record(0, "xx")
     for _ in 1..timeline.max_punch_ins { expect session.punch_in(chosen, retake).status() == 201 }
 
     var seen = Set.of([session.tracks(session.song).text_at("version")])

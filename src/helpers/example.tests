@@ -1,7 +1,7 @@
 // A session that already has a song with a backing, a take and a punch-in.
 import server/scenarios { TestClient }
-import ./replies { drawn }
-import ./requests { deliver }
+import ./replies { deleted_by, drawn }
+import ./requests { clear, deliver }
 import ./session { Session }
 
 // The song in README.md's example, with the ids of its takes and of its vocal's recordings.
@@ -46,5 +46,18 @@ pub fn Example.rework(self) {
 
   expect @tubby.delete("/takes/{@bass_take}").status() == 204
   @delete_punch_in()
-  expect drawn(@tubby.get("{@song}/tracks/vocal/audio")) == "..v1v2v3v4......"
+  expect @hear("vocal") == "..v1v2v3v4......"
 }
+
+// Returns the ids of the new take and its recording.
+pub fn Example.overdub(self, track: Str, from: Int, samples: Str) -> (Text, Text) {
+  @session.lay(@song, track, from, samples)
+}
+
+pub fn Example.bury_vocal(self) { _ = @overdub("vocal", 1, "w1w2w3w4") }
+
+// What should go once the first vocal take is buried.
+pub fn Example.first_vocal(self) -> (List<Text>, List<Text>) { ([@vocal_take], [@vocal, @fix]) }
+
+pub fn Example.clear(self) -> (List<Text>, List<Text>) { deleted_by(clear(@tubby, @song)) }
+pub fn Example.hear(self, track: Str) -> Text { drawn(@tubby.get("{@song}/tracks/{track}/audio")) }

@@ -31,6 +31,12 @@ pub fn deliver(client: TestClient, song: Str, name: Str = "Master") -> Reply {
 
 pub fn clear(client: TestClient, song: Str) -> Reply { client.post("{song}/clear-out", "") }
 
+// The start of a POST as it goes over the wire, for a test that writes the rest by itself.
+pub fn raw_post(client: TestClient, target: Str) -> Text {
+  headers = client.headers.map(((name, value)) => "{name}: {value}\r\n").join("")
+  "POST {target} HTTP/1.1\r\nhost: 127.0.0.1\r\n{headers}"
+}
+
 // Each row is an If-Match, and whether it lets the current version through.
 pub const conditions_on_version: List<(Text, Bool)> = [
   (`"NEW"`, true),
