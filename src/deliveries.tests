@@ -3,8 +3,8 @@ import tasks
 import server/scenarios { TestClient }
 import ./helpers/example { Example }
 import ./helpers/people { hire }
-import ./helpers/replies { drawn, refusal }
-import ./helpers/requests { conditions_on_version, deliver, new_riddim, new_song }
+import ./helpers/replies { deleted_by, drawn, refusal }
+import ./helpers/requests { clear, conditions_on_version, deliver, new_riddim, new_song }
 import ./main { with_server }
 
 with scenarios
@@ -169,7 +169,7 @@ test "a recording lists the deliveries of every song that it's heard in, a page 
   })
 }
 
-test "a delivery that races a clear-out keeps its recording, or is refused" {
+test "a delivery that races the deletion of a recording keeps it, or is refused" {
   with_server(() => {
     example = Example()
     pinned = example.tubby.with_header("if-match", example.tag())
@@ -180,6 +180,28 @@ test "a delivery that races a clear-out keeps its recording, or is refused" {
     }))
 
     expect statuses == [201, 409] or statuses == [412, 204]
+  })
+}
+
+test "a delivery that races a clear-out keeps its recordings, or is refused" {
+  with_server(() => {
+    example = Example()
+    Example { session, tubby, song, vocal_take, .. } = example
+    (pinned, top) = (tubby.with_header("if-match", example.tag()), session.record(1, "w1w2w3w4"))
+    replies = simulate(only: [], () => tasks.map_index(2, i => {
+      if i == 0 { return deliver(pinned, song) }
+      expect session.choose(song, "vocal", top).status() == 201
+      clear(tubby, song)
+    }))
+
+    if replies[0].status() == 201 {
+      expect deleted_by(replies[1]) == ([vocal_take], [])
+      vocal = tubby.get("/deliveries/{replies[0].text_at("id")}/tracks/vocal/audio")
+      expect drawn(vocal) == "..v1XXv3v4.."
+    } else {
+      expect refusal(replies[0]) == "412 changed"
+      expect deleted_by(replies[1]) == example.first_vocal()
+    }
   })
 }
 

@@ -127,7 +127,8 @@ test "whatever fails, an acknowledged upload is kept and a retry doesn't save it
   })
 }
 
-test "whatever fails during a clear-out, a take that's left still has its samples" with scenarios {
+test "whatever fails while a song and its recording are deleted, a take that's left has its samples"
+    with scenarios {
   with_server(() => {
     session = Session()
     (tubby, recording) = (session.engineer, session.record(0, "riff"))
