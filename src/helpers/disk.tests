@@ -1,4 +1,5 @@
 // Looking at the simulated disk, and changing it behind the server's back.
+import system { FakeDisk }
 import server/scenarios
 
 // Every file in the two folders that recordings are kept in, including hidden ones.
@@ -9,11 +10,22 @@ pub fn recordings_files() -> List<Text> {
     .sorted()
 }
 
-// This first removes the space that's held back, since searching it would leave a simulation time
-// for few runs.
+// How many files have this text now, or would have it after a power cut.
+//
+// `scenarios.count_files_containing` says the same, but it searches the space that's held back too.
+// In a simulation that takes up most of each run, and leaves it far fewer faults and orders.
 pub fn count_files_with(text: Str) -> Int {
-  scenarios.remove_file("data/held_space")
-  scenarios.count_files_containing(text)
+  scenarios.main_host().edit_disk(disk => {
+    var after_power_cut = disk.at_snapshot()
+    after_power_cut.restart(0)
+    paths_with(disk, text).union(paths_with(after_power_cut, text)).size
+  })
+}
+
+fn paths_with(disk: FakeDisk, text: Str) -> Set<Text> {
+  Set.of(
+    disk.files.keys().filter(path => path != "data/held_space" and disk.files[path].contains(text))
+  )
 }
 
 // Changes a byte of a recording's file, and changes it back if it's called again.
