@@ -1,7 +1,7 @@
 #!/usr/bin/env python3
 """A song that was saved before there were deliveries can be delivered.
 
-support/before_deliveries.tar.gz is a DATA folder from commit a9fb923, with the song in README.md's
+support/old_song.tar.gz is a DATA folder from commit a9fb923, with the song in README.md's
 example. VERSION is the version that that program gave it.
 """
 import os
@@ -15,7 +15,7 @@ from studio import Studio
 
 SONG, VERSION = "/songs/0664688d57b2180bccaa9e6b95d3902c", "5709fe3ababaf0bc38ac6c832a623ce4"
 
-shutil.unpack_archive(os.path.join(SUPPORT, "before_deliveries.tar.gz"))
+shutil.unpack_archive(os.path.join(SUPPORT, "old_song.tar.gz"))
 
 with Studio() as studio:
     delivery = studio.deliver(SONG)

@@ -1,7 +1,7 @@
 #!/usr/bin/env python3
 """Data that an earlier version of the server wrote still works.
 
-support/old_data.tar.gz is a DATA folder from commit 27b629e. It has one 48 kHz mono s16le riddim, a
+support/old_uploads.tar.gz is a DATA folder from commit 27b629e. It has one 48 kHz mono s16le riddim, a
 song whose vocal is v1v2v3v4, and that track's WAV download, saved as a recording. Its store was
 copied halfway through an upload of l1l2l3l4, which then got 201.
 """
@@ -14,7 +14,7 @@ SUPPORT = os.path.join(os.path.dirname(__file__), "support")
 sys.path.insert(0, SUPPORT)
 from studio import Studio
 
-shutil.unpack_archive(os.path.join(SUPPORT, "old_data.tar.gz"))
+shutil.unpack_archive(os.path.join(SUPPORT, "old_uploads.tar.gz"))
 
 with Studio() as studio:
     [riddim] = studio.call("GET", "/riddims")["items"]
