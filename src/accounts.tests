@@ -1,5 +1,6 @@
 import tasks
 import server/scenarios { anonymous, as_user }
+import ./helpers/example { Example }
 import ./helpers/people { give_role, hire, logged_in, sign_up }
 import ./helpers/requests { new_riddim, sleng_teng }
 import ./main { with_server }
@@ -65,5 +66,21 @@ test "an upload isn't saved if its engineer is demoted before it has arrived" {
     expect replies[1].status() == 204 and replies[0].status() == status
     expect boss.get(path).int_at("items.size") == 0
     expect scenarios.count_files_containing("late") == 0
+  })
+}
+
+test "logging out ends that token and no other, even after a crash" {
+  with_server(() => {
+    song = Example().song
+    (first, second) = (logged_in("tubby"), logged_in("tubby"))
+    expect first.post("/logout", "").status() == 204
+    for has_restarted in [false, true] {
+      if has_restarted {
+        scenarios.kill()
+        scenarios.start([])
+      }
+
+      expect first.get(song).status() == 401 and second.get(song).status() == 200
+    }
   })
 }

@@ -233,6 +233,19 @@ test "a clear-out is refused until the take on top can be read" {
   })
 }
 
+test "a clear-out that was refused for damage can be sent again with the same key" {
+  with_server(() => {
+    example = Example()
+    (_, top) = example.overdub("vocal", 1, "w1w2w3w4")
+    client = example.tubby.with_header("idempotency-key", "once")
+    scenarios.write_file("data/recordings/{top}", "w1")
+    expect refusal(clear(client, example.song)) == "409 damaged"
+
+    scenarios.write_file("data/recordings/{top}", "w1w2w3w4")
+    expect deleted_by(clear(client, example.song)) == example.first_vocal()
+  })
+}
+
 test "a clear-out is refused if a punch-in on top is damaged" {
   with_server(() => {
     example = Example()
@@ -356,6 +369,21 @@ test "no take goes on the strength of a check that an edit has overtaken" {
   })
 }
 
+test "an edit to another track of the backing overtakes a clear-out too" {
+  with_server(() => {
+    example = Example()
+    (session, (_, top)) = (example.session, example.overdub("vocal", 1, "w1w2w3w4"))
+    bass = example.tubby.get("/takes/{example.bass_take}").text_at("recording")
+    reply = example.clear_during(top, () => {
+      expect session.choose(session.backing, "drums", bass).status() == 201
+    })
+
+    expect refusal(reply) == "409 changed"
+    example.expect_first_vocal_kept()
+    expect example.clear() == example.first_vocal()
+  })
+}
+
 test "a clear-out works on a full disk" {
   with_server(() => {
     example = Example()
@@ -401,6 +429,21 @@ test "a delivery keeps the recordings that are heard in it, and stays as it was"
     expect example.clear() == ([vocal_take], [example.fix])
     expect drawn(tubby.get("{path}/tracks/vocal/audio")) == "..v1YYv3v4.."
     expect tubby.get("{path}/bundle").bytes() == bundle
+  })
+}
+
+test "a recording that was kept for a delivery is left to be deleted by hand" {
+  with_server(() => {
+    example = Example()
+    (tubby, path) = (example.tubby, example.deliver())
+    example.bury_vocal()
+    expect example.clear() == ([example.vocal_take], [])
+    expect tubby.delete(path).status() == 204
+    expect example.clear() == ([], [])
+    for (id, samples) in [(example.vocal, "v1v2v3v4"), (example.fix, "XX")] {
+      expect tubby.get("/recordings/{id}/raw").body == samples
+      expect tubby.delete("/recordings/{id}").status() == 204
+    }
   })
 }
 
@@ -485,6 +528,22 @@ test "a file that can't be removed holds up no other, and goes at the next clear
     deny([])
     expect example.clear() == ([], [])
     example.expect_first_vocal_gone()
+  })
+}
+
+test "a clear-out removes a file that its recording's DELETE couldn't" {
+  with_server(() => {
+    example = Example()
+    (tubby, id) = (example.tubby, example.session.record(0, "u1"))
+    (stuck, since) = ("data/recordings/{id}", scenarios.checkpoint())
+    deny([stuck])
+    expect tubby.delete("/recordings/{id}").status() == 204
+    expect since.was_logged("couldn't discard the loose file {id}")
+    expect tubby.get("/recordings/{id}/raw").status() == 404 and recordings_files().has(stuck)
+
+    deny([])
+    expect example.clear() == ([], [])
+    expect not recordings_files().any(path => path.contains(id))
   })
 }
 

@@ -99,6 +99,15 @@ test "a song has up to 100 deliveries, which are listed oldest first" {
   })
 }
 
+test "a song that has lost its tracks is refused as empty, though it has 100 deliveries too" {
+  with_server(() => {
+    Example { tubby, song, vocal_take, bass_take, .. } = Example()
+    for _ in 0..100 { expect deliver(tubby, song).status() == 201 }
+    for id in [vocal_take, bass_take] { expect tubby.delete("/takes/{id}").status() == 204 }
+    expect refusal(deliver(tubby, song)) == "409 empty"
+  })
+}
+
 test "a song can't be deleted until an engineer deletes its delivery" {
   with_server(() => {
     example = Example()

@@ -46,6 +46,20 @@ test "when room is short, each addition is refused, and a repeat gets its first 
   })
 }
 
+test "on a nearly full disk, joining and uploading get their 507 first, and other writes last" {
+  with_server(() => {
+    Example { tubby, session, song, vocal, vocal_take, .. } = Example()
+    leave_free(1 << 20)
+    expect refusal(sign_up("tubby")) == "507 full"
+    for samples in ["v1v2v3v4", "RIFF....WAVE"] {
+      expect refusal(send_samples(tubby, session.riddim, 1, samples)) == "507 full"
+    }
+
+    expect refusal(session.choose(song, "vocal", vocal, [("rank", 1)])) == "409 rank_taken"
+    expect tubby.put("/takes/{vocal_take}/rank", `{"rank":5}`).status() == 200
+  })
+}
+
 // Gives the other song this many tracks, and returns the paths of its deliveries.
 fn Example.deliver_other_song(self, tracks: Size, times: Size) -> List<Text> {
   recording = @session.record(0, "o1")

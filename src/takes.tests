@@ -1,5 +1,7 @@
 import tasks
 import server/scenarios { TestClient }
+import ./helpers/example { Example }
+import ./helpers/replies { refusal }
 import ./helpers/requests { new_riddim, record }
 import ./helpers/session { Session }
 import ./main { with_server }
@@ -143,5 +145,27 @@ test "takes that are chosen at once each get a rank of their own" {
     })
 
     expect ranks.sorted() == [1, 2, 3]
+  })
+}
+
+test "a page has 1 to 200 takes" {
+  with_server(() => {
+    Example { tubby, song, .. } = Example()
+    for limit in [1, 200] {
+      expect tubby.get("{song}/takes?limit={limit}").status() == 200
+    }
+
+    for limit in [0, 201] {
+      expect refusal(tubby.get("{song}/takes?limit={limit}")) == "400 bad_request"
+    }
+  })
+}
+
+test "a take is ranked and deleted whatever If-Match says" {
+  with_server(() => {
+    Example { tubby, vocal_take, .. } = Example()
+    behind = tubby.with_header("if-match", `"other"`)
+    expect behind.put("/takes/{vocal_take}/rank", `{"rank":5}`).status() == 200
+    expect behind.delete("/takes/{vocal_take}").status() == 204
   })
 }

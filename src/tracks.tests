@@ -1,5 +1,6 @@
 import tasks
 import server/scenarios
+import ./helpers/example { Example }
 import ./helpers/replies { drawn }
 import ./helpers/requests { conditions_on_version, deliver, new_song }
 import ./helpers/session { Session }
@@ -296,5 +297,13 @@ test "one sample that's far along the timeline makes a track of over 4 GiB" {
     bass = "{session.song}/tracks/bass/audio"
     expect session.engineer.call("HEAD", bass, "").header("content-length") == "4294967298"
     expect drawn(session.engineer.with_header("range", "bytes=-6").get(bass)) == "....zz"
+  })
+}
+
+test "a download ignores a query field that it doesn't know" {
+  with_server(() => {
+    Example { tubby, song, vocal, .. } = Example()
+    expect drawn(tubby.get("{song}/tracks/vocal/audio?start=5")) == "..v1XXv3v4.."
+    expect tubby.get("/recordings/{vocal}/raw?from=2&to=3&container=wav").body == "v1v2v3v4"
   })
 }
