@@ -5,13 +5,13 @@ import server/http { Request, Response }
 import server/verbs { Verbs }
 import ./access { Engineer }
 import ./arrangement { Arrangement, belongs }
-import ./recordings { is_drawn_on }
+import ./recording_use { is_drawn_on, keeper_of }
 import ./replacements
 import ./sample_files
 import ./state { database, State }
 import ./timeline { outranks, plays }
 import ./track_file { TrackFile }
-import ./tracks { check_version, was_allowed }
+import ./versions { check_version, was_allowed }
 
 pub fn add_routes(edit router: http.Router<Text>) {
   // It assembles every track, and a slow disk can take minutes to remove thousands of large files.
@@ -215,8 +215,7 @@ fn is_free(state: State, recording: Str) -> Bool {
   claim state.recordings.row(recording) is not none and result == not is_drawn_on(state, recording)
 
   if not state.recordings.has(recording) { panic("a recording outlasts its takes") }
-  state.takes.count_by(it => it.recording, recording) == 0
-    and state.deliveries.count_by(it => it.recording, recording) == 0
+  keeper_of(state, recording) is none
 }
 
 fn delete_recordings(edit state: State, ids: [Text], now: Moment) {

@@ -12,7 +12,7 @@ import ./paging { Page, Paging }
 import ./room
 import ./samples { Format }
 import ./state { database, Name, State }
-import ./tracks { check_version, stale_version, was_allowed }
+import ./versions { check_version, stale_version, was_allowed }
 
 const max_per_song = 100
 

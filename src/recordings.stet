@@ -9,6 +9,7 @@ import ./access { Engineer, Producer }
 import ./downloads
 import ./output
 import ./paging { Page, Paging }
+import ./recording_use { is_drawn_on, keeper_of }
 import ./room
 import ./sample_files
 import ./samples { Format }
@@ -214,12 +215,12 @@ fn delete(engineer: Engineer, request: Request, id: Str) -> Response {
     claim state.recordings.differs_only_at((old state).recordings, id)
 
     _ = error.found(state.recordings.get(id))
-    if state.takes.count_by(it => it.recording, id) > 0 {
-      fail error.conflict("A song or a backing still draws on this recording.", code: "in_use")
-    }
-
-    if state.deliveries.count_by(it => it.recording, id) > 0 {
-      fail error.conflict("A delivery still draws on this recording.", code: "in_use")
+    match keeper_of(state, id) {
+      some(:takes) =>
+        fail error.conflict("A song or a backing still draws on this recording.", code: "in_use")
+      some(:deliveries) =>
+        fail error.conflict("A delivery still draws on this recording.", code: "in_use")
+      none => {}
     }
 
     state.delete_recording(id, tx.now)
@@ -229,15 +230,4 @@ fn delete(engineer: Engineer, request: Request, id: Str) -> Response {
 
   sample_files.discard(id)
   response
-}
-
-pub spec fn is_drawn_on(state: State, recording: Str) -> Bool {
-  any id: Text {
-    state.takes.row(id) is some(chosen)
-      and (chosen.clip.recording == recording
-        or chosen.punch_ins.any(punch_in => punch_in.clip.recording == recording))
-  }
-    or any id: Text {
-      state.deliveries.row(id) is some(delivery) and delivery.draws_on(recording)
-    }
 }

@@ -12,6 +12,7 @@ import ./source_list { Entry, SourceList }
 import ./state { database, Layer, State }
 import ./timeline { Position }
 import ./track_file { TrackFile }
+import ./versions { check_version, stale_version, was_allowed }
 
 pub fn add_routes(edit router: http.Router<Text>) {
   router.read(
@@ -108,22 +109,6 @@ fn delivered_sources(
   check_version(request, listed.version)
   listed
 }
-
-// Fails if the request insists on another version.
-pub fn check_version(request: Request, version: Str) {
-  if request.check_preconditions(http.Version { tag: version }) is :precondition_failed {
-    fail stale_version()
-  }
-}
-
-// The request's conditions were tried on this version, and allow it.
-pub spec fn was_allowed(version: Str) -> Bool {
-  last Request.check_preconditions(_, current) returned verdict
-    and current?.tag == version
-    and verdict is not :precondition_failed
-}
-
-pub fn stale_version() -> error.Error { error.new(412, "Its takes have changed.", code: "changed") }
 
 table Container | media_type: Str {
   raw           | "application/octet-stream"
