@@ -103,11 +103,11 @@ fn add(engineer: Engineer, request: Request, layer: Layer, new: NewTake) -> Resp
       song,
       track: new.track,
       rank: new.rank else rank_on_top(state, song else riddim, new.track),
-      clip: clip_of(state, riddim, new.recording, new.from, new.to),
+      clip: requested_clip(state, riddim, new.recording, new.from, new.to),
     }
 
     id = tx.new_id()
-    check_room(state, chosen.layer_id())
+    check_clip_limit(state, chosen.layer_id())
     check_rank_is_free(state, id, chosen)
     state.takes.insert(id, chosen)
     Created(TakeView(id, chosen)).respond()
@@ -121,7 +121,13 @@ spec fn is_as_asked(clip: Clip, recording: Str, from: Position?, to: Position?) 
 }
 
 // A part of one of the riddim's recordings. An end that isn't given is the recording's own.
-fn clip_of(state: State, riddim: Str, recording: Str, from: Position?, to: Position?) -> Clip {
+fn requested_clip(
+  state: State,
+  riddim: Str,
+  recording: Str,
+  from: Position?,
+  to: Position?,
+) -> Clip {
   source = state.recordings.get(recording)
   if source is not some(found) or found.riddim != riddim {
     fail error.bad_request("This riddim has no such recording.", code: "unknown_recording")
@@ -147,7 +153,7 @@ fn check_rank_is_free(state: State, id: Str, chosen: Take) {
   }
 }
 
-fn check_room(state: State, layer_id: Str) {
+fn check_clip_limit(state: State, layer_id: Str) {
   if state.takes.sum_by(it => it.clips, layer_id) >= max_clips {
     fail error.conflict("There are too many takes and punch-ins here.", code: "too_many")
   }
@@ -229,12 +235,12 @@ fn add_punch_in(engineer: Engineer, request: Request, id: Str, new: NewPunchIn) 
     }
 
     chosen = error.found(state.takes.get(id))
-    clip = clip_of(state, chosen.riddim, new.recording, new.from, new.to)
+    clip = requested_clip(state, chosen.riddim, new.recording, new.from, new.to)
     if not chosen.clip.span.contains(clip.span) {
       fail error.bad_request("A punch-in must lie within its take.", code: "outside_take")
     }
 
-    check_room(state, chosen.layer_id())
+    check_clip_limit(state, chosen.layer_id())
     if chosen.punch_ins.size >= timeline.max_punch_ins {
       fail error.conflict("This take has too many punch-ins.", code: "too_many")
     }
