@@ -5,6 +5,7 @@ import server/http { Request, Response }
 import server/verbs { Verbs }
 import ./access { Engineer }
 import ./arrangement { Arrangement, belongs }
+import ./damage
 import ./recording_use { is_drawn_on, keeper_of }
 import ./replacements
 import ./sample_files
@@ -79,8 +80,7 @@ fn insist_on(check: Check?, version: Str) {
   }
 
   failure = made.failure else return
-  if failure.client_code() != "damaged" { fail failure }
-  fail error.conflict("What's heard in a buried take's place is damaged.", code: "damaged")
+  fail damage.as_refusal(failure, "What's heard in a buried take's place is damaged.")
 }
 
 fn delete_buried(

@@ -6,8 +6,8 @@ import server/http { Created, Reply, Request, Response }
 import server/saved_state
 import server/verbs { Verbs }
 import ./access { Engineer, Producer }
+import ./damage
 import ./downloads
-import ./output
 import ./paging { Page, Paging }
 import ./recording_use { is_drawn_on, keeper_of }
 import ./room
@@ -124,14 +124,8 @@ fn check_body_is_bare(request: Request) {
 // An engineer may wipe their own copy once an upload is acknowledged, so a repeat is refused unless
 // the recording could be downloaded in full.
 fn check_earlier_copy(id: Str, size: Size) {
-  sample_files.read(id, 0, size, _ => output.give_way()) catch e {
-    if e.client_code() != "damaged" { fail e }
-
-    // The library would turn a 500 into "it may have been done", since the upload has made changes.
-    fail error.conflict(
-      "The studio's copy of this file is damaged, so keep yours.",
-      code: "damaged",
-    )
+  sample_files.read(id, 0, size, _ => damage.give_way()) catch e {
+    fail damage.as_refusal(e, "The studio's copy of this file is damaged, so keep yours.")
   }
 }
 

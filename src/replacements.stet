@@ -1,8 +1,7 @@
 // The samples that a song plays in the place of takes that are about to be deleted.
 import cores
-import error
 import ./arrangement { Arrangement }
-import ./output
+import ./damage
 import ./state { State }
 import ./timeline { Span, Take }
 import ./track_file { is_track, TrackFile }
@@ -45,7 +44,7 @@ pub fn read(files: [TrackFile]) {
   claim if succeeds { read_each(files) returned _ }
 
   cores.without_blocking(() => read_each(files)) catch cores.Interrupted(_) {
-    fail error.stopped("it was stopped while checking a recording")
+    fail damage.check_was_stopped()
   }
 }
 
@@ -55,7 +54,7 @@ fn read_each(files: [TrackFile]) {
     TrackFile.write.calls.size == files.size and TrackFile.write never failed
   }
 
-  for file in files { file.write(_ => output.give_way()) }
+  for file in files { file.write(_ => damage.give_way()) }
 }
 
 // ## What the claims mean

@@ -18,6 +18,7 @@ import server/http
 import server/rules
 import server/saved_state
 import ./checksums { block_size, Checksums, place_of }
+import ./damage
 import ./output { has_reached, pass_on }
 import ./samples
 import ./state { database, State }
@@ -287,22 +288,16 @@ pub fn read(id: Str, at: Size, size: Size, add: fn([u8]) fails error.Error) {
       io.Error(trouble) => {
         // A call that's abandoned when its task is canceled can fail as a bad disk does.
         if trouble.reason is :other and not tasks.is_canceled() {
-          fail damaged(id, "the disk can't read {trouble.path}")
+          fail damage.report(id, "the disk can't read {trouble.path}")
         }
 
         if trouble.reason is not :missing { fail trouble.no_effect_error() }
-        if database.state().recordings.has(id) { fail damaged(id, "a file is missing") }
+        if database.state().recordings.has(id) { fail damage.report(id, "a file is missing") }
         fail error.conflict("A recording was deleted while it was being read.", code: "changed")
       }
-      Mismatch(_) => fail damaged(id, "its file doesn't match its checksums")
+      Mismatch(_) => fail damage.report(id, "its file doesn't match its checksums")
     }
   }
-}
-
-// This logs it, since the library only logs some of a run of like failures.
-fn damaged(id: Str, how: LogLine) -> error.Error {
-  Log.line("recording {id} is damaged: {how}")
-  error.new(500, "a recording is damaged", code: "damaged")
 }
 
 data Mismatch {}
