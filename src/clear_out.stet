@@ -8,7 +8,7 @@ import ./arrangement { Arrangement, belongs }
 import ./damage
 import ./recording_use { is_drawn_on, keeper_of }
 import ./replacements
-import ./sample_files
+import ./sample_files/removal
 import ./state { database, State }
 import ./timeline { outranks, plays }
 import ./track_file { TrackFile }
@@ -32,7 +32,7 @@ fn clear_out(engineer: Engineer, request: Request, id: Str, body: http.Body) -> 
     delete_buried(engineer, request, id, is_bare, check)
   }
 
-  sample_files.discard_deleted()
+  removal.discard_deleted()
   response
 }
 

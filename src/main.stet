@@ -17,7 +17,9 @@ import ./deliveries
 import ./held_space
 import ./recordings
 import ./riddims
-import ./sample_files
+import ./sample_files/receiver
+import ./sample_files/recovery
+import ./sample_files/removal
 import ./songs
 import ./state { database }
 import ./takes
@@ -32,22 +34,22 @@ claim never uses files except [
   io.make_folders,
   held_space.give_up,
   held_space.hold,
-  sample_files.receive,
-  sample_files.save_checksums,
-  sample_files.remove_unfinished_checksums,
-  sample_files.remove_part,
-  sample_files.forget,
-  sample_files.discard,
-  sample_files.discard_deleted,
+  receiver.receive,
+  receiver.save_checksums,
+  recovery.remove_unfinished_checksums,
+  removal.remove_part,
+  removal.forget,
+  removal.discard,
+  removal.discard_deleted,
 ]
 
 // `discard_deleted` only removes the files that the store marks deleted. Otherwise only `discard`
 // removes one that arrived in full, and each of these claims when it may call it.
-claim never uses sample_files.discard except [recordings.upload, recordings.delete]
+claim never uses removal.discard except [recordings.upload, recordings.delete]
 
 // Once it's serving, these are only reached through `discard`, which checks that the file is loose.
-claim never uses sample_files.remove_part except [sample_files.discard, sample_files.prepare]
-claim never uses sample_files.forget except [sample_files.discard, sample_files.prepare]
+claim never uses removal.remove_part except [removal.discard, recovery.prepare]
+claim never uses removal.forget except [removal.discard, recovery.prepare]
 
 fn add_routes(edit router: http.Router<Text>) {
   accounts.add_routes(edit router)
@@ -78,7 +80,7 @@ fn main() {
   held_space.give_up()
   with saved_state.Store = database.open(), settings.Given = settings.give(timeline_limit) {
     members.add_admin_from_env("MANAGER_NAME", "MANAGER_PASSWORD", database, Role.manager.level)
-    sample_files.prepare()
+    recovery.prepare()
     held_space.take_back()
     cores.each(config.core_count(port), _ => {
       http.serve(

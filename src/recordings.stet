@@ -11,7 +11,9 @@ import ./downloads
 import ./paging { Page, Paging }
 import ./recording_use { is_drawn_on, keeper_of }
 import ./room
-import ./sample_files
+import ./sample_files/reader
+import ./sample_files/receiver
+import ./sample_files/removal
 import ./samples { Format }
 import ./state { database, Name, Recording, State }
 import ./timeline { Position, Span }
@@ -65,7 +67,7 @@ data Upload is http.Query { name: Name, from: Position }
 fn upload(engineer: Engineer, edit out: http.Stream, request: Request, id: Str, given: Upload) {
   // A recording is only saved once its own file is durable.
   claim before save(_, _, _, saved_id, file) {
-    last sample_files.receive(written_id, _, _) returned received
+    last receiver.receive(written_id, _, _) returned received
       and written_id == saved_id
       and received == file
   }
@@ -74,13 +76,13 @@ fn upload(engineer: Engineer, edit out: http.Stream, request: Request, id: Str, 
   claim before http.Stream.send(_, _) {
     last save(_, _, _, new_id, file) returned saved
       and (saved.id == new_id
-        or (last sample_files.read(read_id, at, size, _) returned _
+        or (last reader.read(read_id, at, size, _) returned _
           and (read_id, at, size) == (saved.id, 0, file.size)))
   }
 
   // It only discards its own file, and never one that may have been saved.
-  claim before sample_files.discard(gone) {
-    (last sample_files.reserve returned reserved and reserved == gone)
+  claim before removal.discard(gone) {
+    (last receiver.reserve returned reserved and reserved == gone)
       and (every save(_, _, _, _, _) failed e { e.had_no_effect() })
       and (every save(_, _, _, _, _) returned saved { saved.id != gone })
   }
@@ -90,20 +92,20 @@ fn upload(engineer: Engineer, edit out: http.Stream, request: Request, id: Str, 
   check_body_is_bare(request)
   room.check()
 
-  recording_id = sample_files.reserve(engineer.caller)
-  file = sample_files.receive(recording_id, request, edit out) catch e {
-    sample_files.discard(recording_id)
+  recording_id = receiver.reserve(engineer.caller)
+  file = receiver.receive(recording_id, request, edit out) catch e {
+    removal.discard(recording_id)
     fail e
   }
 
   saved = save(engineer, id, given, recording_id, file) catch e {
     // If it may have been saved, its file has to stay.
-    if e.had_no_effect() { sample_files.discard(recording_id) }
+    if e.had_no_effect() { removal.discard(recording_id) }
     fail e
   }
 
   if saved.id != recording_id {
-    sample_files.discard(recording_id)
+    removal.discard(recording_id)
     check_earlier_copy(saved.id, file.size)
   }
 
@@ -124,7 +126,7 @@ fn check_body_is_bare(request: Request) {
 // An engineer may wipe their own copy once an upload is acknowledged, so a repeat is refused unless
 // the recording could be downloaded in full.
 fn check_earlier_copy(id: Str, size: Size) {
-  sample_files.read(id, 0, size, _ => damage.give_way()) catch e {
+  reader.read(id, 0, size, _ => damage.give_way()) catch e {
     fail damage.as_refusal(e, "The studio's copy of this file is damaged, so keep yours.")
   }
 }
@@ -136,7 +138,7 @@ fn save(
   riddim: Str,
   given: Upload,
   id: Str,
-  file: sample_files.Received,
+  file: receiver.Received,
 ) -> RecordingView {
   room.check()  // The file may have taken the last of it.
   limit = settings.Given<TimelineLimit>.get()
@@ -199,7 +201,7 @@ fn download(_: Producer, edit out: http.Stream, request: Request, id: Str) {
 }
 
 fn delete(engineer: Engineer, request: Request, id: Str) -> Response {
-  claim before sample_files.discard(gone) { gone == id and saved_state.Database.write returned _ }
+  claim before removal.discard(gone) { gone == id and saved_state.Database.write returned _ }
 
   response = database.write(request, engineer.caller, (state, tx) => {
     // It's deleted if nothing draws on it, and only then.
@@ -222,6 +224,6 @@ fn delete(engineer: Engineer, request: Request, id: Str) -> Response {
     http.empty(204)
   })
 
-  sample_files.discard(id)
+  removal.discard(id)
   response
 }

@@ -114,7 +114,7 @@ pub type State {
   pub songs: Table<Text, Song, InMemory, SongIndexes> = Table(),
   pub takes: Table<Text, Take, InMemory, TakeIndexes> = Table(),
   pub deliveries: Table<Text, Delivery, InMemory, DeliveryIndexes> = Table(),
-  pub loose_files: Table<Text, Moment> = Table(),    // See sample_files.stet.
+  pub loose_files: Table<Text, Moment> = Table(),    // See sample_files/removal.stet.
   pub deleted_files: Table<Text, Moment> = Table(),  // the loose files that a start may remove
 }
 
@@ -147,7 +147,7 @@ pub fn State.delete_takes(edit self, ids: [Text]) {
   for id in ids { @takes.remove(id) }
 }
 
-// Its file is left for sample_files.stet to remove, once the change is saved.
+// Its file is left for sample_files/removal.stet to remove, once the change is saved.
 pub fn State.delete_recording(edit self, id: Str, now: Moment) {
   @recordings.remove(id)
   @loose_files.put(id, now)

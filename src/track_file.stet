@@ -3,7 +3,7 @@
 import error
 import ./arrangement { Arrangement, clip_of, Origin }
 import ./output { has_reached, pass_on }
-import ./sample_files
+import ./sample_files/reader
 import ./samples { Format }
 import ./source_list { Entry }
 import ./state { State }
@@ -193,19 +193,17 @@ pub fn TrackFile.write(self, add: fn([u8]) fails error.Error) {
 fn Piece.write(self, add: fn([u8]) fails error.Error) {
   claim before write_zeros(size, _) { @content is :zeros and size == @size }
   claim before write_given(bytes, _) { @content == :given(bytes) }
-  claim before sample_files.read(id, at, size, _) {
-    @content == :recorded(id, at) and size == @size
-  }
+  claim before reader.read(id, at, size, _) { @content == :recorded(id, at) and size == @size }
 
   claim if succeeds {
-    write_zeros.calls.size + write_given.calls.size + sample_files.read.calls.size == 1
-      and (write_zeros returned _ or write_given returned _ or sample_files.read returned _)
+    write_zeros.calls.size + write_given.calls.size + reader.read.calls.size == 1
+      and (write_zeros returned _ or write_given returned _ or reader.read returned _)
   }
 
   match @content {
     :zeros => write_zeros(@size, add)
     :given(bytes) => write_given(bytes, add)
-    :recorded(id, at) => sample_files.read(id, at, @size, add)
+    :recorded(id, at) => reader.read(id, at, @size, add)
   }
 }
 
