@@ -32,7 +32,7 @@ fn clear_out(engineer: Engineer, request: Request, id: Str, body: http.Body) -> 
     delete_buried(engineer, request, id, is_bare, check)
   }
 
-  removal.discard_deleted()
+  removal.remove_all_deleted()
   response
 }
 

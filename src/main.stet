@@ -37,19 +37,27 @@ claim never uses files except [
   receiver.receive,
   receiver.save_checksums,
   recovery.remove_unfinished_checksums,
-  removal.remove_part,
+  recovery.remove_part,
+  recovery.forget_upload,
+  removal.unlink,
   removal.forget,
-  removal.discard,
-  removal.discard_deleted,
 ]
 
-// `discard_deleted` only removes the files that the store marks deleted. Otherwise only `discard`
-// removes one that arrived in full, and each of these claims when it may call it.
-claim never uses removal.discard except [recordings.upload, recordings.delete]
+// Only `unlink` removes a file that arrived in full, and only if it has the mark that these ask
+// for.
+claim never uses removal.unlink except [
+  removal.remove_abandoned,
+  removal.remove_deleted,
+  removal.remove_all_deleted,
+]
 
-// Once it's serving, these are only reached through `discard`, which checks that the file is loose.
-claim never uses removal.remove_part except [removal.discard, recovery.prepare]
-claim never uses removal.forget except [removal.discard, recovery.prepare]
+// Each of these routes claims when it may call its function.
+claim never uses removal.remove_abandoned except [recordings.upload]
+claim never uses removal.remove_deleted except [recordings.delete]
+
+// These don't look at a file's mark, so only a start may use them.
+claim never uses recovery.remove_part except [recovery.recover]
+claim never uses recovery.forget_upload except [recovery.recover]
 
 fn add_routes(edit router: http.Router<Text>) {
   accounts.add_routes(edit router)
@@ -80,7 +88,7 @@ fn main() {
   held_space.give_up()
   with saved_state.Store = database.open(), settings.Given = settings.give(timeline_limit) {
     members.add_admin_from_env("MANAGER_NAME", "MANAGER_PASSWORD", database, Role.manager.level)
-    recovery.prepare()
+    recovery.recover()
     held_space.take_back()
     cores.each(config.core_count(port), _ => {
       http.serve(

@@ -80,8 +80,8 @@ fn upload(engineer: Engineer, edit out: http.Stream, request: Request, id: Str, 
           and (read_id, at, size) == (saved.id, 0, file.size)))
   }
 
-  // It only discards its own file, and never one that may have been saved.
-  claim before removal.discard(gone) {
+  // It only removes its own file, and never one that may have been saved.
+  claim before removal.remove_abandoned(gone) {
     (last receiver.reserve returned reserved and reserved == gone)
       and (every save(_, _, _, _, _) failed e { e.had_no_effect() })
       and (every save(_, _, _, _, _) returned saved { saved.id != gone })
@@ -94,18 +94,18 @@ fn upload(engineer: Engineer, edit out: http.Stream, request: Request, id: Str, 
 
   recording_id = receiver.reserve(engineer.caller)
   file = receiver.receive(recording_id, request, edit out) catch e {
-    removal.discard(recording_id)
+    removal.remove_abandoned(recording_id)
     fail e
   }
 
   saved = save(engineer, id, given, recording_id, file) catch e {
     // If it may have been saved, its file has to stay.
-    if e.had_no_effect() { removal.discard(recording_id) }
+    if e.had_no_effect() { removal.remove_abandoned(recording_id) }
     fail e
   }
 
   if saved.id != recording_id {
-    removal.discard(recording_id)
+    removal.remove_abandoned(recording_id)
     check_earlier_copy(saved.id, file.size)
   }
 
@@ -158,7 +158,7 @@ fn save(
     }
 
     state.recordings.insert(id, recording)
-    state.loose_files.remove(id)
+    state.unmark_file(id)
     RecordingView(id, recording)
   })
 }
@@ -201,7 +201,7 @@ fn download(_: Producer, edit out: http.Stream, request: Request, id: Str) {
 }
 
 fn delete(engineer: Engineer, request: Request, id: Str) -> Response {
-  claim before removal.discard(gone) { gone == id and saved_state.Database.write returned _ }
+  claim before removal.remove_deleted(gone) { gone == id and saved_state.Database.write returned _ }
 
   response = database.write(request, engineer.caller, (state, tx) => {
     // It's deleted if nothing draws on it, and only then.
@@ -224,6 +224,6 @@ fn delete(engineer: Engineer, request: Request, id: Str) -> Response {
     http.empty(204)
   })
 
-  removal.discard(id)
+  removal.remove_deleted(id)
   response
 }

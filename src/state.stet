@@ -114,8 +114,8 @@ pub type State {
   pub songs: Table<Text, Song, InMemory, SongIndexes> = Table(),
   pub takes: Table<Text, Take, InMemory, TakeIndexes> = Table(),
   pub deliveries: Table<Text, Delivery, InMemory, DeliveryIndexes> = Table(),
-  pub loose_files: Table<Text, Moment> = Table(),    // See sample_files/removal.stet.
-  pub deleted_files: Table<Text, Moment> = Table(),  // the loose files that a start may remove
+  pub loose_files: Table<Text, Moment> = Table(),    // each file that has a FileMark
+  pub deleted_files: Table<Text, Moment> = Table(),  // those whose mark is :deleted
 }
 
 pub State is store.Tables
@@ -147,7 +147,28 @@ pub fn State.delete_takes(edit self, ids: [Text]) {
   for id in ids { @takes.remove(id) }
 }
 
-// Its file is left for sample_files/removal.stet to remove, once the change is saved.
+// Why no recording holds a file: its upload hasn't been saved, or its recording has been deleted.
+// "Loose" is the store's word for a file that has either mark. Renaming its table would rewrite the
+// data, so other code goes by the marks.
+pub type FileMark = arriving | deleted
+
+pub fn State.mark_of(self, id: Str) -> FileMark? {
+  if not @loose_files.has(id) { return none }
+  if @deleted_files.has(id) { :deleted } else { :arriving }
+}
+
+pub fn State.arriving_files(self) -> List<Text> {
+  @loose_files.all().keys().filter(id => @mark_of(id) == :arriving)
+}
+
+pub fn State.mark_arriving(edit self, id: Str, now: Moment) { @loose_files.insert(id, now) }
+
+pub fn State.unmark_file(edit self, id: Str) {
+  @loose_files.remove(id)
+  @deleted_files.remove(id)
+}
+
+// This marks its file deleted, for sample_files/removal.stet to remove once the change is saved.
 pub fn State.delete_recording(edit self, id: Str, now: Moment) {
   @recordings.remove(id)
   @loose_files.put(id, now)

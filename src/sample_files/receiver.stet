@@ -9,12 +9,12 @@ import /src/samples
 import /src/state { database }
 import ./paths { part_path_of, path_of, sums_path_of }
 
-// Returns the id for a new recording.
+// Returns the id for a new recording, and marks its file as arriving.
 pub fn reserve(caller: http.SignedIn<Text>) -> Text {
   database.change(caller, (state, tx) => {
     id = tx.new_id()
     if state.recordings.has(id) { panic("a new id is never in use") }
-    state.loose_files.insert(id, tx.now)
+    state.mark_arriving(id, tx.now)
     id
   })
 }

@@ -8,22 +8,23 @@ import file_changes
 import io
 import sha256 { Sha256 }
 import system
+import server/rules
+import server/saved_state
 import /src/checksums { Checksums }
 import /src/state { database }
-import ./paths { folder, part_suffix, path_of, sums_folder }
+import ./paths { folder, part_path_of, part_suffix, path_of, sums_folder, sums_path_of }
 import ./receiver { save_checksums }
-import ./removal { discard_deleted, forget, remove_part }
+import ./removal
 
 // Call this before serving, since it would take an upload that's under way for one that broke off.
-pub fn prepare() {
+pub fn recover() {
   io.make_folders(folder())
   io.make_folders(sums_folder())
 
   // Of the files that arrived in full, a start only removes those that someone deleted.
-  discard_deleted()
-  for id in database.state().loose_files.all().keys() {
-    if database.state().deleted_files.has(id) { continue }
-    forget(id) catch e { Log.line("couldn't forget the upload {id}: {e}") }
+  removal.remove_all_deleted()
+  for id in database.state().arriving_files() {
+    forget_upload(id) catch e { Log.line("couldn't forget the upload {id}: {e}") }
   }
 
   for name in io.list_names(folder()) {
@@ -41,6 +42,22 @@ pub fn prepare() {
     if summed.has(id) { continue }
     restore_checksums(id) catch e { Log.line("recording {id} has no checksums: {e}") }
   }
+}
+
+// Removes an upload's mark and its checksums, which can be made again, but not its file.
+fn forget_upload(id: Str) {
+  claim never uses files except [io.remove, saved_state.Store]
+  claim before io.remove(path, _) { last sums_path_of(id) returned made and made == path }
+
+  io.remove(sums_path_of(id))
+  database.change(rules.no_caller(), (state, _) => state.unmark_file(id))
+}
+
+fn remove_part(id: Str) {
+  claim never uses files except [io.remove]
+  claim before io.remove(path, _) { last part_path_of(id) returned made and made == path }
+
+  io.remove(part_path_of(id))
 }
 
 // A crash during `save_checksums` can leave a temporary file.
