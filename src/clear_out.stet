@@ -1,4 +1,5 @@
-// The route that deletes a song's buried takes, and the recordings that this frees.
+// The route that deletes a song's buried takes, and the recordings that this frees. All of its
+// refusals are in `check_request` and `check_reading`, in the order that they're made.
 import error
 import json { Json }
 import server/http { Request, Response }
@@ -8,10 +9,9 @@ import ./arrangement { Arrangement }
 import ./burial { buried_takes, is_ever_on_top, is_on_top, is_playing }
 import ./damage
 import ./recording_use { is_drawn_on, keeper_of }
-import ./replacements
+import ./replacements { Layout, Reading }
 import ./sample_files/removal
 import ./state { database, State }
-import ./track_file { TrackFile }
 import ./versions { check_version, was_allowed }
 
 pub fn add_routes(edit router: http.Router<Text>) {
@@ -24,71 +24,89 @@ pub fn add_routes(edit router: http.Router<Text>) {
 data Cleared is Json { version: Text, takes: List<Text>, recordings: List<Text> }
 
 fn clear_out(engineer: Engineer, request: Request, id: Str, body: http.Body) -> Response {
-  is_bare = body.bytes.is_empty() and (request.target().cut('?').1 else "").is_empty()
-  check = if is_bare { check_replacements(request, id) } else { none }
-  response = delete_buried(engineer, request, id, is_bare, check) catch e {
-    // The store only opens its reserve once it has refused a write for lack of room.
-    if e.status != 507 or not e.had_no_effect() { fail e }
-    delete_buried(engineer, request, id, is_bare, check)
-  }
-
+  response = read_then_delete(engineer, request, id, body)
   removal.remove_all_deleted()
   response
 }
 
-// How it went when one version's replacements were read.
-data Check { version: Text, failure: error.Error? }
+// Reading can take minutes, so it's done before the write. The song may be edited meanwhile, so the
+// write checks the request again.
+fn read_then_delete(engineer: Engineer, request: Request, id: Str, body: http.Body) -> Response {
+  reading = read_replacements(request, id, body) catch refusal {
+    if refusal.status >= 500 { fail refusal }
 
-// Reads what the song plays in its buried takes' places, which can take minutes, so it's done
-// before the write. Every refusal is left to that, since a repeat has to get its first reply. This
-// returns none if there's no such song, or the request doesn't allow its version.
-fn check_replacements(request: Request, song: Str) -> Check? {
-  claim if succeeds and result is some(check) and check.failure is none {
-    any lay_out_replacements(_, _, id) returned some(laid) {
-      id == song and check.version == laid.0 and replacements.read(laid.1) returned _
-    }
+    // A repeat gets its first reply in place of a refusal, and only a write can find that.
+    return retry_if_full(() => database.write(request, engineer.caller, (_, _) => fail refusal))
   }
 
-  (version, files) = try database.read(request, state => lay_out_replacements(state, request, song))
-  replacements.read(files) catch e { return Check { version, failure: e } }
-  Check { version, failure: none }
+  retry_if_full(() => delete_buried(engineer, request, id, body, reading))
 }
 
-// Returns the song's version too.
-fn lay_out_replacements(state: State, request: Request, song: Str) -> (Text, List<TrackFile>)? {
-  claim if succeeds and result is some((_, files)) {
-    Arrangement.new(state, :song(song)) returns heard and every id: Text {
-      if state.takes.row(id) is some(chosen) and chosen.song == some(song) {
-        is_ever_on_top(state, song, id) or replacements.are_heard_for(files, state, heard, chosen)
-      }
+fn read_replacements(request: Request, id: Str, body: http.Body) -> Reading {
+  claim if succeeds {
+    any check_and_lay_out(_, _, song, _) returned layout {
+      song == id and replacements.read(layout) returned result
     }
   }
 
-  arrangement = Arrangement(state, :song(song)) catch _ { return none }
+  replacements.read(database.read(request, state => check_and_lay_out(state, request, id, body)))
+}
+
+fn check_and_lay_out(state: State, request: Request, id: Str, body: http.Body) -> Layout {
+  claim if succeeds {
+    Arrangement.new(state, :song(id)) returns heard and result.covers_buried(state, id, heard)
+  }
+
+  (arrangement, version) = check_request(state, request, id, body)
+  replacements.lay_out(state, id, arrangement, version)
+}
+
+// Refuses with 404, then 400, and then 412. Returns the song as it's heard, and its version.
+fn check_request(state: State, request: Request, id: Str, body: http.Body) -> (Arrangement, Text) {
+  arrangement = Arrangement(state, :song(id))
+
+  // Whoever sends more expects it to spare something, and what's deleted can't be brought back.
+  if not is_bare(request, body) {
+    fail error.bad_request("A clear-out takes no query and no body.")
+  }
+
   version = arrangement.version()
-  check_version(request, version) catch _ { return none }
-  buried = buried_takes(state, song)
-    .map(id => state.takes.get(id) else panic("it has just been found buried"))
-  (version, replacements.lay_out(state, arrangement, buried))
+  check_version(request, version)
+  (arrangement, version)
 }
 
-fn insist_on(check: Check?, version: Str) {
-  claim succeeds == has_passed(check, version)
+// Refuses with 409 `changed`, and then 409 `damaged`.
+fn check_reading(reading: Reading, version: Str) {
+  claim succeeds == reading.vouches_for(version)
 
-  if check is not some(made) or made.version != version {
+  if reading.version != version {
     fail error.conflict("Its takes changed while they were being checked.", code: "changed")
   }
 
-  failure = made.failure else return
-  fail damage.as_refusal(failure, "What's heard in a buried take's place is damaged.")
+  if reading.failure is some(failure) {
+    fail damage.as_refusal(failure, "What's heard in a buried take's place is damaged.")
+  }
+}
+
+fn is_bare(request: Request, body: http.Body) -> Bool {
+  (_, query) = request.target().cut('?')
+  body.bytes.is_empty() and (query else "").is_empty()
+}
+
+// The store only opens its reserve once it has refused a write for lack of room.
+fn retry_if_full(write: fn() -> Response fails error.Error) -> Response {
+  write() catch e {
+    if e.status != 507 or not e.had_no_effect() { fail e }
+    write()
+  }
 }
 
 fn delete_buried(
   engineer: Engineer,
   request: Request,
   id: Str,
-  is_bare: Bool,
-  check: Check?,
+  body: http.Body,
+  reading: Reading,
 ) -> Response {
   database.write(request, engineer.caller, (state, tx) => {
     claim if succeeds { sounds_the_same(old state, state, id) }
@@ -117,30 +135,25 @@ fn delete_buried(
 
     // Nothing goes unless the request is bare, and allows the song's version.
     claim before State.delete_takes(_, _) {
-      is_bare and last Arrangement.version returned current and was_allowed(current)
+      last is_bare returned true
+        and last Arrangement.version returned current
+        and was_allowed(current)
     }
 
     // Nor does any take, unless that version's replacements were read.
     claim before State.delete_takes(_, ids) {
-      ids.is_empty() or (last Arrangement.version returned current and has_passed(check, current))
+      ids.is_empty() or (last Arrangement.version returned current and reading.vouches_for(current))
     }
 
-    arrangement = Arrangement(state, :song(id))
-
-    // Whoever sends more expects it to spare something, and what's deleted can't be brought back.
-    if not is_bare {
-      fail error.bad_request("A clear-out takes no query and no body.")
-    }
-
-    earlier = arrangement.version()
-    check_version(request, earlier)
-
+    (_, earlier) = check_request(state, request, id, body)
     takes = buried_takes(state, id)
-    if not takes.is_empty() { insist_on(check, earlier) }
+    if not takes.is_empty() { check_reading(reading, earlier) }
+
     used = recordings_of(state, takes)
     state.delete_takes(takes)
     recordings = used.filter(recording => is_free(state, recording))
     delete_recordings(edit state, recordings, tx.now)
+    proof tops_stay(old state, state, id, takes)
 
     tx.allow_when_full()
     version = Arrangement(state, :song(id)).version()
@@ -183,10 +196,6 @@ fn delete_recordings(edit state: State, ids: [Text], now: Moment) {
 
 // ## What the claims mean
 
-spec fn has_passed(check: Check?, version: Str) -> Bool {
-  check is some(made) and made.version == version and made.failure is none
-}
-
 // Wherever a take played, one still does, so the song has the same tracks, length and silences. And
 // the take that's on top now was on top before, and is just as it was.
 spec fn sounds_the_same(before: State, after: State, song: Str) -> Bool {
@@ -196,6 +205,24 @@ spec fn sounds_the_same(before: State, after: State, song: Str) -> Bool {
       and (not is_on_top(after, song, id, track, at)
         or (is_on_top(before, song, id, track, at) and after.takes.row(id) == before.takes.row(id)))
   }
+}
+
+// Deleting takes changes nothing that's heard, if wherever one plays, a take that stays is on top.
+proof fn tops_stay(before: State, after: State, song: Str, gone: [Text]) {
+  require after.songs.row(song) == before.songs.row(song)
+  require every id: Text {
+    after.takes.row(id) == if gone.has(id) { none } else { before.takes.row(id) }
+  }
+
+  require every id: Text, track: Text, at: Int {
+    if is_playing(before, song, id, track, at) {
+      any top: Text {
+        is_on_top(before, song, top, track, at) and not gone.has(top)
+      }
+    }
+  }
+
+  claim sounds_the_same(before, after, song)
 }
 
 spec fn is_used_by_any(state: State, take_ids: [Text], recording: Str) -> Bool {

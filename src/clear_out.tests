@@ -319,12 +319,12 @@ test "a repeat gets its first reply, whatever has been damaged or deleted since"
   })
 }
 
-// Runs `meanwhile` while a clear-out is waiting to read this recording.
-fn Example.clear_during(self, recording: Str, meanwhile: fn()) -> Reply {
+// Runs `meanwhile` while this client's clear-out is waiting to read this recording.
+fn Example.clear_during(self, recording: Str, client: TestClient, meanwhile: fn()) -> Reply {
   host = scenarios.main_host()
   expect host.edit_disk(disk => disk.stall("data/recordings/{recording}"))
   replies = tasks.map_index(2, i => {
-    if i == 0 { return some(clear(@tubby, @song)) }
+    if i == 0 { return some(clear(client, @song)) }
     scenarios.wait(1s)
     meanwhile()
     @expect_first_vocal_kept()
@@ -339,7 +339,7 @@ test "other writes go on while a clear-out reads" {
   with_server(() => {
     example = Example()
     (session, (_, top)) = (example.session, example.overdub("vocal", 1, "w1w2w3w4"))
-    reply = example.clear_during(top, () => {
+    reply = example.clear_during(top, example.tubby, () => {
       expect session.choose(session.song, "vocal", session.record(0, "o1")).status() == 201
     })
 
@@ -354,7 +354,7 @@ test "no take goes on the strength of a check that an edit has overtaken" {
     bad = example.session.record(1, "y1y2y3y4")
     flip_byte(bad)
     is_punched_in = each(false, true)
-    reply = example.clear_during(top, () => {
+    reply = example.clear_during(top, example.tubby, () => {
       edited = if is_punched_in {
         example.session.punch_in(top_take, bad)
       } else {
@@ -374,13 +374,35 @@ test "an edit to another track of the backing overtakes a clear-out too" {
     example = Example()
     (session, (_, top)) = (example.session, example.overdub("vocal", 1, "w1w2w3w4"))
     bass = example.tubby.get("/takes/{example.bass_take}").text_at("recording")
-    reply = example.clear_during(top, () => {
+    reply = example.clear_during(top, example.tubby, () => {
       expect session.choose(session.backing, "drums", bass).status() == 201
     })
 
     expect refusal(reply) == "409 changed"
     example.expect_first_vocal_kept()
     expect example.clear() == example.first_vocal()
+  })
+}
+
+test "an edit during the read gets 412, and not 409, if the clear-out named a version" {
+  with_server(() => {
+    example = Example()
+    (_, top) = example.overdub("vocal", 1, "w1w2w3w4")
+    pinned = example.tubby.with_header("if-match", example.tag())
+    reply = example.clear_during(top, pinned, () => { _ = example.overdub("adlib", 0, "a1") })
+    expect refusal(reply) == "412 changed"
+  })
+}
+
+test "a full disk doesn't hide a clear-out's other refusals" {
+  with_server(() => {
+    example = Example()
+    example.bury_vocal()
+    (tubby, song) = (example.tubby, example.song)
+    fill_disk()
+    expect clear(tubby, "/songs/nothing").status() == 404
+    expect refusal(tubby.post("{song}/clear-out?track=bass", "")) == "400 bad_request"
+    expect refusal(clear(tubby.with_header("if-match", `"other"`), song)) == "412 changed"
   })
 }
 
