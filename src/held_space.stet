@@ -1,7 +1,7 @@
 // Disk space that's held back for the next start, in a file that has nothing in it.
 //
 // After a crash, the store takes no writes until it has copied its journal. And it only sets aside
-// its own reserve, which lets logins and deletions through on a full disk, if a start finds 21 MB
+// its own reserve, which lets logins and deletions through on a full disk, if a start finds enough
 // free. So the space is given up just before the store is opened, and taken back afterwards.
 import io
 import settings
@@ -11,8 +11,21 @@ import ./state { database }
 
 const mib = 1 << 20
 
-// It covers those 21 MB, and what the journal can grow by between two calls of `top_up`.
-const margin = 32 * mib
+// The store documents neither of these, and both were found by experiment. It sets aside its
+// reserve, DATA/state.room, if a start finds a little over 21 MB free. Its journal is in one of the
+// two files, and is rewritten into the other.
+//
+// After an upgrade of Stet, held_space.tests says whether they still hold. If the reserve needs
+// more, raise the number until that passes, and correct "Disk space" in README.md. Then run
+// room.tests, which restarts on a full disk.
+const needed_for_reserve = 21 * mib
+const journal_files: List<Text> = ["state.0", "state.1"]
+
+// What the journal may grow by between two calls of `top_up`. The largest delivery adds about 2 MB.
+const journal_growth = 11 * mib
+
+// What's held besides the size of the journal, which is README.md's 32 MiB.
+const margin = needed_for_reserve + journal_growth
 
 // What a start leaves free, which is enough for the journal's next step of growth.
 const left_at_start = 512 << 10
@@ -22,11 +35,17 @@ const left_while_serving = 2 * mib
 
 fn path_in(folder: Path) -> Path { "{folder}/held_space" }
 
+fn journal_size(folder: Path) -> Size {
+  journal_files.map(name => io.stat("{folder}/{name}")?.size else 0).max() else 0
+}
+
 // Call this before opening the store.
 pub fn give_up() {
   claim never uses files except [io.open_to_write, io.File.resize, io.File.sync]
   claim before io.open_to_write(path, _, _) { last path_in returned made and made == path }
 
+  // The store can't say where its folder is until it's open, so this finds it as `database.open`
+  // is about to. Once it's open, `hold` asks it.
   folder = settings.path("DATA") else "data"
   {
     file = io.open_to_write(path_in(folder), create: false)
@@ -67,12 +86,10 @@ fn hold(leaving: Size) -> Bool {
   claim before io.open_to_write(path, _, _) { last path_in returned made and made == path }
 
   folder = database.upload_folder().path
-
-  // The journal is in one of these, and is rewritten into the other.
-  journal = ["state.0", "state.1"].map(name => io.stat("{folder}/{name}")?.size else 0).max() else 0
+  wanted = journal_size(folder).round_up(mib) + margin
   file = io.open_to_write(path_in(folder), durable: false)
   held = file.size()
-  (lacking, available) = (max(journal.round_up(mib) + margin - held, 0), free_space(file) - leaving)
+  (lacking, available) = (max(wanted - held, 0), free_space(file) - leaving)
   if min(lacking, available) > 0 {
     allocate(file, held, min(lacking, available))
     file.sync()

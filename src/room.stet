@@ -1,4 +1,14 @@
-// Refuses additions while there's still room to restart, log in and delete.
+// Refuses additions while there's still room to restart, log in and delete. held_space.stet has the
+// numbers for the disk. As memory fills, things stop in this order:
+//
+//   Share of the limit    What stops                 Who stops it
+//   60%, less 8 MiB       deliveries                 `add_large`, by `kept_from_deliveries`
+//   70%, less 8 MiB       all other additions        `check_memory`, by `login_memory`
+//   75%                   any write that adds data   the store
+//   about 77%             logins                     the library, as found by experiment
+//
+// The 70% is built into `config.has_memory_for_growth`, so the two amounts below count down from
+// it. The gap up to 77% is for a restart, which can take a little more memory than was in use.
 import error
 import runtime
 import server/config
@@ -10,6 +20,9 @@ import ./state { database, State }
 
 // What checking a password takes. The library only sets it aside under a limit of 112 MB or more.
 const login_memory = 8 << 20
+
+// Deliveries leave a tenth of the limit for other additions, which takes their 70% down to 60%.
+fn kept_from_deliveries() -> Int { (runtime.read(:memory_limit) else 0) / 10 }
 
 // Fails with 507 unless there's room to add a row.
 pub fn check(spare_memory: Int = 0) {
@@ -26,15 +39,14 @@ pub inline fn add(
   write_unless(shortage(0), request, caller, change)
 }
 
-// The same for a delivery, which can take megabytes. So they're measured and saved one at a time,
-// and leave a tenth of the memory limit for other work.
+// The same for a delivery, which can take megabytes. So they're measured and saved one at a time.
 pub inline fn add_large(
   request: Request,
   caller: http.SignedIn<Text>,
   change: saved_state.Edit<State, Response>,
 ) -> Response {
   slots.run_when_free("large rows", () => 1, 30s, () => {
-    write_unless(shortage((runtime.read(:memory_limit) else 0) / 10), request, caller, change)
+    write_unless(shortage(kept_from_deliveries()), request, caller, change)
   }) else fail error.unavailable("too many deliveries are waiting")
 }
 
@@ -57,8 +69,6 @@ fn shortage(spare_memory: Int) -> error.Error? {
   none
 }
 
-// The store takes additions until 75% of the limit is used, but logins stop at 77%, and a restart
-// can tip it over. This stops short of 70%.
 fn check_memory(spare: Int) {
   if not config.has_memory_for_growth(login_memory + spare) {
     fail error.new_with_cause(507, "memory is short: raise STET_MEMORY", :no_memory, code: "memory")
