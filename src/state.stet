@@ -1,4 +1,6 @@
-// The stored data, and the rules that every change to it has to follow.
+// The stored data. state_rules.stet has the rules that every change to it has to follow.
+part state_rules
+
 import server/saved_state { Tx }
 import server/store { InMemory, Table }
 import ./access { Role }
@@ -175,248 +177,4 @@ pub fn State.delete_recording(edit self, id: Str, now: Moment) {
   @deleted_files.put(id, now)
 }
 
-// Whether a recording of this riddim has every sample of the clip.
-fn State.supplies(self, riddim: Str, clip: Clip) -> Bool {
-  @recordings.get(clip.recording) is some(recording)
-    and recording.riddim == riddim
-    and recording.span.contains(clip.span)
-}
-
-// Whether the entry is silent, or the recording that it names has all of its samples.
-fn State.supplies_entry(self, entry: Entry) -> Bool {
-  claim result == entry.is_stored_in(self)
-
-  source = entry.source else return true
-  @recordings.get(source.recording_id) is some(recording)
-    and recording.sha256 == source.sha256
-    and source.offset + entry.to - entry.from <= recording.span.size()
-}
-
 pub const database = saved_state.Database<State>.new()
-
-pub State is saved_state.Stored {
-  keeps_members = true
-
-  fn rules(before: State, after: State, edit tx: Tx) {
-    // A new table won't compile until it's listed here.
-    State { riddims, recordings, songs, takes, deliveries, loose_files, deleted_files } = after
-
-    // The two lists of files are left out, since the server tidies those by itself.
-    is_unchanged = riddims.all_changes(before.riddims, (_, _, _) => false)
-      and recordings.all_changes(before.recordings, (_, _, _) => false)
-      and songs.all_changes(before.songs, (_, _, _) => false)
-      and takes.all_changes(before.takes, (_, _, _) => false)
-      and deliveries.all_changes(before.deliveries, (_, _, _) => false)
-    tx.guard_rule(
-      "only an engineer changes anything",
-      is_unchanged or tx.role >= Role.engineer.level,
-    )
-
-    format_is_fixed = riddims.all_changes(before.riddims, (_, was, now) => {
-      was is none or now is none or was?.format == now?.format
-    })
-
-    kept_format = tx.keeps_rule("a riddim's format never changes", format_is_fixed)
-    proved require kept_format
-
-    is_untouched = recordings.all_changes(before.recordings, (_, was, now) => {
-      was is none or now is none or was == now
-    })
-
-    kept_untouched = tx.keeps_rule("a recording never changes", is_untouched)
-    proved require kept_untouched
-
-    is_held = recordings.all_changes(
-      before.recordings,
-      (id, _, now) => loose_files.has(id) == (now is none),
-    )
-      and loose_files.all_changes(
-        before.loose_files,
-        (id, _, now) => now is none or not recordings.has(id),
-      )
-
-    kept_held = tx.keeps_rule("a file is loose only while no recording holds it", is_held)
-    proved require kept_held
-
-    was_deleted = recordings.all_changes(
-      before.recordings,
-      (id, _, now) => now is not none or deleted_files.has(id),
-    )
-      and deleted_files.all_changes(
-        before.deleted_files,
-        (id, _, now) => now is none or (before.recordings.has(id) and not recordings.has(id)),
-      )
-
-    kept_deleted = tx.keeps_rule("a file is marked deleted just when its recording is", was_deleted)
-    proved require kept_deleted
-
-    fills_its_span = recordings.all_changes(before.recordings, (_, _, now) => {
-      recording = now else return true
-      riddims.get(recording.riddim) is some(riddim)
-        and recording.size == recording.span.size() * riddim.format.sample_size()
-    })
-
-    kept_span = tx.keeps_rule("a recording's file has each sample of its span", fills_its_span)
-    proved require kept_span
-
-    has_riddim = songs.all_changes(before.songs, (_, was, now) => {
-      song = now else return true
-      riddims.has(song.riddim) and (was is none or was?.riddim == song.riddim)
-    })
-
-    kept_has_riddim = tx.keeps_rule("a song stays on its riddim", has_riddim)
-    proved require kept_has_riddim
-
-    riddim_is_empty = riddims.all_changes(before.riddims, (id, _, now) => {
-      now is not none
-        or (songs.count_by(it => it.riddim, id) == 0
-          and recordings.count_by(it => it.riddim, id) == 0)
-    })
-
-    kept_riddim = tx.keeps_rule("only an empty riddim is deleted", riddim_is_empty)
-    proved require kept_riddim
-
-    is_supplied = takes.all_changes(before.takes, (_, _, now) => {
-      chosen = now else return true
-      after.supplies(chosen.riddim, chosen.clip)
-        and chosen.punch_ins.all(punch_in => after.supplies(chosen.riddim, punch_in.clip))
-    })
-
-    tx.guard_rule("a take lies within recordings of its riddim", is_supplied)
-
-    is_unused = recordings.all_changes(before.recordings, (id, _, now) => {
-      now is not none
-        or (takes.count_by(it => it.recording, id) == 0
-          and deliveries.count_by(it => it.recording, id) == 0)
-    })
-
-    kept_unused = tx.keeps_rule("only an unused recording is deleted", is_unused)
-    proved require kept_unused
-
-    has_layer = takes.all_changes(before.takes, (_, was, now) => {
-      chosen = now else return true
-      if was is some(earlier) {
-        return (earlier.riddim, earlier.song) == (chosen.riddim, chosen.song)
-      }
-
-      song = chosen.song else return true
-      songs.get(song)?.riddim == chosen.riddim
-    })
-
-    kept_layer = tx.keeps_rule("a take stays in its song or its backing", has_layer)
-    proved require kept_layer
-
-    song_is_empty = songs.all_changes(before.songs, (id, _, now) => {
-      now is not none or takes.count_by(it => it.song, id) == 0
-    })
-
-    kept_song = tx.keeps_rule("a song's takes are deleted with it", song_is_empty)
-    proved require kept_song
-
-    is_as_delivered = deliveries.all_changes(before.deliveries, (_, was, now) => {
-      was is none or now is none or was == now
-    })
-
-    kept_as_delivered = tx.keeps_rule("a delivery never changes", is_as_delivered)
-    proved require kept_as_delivered
-
-    has_song = deliveries.all_new_values(before.deliveries, it => it.song, id => songs.has(id))
-      and songs.all_changes(before.songs, (id, _, now) => {
-        now is not none or deliveries.count_by(it => it.song, id) == 0
-      })
-
-    kept_has_song = tx.keeps_rule("a song outlasts its deliveries", has_song)
-    proved require kept_has_song
-
-    has_sources = deliveries.all_changes(before.deliveries, (_, _, now) => {
-      delivery = now else return true
-      delivery.tracks.all(track => track.entries.all(entry => after.supplies_entry(entry)))
-    })
-
-    tx.guard_rule("a delivery's sources lie within their recordings", has_sources)
-
-    if not tx.skips_proof {
-      proved require if before.has_every_sample() { after.has_every_sample() }
-      proved require if before.has_every_sample() { is_supplied }
-      proved require if before.files_fit_spans() { after.files_fit_spans() }
-      proved require if before.takes_have_songs() { after.takes_have_songs() }
-      proved require if before.keeps_delivered_samples() and has_sources {
-        after.keeps_delivered_samples()
-      }
-
-      proved require if before.is_valid() { has_sources }
-      proved require after.edits_one_layer_of(before)
-    }
-  }
-}
-
-// All of the takes that were added, changed or removed are in one song, or in one backing. The
-// claims on each route say which takes it may touch, and this also covers routes to come.
-spec fn State.edits_one_layer_of(self, before: State) -> Bool {
-  every one: Text, other: Text {
-    if @edited_take(before, one) is some(a) and @edited_take(before, other) is some(b) {
-      a.song == b.song and (a.song is not none or a.riddim == b.riddim)
-    }
-  }
-}
-
-spec fn State.edited_take(self, before: State, id: Text) -> Take? {
-  (was, now) = (before.takes.row(id), @takes.row(id))
-  if was == now { none } else { now else was }
-}
-
-// The harm that the rules are there to prevent is a take whose samples have gone. This says that
-// there's none, without relying on an index. A new store has it, and every change keeps it.
-spec fn State.has_every_sample(self) -> Bool {
-  every id: Text {
-    if @takes.row(id) is some(chosen) {
-      @stores(chosen.riddim, chosen.clip)
-        and every punch_in in chosen.punch_ins { @stores(chosen.riddim, punch_in.clip) }
-    }
-  }
-}
-
-spec fn State.stores(self, riddim: Str, clip: Clip) -> Bool {
-  @recordings.row(clip.recording) is some(recording)
-    and recording.riddim == riddim
-    and recording.span.from <= clip.span.from
-    and clip.span.to <= recording.span.to
-}
-
-// Nor has any delivery lost its samples.
-spec fn State.keeps_delivered_samples(self) -> Bool {
-  every id: Text {
-    if @deliveries.row(id) is some(delivery) {
-      every track in delivery.tracks {
-        every entry in track.entries { entry.is_stored_in(self) }
-      }
-    }
-  }
-}
-
-// Each recording's file is as long as its span, in its riddim's format.
-spec fn State.files_fit_spans(self) -> Bool {
-  every id: Text {
-    if @recordings.row(id) is some(recording) {
-      @riddims.row(recording.riddim) is some(riddim)
-        and recording.size
-          == (recording.span.to - recording.span.from) * riddim.format.sample_size()
-    }
-  }
-}
-
-// A song's takes are on that song's riddim.
-spec fn State.takes_have_songs(self) -> Bool {
-  every id: Text {
-    if @takes.row(id) is some(chosen) and chosen.song is some(song) {
-      @songs.row(song)?.riddim == chosen.riddim
-    }
-  }
-}
-
-// What a download relies on. `State.rules` shows that every change keeps each part of it.
-pub spec fn State.is_valid(self) -> Bool {
-  @has_every_sample() and @files_fit_spans() and @takes_have_songs() and @keeps_delivered_samples()
-}
-
-pub proof fn new_state_is_valid() { claim State {}.is_valid() }
