@@ -21,7 +21,7 @@ const mib = 1 << 20
 const needed_for_reserve = 21 * mib
 const journal_files: List<Text> = ["state.0", "state.1"]
 
-// What the journal may grow by between two calls of `top_up`. The largest delivery adds about 2 MB.
+// What the journal may grow by between two calls of `top_up`. A delivery adds a few MB at most.
 const journal_growth = 11 * mib
 
 // What's held besides the size of the journal, which is README.md's 32 MiB.

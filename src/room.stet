@@ -5,7 +5,7 @@
 //   60%, less 8 MiB       deliveries                 `add_large`, by `kept_from_deliveries`
 //   70%, less 8 MiB       all other additions        `check_memory`, by `login_memory`
 //   75%                   any write that adds data   the store
-//   about 77%             logins                     the library, as found by experiment
+//   about 77%             logins                     the library, which doesn't document it
 //
 // The 70% is built into `config.has_memory_for_growth`, so the two amounts below count down from
 // it. The gap up to 77% is for a restart, which can take a little more memory than was in use.
