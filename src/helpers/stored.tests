@@ -7,7 +7,8 @@ import ./session { Session }
 pub data Stored { session: Session, id: Text, samples: List<u8>, downloads: List<Text> }
 
 pub fn Stored.new(size: Size) -> Stored {
-  (session, samples) = (Session(), List.filled_by(size, i => u8(i % 251)))
+  (session, pattern) = (Session(), List.filled_by(251, i => u8(i)))
+  samples = copy pattern.repeat(size.ceil_div(251))[..size]
   id = session.record(0, samples)
   expect session.choose(session.song, "bass", id).status() == 201
   downloads: List<Text> = ["/recordings/{id}/raw", "{session.song}/tracks/bass/audio"]
